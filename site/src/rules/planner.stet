@@ -1,0 +1,70 @@
+// Makes up a week from its number. Saved games are replayed against these plans, so a change here
+// changes the weeks that people are in the middle of.
+import random { Rng }
+import ./market { Day, Offer, Order, Plan, Rider, Shop, day_count }
+import ./room { Weather }
+
+// Nobody rides on Saturday, which is umuganda, the morning of community work, or on Sunday.
+pub const riding_days = 5
+
+const riders_a_day = 3
+
+// The outline of an order, for one of these shops. It may be for one bunch more than `least`.
+data Outline { posted: Day, due: Day, least: Size, shops: List<Shop> }
+
+// The riper the fruit, the more notice a shop gives, so that there's time to bring it on.
+const outlines: List<Outline> = [
+  Outline { posted: 0, due: 0, least: 1, shops: [:kitchen, :school] },
+  Outline { posted: 0, due: 1, least: 2, shops: [:bus, :stall] },
+  Outline { posted: 0, due: 2, least: 2, shops: [:hotel, :kiosk] },
+  Outline { posted: 0, due: 3, least: 1, shops: [:bakery, :juice_bar] },
+  Outline { posted: 2, due: 2, least: 2, shops: [:brewer] },
+  Outline { posted: 2, due: 3, least: 1, shops: [:bus, :stall, :school] },
+  Outline { posted: 1, due: 4, least: 2, shops: [:hotel, :kiosk, :juice_bar] },
+  Outline { posted: 4, due: 4, least: 1, shops: [:kitchen, :stall, :bus] },
+  Outline { posted: 2, due: 5, least: 4, shops: [:wedding] },
+  Outline { posted: 4, due: 5, least: 1, shops: [:bus, :kitchen] },
+  Outline { posted: 3, due: 6, least: 2, shops: [:lodge] },
+  Outline { posted: 3, due: 6, least: 2, shops: [:bakery, :juice_bar, :hotel] },
+  Outline { posted: 6, due: 6, least: 3, shops: [:brewer] },
+]
+
+const left_from_last_week: List<Offer> = [
+  Offer { day: 0, source: :last_week(7), cost: 0, ripeness: 2100 },
+  Offer { day: 0, source: :last_week(8), cost: 0, ripeness: 600 },
+  Offer { day: 0, source: :last_week(4), cost: 0, ripeness: 1300 },
+  Offer { day: 0, source: :last_week(17), cost: 0, ripeness: 300 },
+]
+
+pub fn plan_week(number: Int) -> Plan {
+  var rng = random.new(number)
+  var plan = Plan { weather: [:cloudy; day_count], offers: left_from_last_week, orders: [] }
+  for day in 0..day_count { plan.weather[day] = Weather.all[rng.below(Weather.all.size)] }
+  for outline in outlines { plan.orders.push(fill_in(outline, edit rng)) }
+  for day in 0..riding_days {
+    for rider in rng.sample(Rider.all, riders_a_day) {
+      plan.offers.append(load_bicycle(rider, day, edit rng))
+    }
+  }
+
+  plan
+}
+
+fn fill_in(outline: Outline, edit rng: Rng) -> Order {
+  shop = outline.shops[rng.below(outline.shops.size)]
+  Order {
+    shop,
+    posted: outline.posted,
+    due: outline.due,
+    quantity: outline.least + rng.below(2),
+    price: shop.price + 500 * rng.between(-1, 1),
+  }
+}
+
+// A rider asks the same for each bunch on the bicycle.
+fn load_bicycle(rider: Rider, day: Day, edit rng: Rng) -> List<Offer> {
+  cost = 100 * rng.between(30, 42)
+  List.filled_by(rng.between(2, 3), _ => {
+    Offer { day, source: :bicycle(rider), cost, ripeness: 50 * rng.between(2, 14) }
+  })
+}

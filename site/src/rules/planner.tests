@@ -1,0 +1,28 @@
+import ./ripening { stage_at }
+
+test "a week's number decides its plan" {
+  expect plan_week(1) == plan_week(1)
+  expect plan_week(1) != plan_week(2)
+}
+
+test "three cyclists bring green bunches on each weekday, and none at the weekend" (week: Int) {
+  for day in 0..day_count {
+    brought =
+      plan_week(week).offers.filter(offer => offer.day == day and offer.source is :bicycle(_))
+    expect brought.all(offer => stage_at(offer.ripeness) == :green and offer.cost > 0)
+    expect Set.of(brought.map(offer => offer.source)).size == if day < 5 { 3 } else { 0 }
+  }
+}
+
+test "shops order for today, for tomorrow and for next week, and never for the past" (week: Int) {
+  orders = plan_week(week).orders
+  expect orders.all(order => order.posted <= order.due and order.quantity > 0)
+  expect orders.any(order => order.due == order.posted)
+  expect orders.any(order => order.due == order.posted + 1)
+  expect orders.any(order => order.shop == :lodge and order.due == 6)
+}
+
+test "no shop has two orders for one day" (week: Int) {
+  orders = plan_week(week).orders
+  expect Set.of(orders.map(order => (order.shop, order.due))).size == orders.size
+}
