@@ -1,0 +1,174 @@
+// The depot during one week. Every change to a bunch or to the cash goes through a method here.
+import ./air { Air }
+import ./market { Day, Francs, Offer, Order, Plan, asks_for, last_day }
+import ./ripening { Ripeness, Stage, Warmth, fully_spoiled, stage_at }
+import ./room { Room, Shutter, Spot, Weather, spot_count }
+
+pub const opening_cash = 25_000
+pub const hours_a_day = 24
+
+// Hours are counted from Monday morning to Sunday morning.
+pub const last_hour = last_day * hours_a_day
+pub type Hour = Int where 0 <= it <= last_hour
+
+// `order` is a position in the week's orders.
+pub type Fate = unbought | shelved(Spot) | sold(order: Int, price: Francs) | spoiled
+
+pub data Bunch { offer: Offer, ripeness: Ripeness, fate: Fate }
+
+pub fn Bunch.stage(self) -> Stage { stage_at(@ripeness) }
+
+pub fn Bunch.spot(self) -> Spot? {
+  if @fate is :shelved(spot) { spot } else { none }
+}
+
+pub fn Bunch.is_sold_to(self, order: Int) -> Bool { @fate is :sold(buyer, _) and buyer == order }
+
+pub fn Bunch.paid(self) -> Francs {
+  if @fate == :unbought { 0 } else { @offer.cost }
+}
+
+pub fn Bunch.fetched(self) -> Francs {
+  if @fate is :sold(_, price) { price } else { 0 }
+}
+
+pub type Refusal =
+  | not_on_offer
+  | too_dear(cost: Francs)
+  | spot_taken
+  | not_on_a_shelf
+  | not_due(day: Day)
+  | no_such_order
+  | order_full
+  | wrong_stage(shop: market.Shop, stage: Stage)
+  | no_spare_cover
+
+// A bunch is known by its position in `bunches`, which holds all that are offered in the week.
+pub type Depot {
+  pub readonly weather: [Weather; market.day_count],
+  pub readonly orders: List<Order>,
+  pub readonly bunches: List<Bunch>,
+  pub readonly room: Room,
+  pub readonly air: Air,
+  pub readonly hour: Hour,
+  pub readonly cash: Francs,
+}
+  // A bunch's life runs one way, whatever is done to the depot.
+  claim every method {
+    @bunches.size == (old @bunches).size
+      and every id in 0..@bunches.size { may_become((old @bunches)[id], @bunches[id]) }
+  }
+  claim every method { @orders == old @orders }
+  // A buyer gets only the stages that they asked for, at their price, and no more than they
+  // ordered.
+  claim every bunch in @bunches {
+    if bunch.fate is :sold(order, price) {
+      0 <= order < @orders.size
+        and asks_for(@orders[order].shop, stage_at(bunch.ripeness))
+        and price == @orders[order].price
+    }
+  }
+  claim every order in 0..@orders.size {
+    @bunches.count(bunch => bunch.is_sold_to(order)) <= @orders[order].quantity
+  }
+  // Each bunch is paid for once at most, and brings in money once at most.
+  claim @cash == opening_cash + @bunches.sum(bunch => bunch.fetched() - bunch.paid())
+  // Two bunches never share a spot.
+  claim every later in 0..@bunches.size {
+    every earlier in 0..later {
+      @bunches[later].spot() is none or @bunches[later].spot() != @bunches[earlier].spot()
+    }
+  }
+
+spec fn may_become(before: Bunch, after: Bunch) -> Bool {
+  after.offer == before.offer and after.ripeness >= before.ripeness and match before.fate {
+    :unbought => after == before or after.fate is :shelved(_)
+    :shelved(_) => after.fate != :unbought
+    :sold(_, _) | :spoiled => after == before
+  }
+}
+
+pub fn Depot.new(plan: Plan) -> Depot {
+  var depot = Depot {
+    weather: plan.weather,
+    orders: plan.orders,
+    bunches: plan.offers.map(offer => Bunch { offer, ripeness: offer.ripeness, fate: :unbought }),
+    room: Room(),
+    air: air.clean,
+    hour: 0,
+    cash: opening_cash,
+  }
+
+  for id, offer in plan.offers {
+    if offer.source is :last_week(spot) {
+      depot.buy(id, spot) catch _ { panic("last week's bunches don't fit on the shelves") }
+    }
+  }
+
+  depot
+}
+
+pub fn Depot.day(self) -> Day { @hour / hours_a_day }
+
+// The bunch that's at a spot.
+pub fn Depot.id_at(self, spot: Spot) -> Int? {
+  @bunches.find_where(bunch => bunch.fate == :shelved(spot))
+}
+
+pub fn Depot.sold_to(self, order: Int) -> Size { @bunches.count(bunch => bunch.is_sold_to(order)) }
+
+pub fn Depot.buy(edit self, id: Int, spot: Spot) {
+  claim succeeds
+    == (0 <= id < (old @bunches).size
+      and (old @bunches)[id].fate == :unbought
+      and (old @bunches)[id].offer.day == old @day()
+      and (old @bunches)[id].offer.cost <= old @cash
+      and every other in old @bunches { other.fate != :shelved(spot) })
+  claim if fails { identical(self, old self) } else { @bunches[id].fate == :shelved(spot) }
+
+  bunch = @bunches.get(id) else fail Refusal.not_on_offer
+  if bunch.fate != :unbought or bunch.offer.day != @day() { fail Refusal.not_on_offer }
+  if @id_at(spot) is not none { fail Refusal.spot_taken }
+  if bunch.offer.cost > @cash { fail Refusal.too_dear(bunch.offer.cost) }
+
+  @cash -= bunch.offer.cost
+  @bunches[id].fate = :shelved(spot)
+}
+
+// If another bunch is at the spot, the two change places.
+pub fn Depot.move(edit self, id: Int, to: Spot) {
+  claim if fails { identical(self, old self) } else { @bunches[id].fate == :shelved(to) }
+
+  from = @bunches.get(id)?.spot() else fail Refusal.not_on_a_shelf
+  if @id_at(to) is some(other) { @bunches[other].fate = :shelved(from) }
+  @bunches[id].fate = :shelved(to)
+}
+
+pub fn Depot.sell(edit self, id: Int, order: Int) {
+  claim succeeds
+    == (0 <= id < (old @bunches).size
+      and 0 <= order < @orders.size
+      and (old @bunches)[id].fate is :shelved(_)
+      and @orders[order].due == @day()
+      and old @sold_to(order) < @orders[order].quantity
+      and asks_for(@orders[order].shop, (old @bunches)[id].stage()))
+  claim if fails { identical(self, old self) } else { @bunches[id].is_sold_to(order) }
+
+  wanted = @orders.get(order) else fail Refusal.no_such_order
+  bunch = @bunches.get(id) else fail Refusal.not_on_a_shelf
+  if bunch.spot() is none { fail Refusal.not_on_a_shelf }
+  if wanted.due != @day() { fail Refusal.not_due(wanted.due) }
+  if @sold_to(order) >= wanted.quantity { fail Refusal.order_full }
+  if not asks_for(wanted.shop, bunch.stage()) {
+    fail Refusal.wrong_stage(wanted.shop, bunch.stage())
+  }
+
+  @cash += wanted.price
+  @bunches[id].fate = :sold(order, wanted.price)
+}
+
+pub fn Depot.toggle_cover(edit self, spot: Spot) {
+  if not @room.toggle_cover(spot) { fail Refusal.no_spare_cover }
+}
+
+pub fn Depot.toggle_shutter(edit self, shutter: Shutter) { @room.toggle_shutter(shutter) }
