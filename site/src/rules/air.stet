@@ -10,7 +10,7 @@ pub const clean: Air = [0; spot_count]
 // The percentages of a spot's gas that go each way in an hour, and that leave the building.
 data Flow { left: Size, right: Size, up: Size, down: Size, lost: Size }
 
-const under_a_cover = Flow { left: 30, right: 30, up: 0, down: 0, lost: 10 }
+const under_a_cover = Flow { left: 40, right: 40, up: 0, down: 0, lost: 6 }
 
 table flow_in(draft: Draft) -> Flow {
   :still     => Flow { left: 14, right: 14, up: 12, down: 5, lost: 12 }

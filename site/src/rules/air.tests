@@ -33,7 +33,7 @@ test "a through draft sweeps gas out of the building" {
 test "covers that touch along a shelf share their gas, and keep it from the room" {
   var room = Room()
   for spot in [2, 8, 9] { _ = room.toggle_cover(spot) }
-  expect after_a_puff(room)[8..10] == [599, 299] and after_a_puff(room).sum() == 898
+  expect after_a_puff(room)[8..10] == [539, 399] and after_a_puff(room).sum() == 938
 }
 
 test "drifting never makes gas" (

@@ -58,7 +58,16 @@ pub type Depot {
     @bunches.size == (old @bunches).size
       and every id in 0..@bunches.size { may_become((old @bunches)[id], @bunches[id]) }
   }
+  // Only time ripens a bunch, and time never runs backward.
+  claim every method {
+    @hour > old @hour
+      or @hour == old @hour
+        and every id in 0..@bunches.size { @bunches[id].ripeness == (old @bunches)[id].ripeness }
+  }
   claim every method { @orders == old @orders }
+  claim every bunch in @bunches {
+    if bunch.fate == :spoiled { bunch.stage() == :spoiled }
+  }
   // A buyer gets only the stages that they asked for, at their price, and no more than they
   // ordered.
   claim every bunch in @bunches {
@@ -109,6 +118,8 @@ pub fn Depot.new(plan: Plan) -> Depot {
 }
 
 pub fn Depot.day(self) -> Day { @hour / hours_a_day }
+
+pub fn Depot.warmth_at(self, spot: Spot) -> Warmth { @room.warmth_at(spot, @weather[@day()]) }
 
 // The bunch that's at a spot.
 pub fn Depot.id_at(self, spot: Spot) -> Int? {
@@ -172,3 +183,47 @@ pub fn Depot.toggle_cover(edit self, spot: Spot) {
 }
 
 pub fn Depot.toggle_shutter(edit self, shutter: Shutter) { @room.toggle_shutter(shutter) }
+
+pub fn Depot.pass_hour(edit self) {
+  require @hour < last_hour
+  claim @hour == old @hour + 1
+
+  // A shelved bunch ripens by the gas and the warmth at its own spot, and by nothing else.
+  claim every id, before in old @bunches {
+    if before.fate is :shelved(spot) {
+      gain = ripening.speed(@air[spot], (old self).warmth_at(spot))
+      @bunches[id].ripeness == min(before.ripeness + gain, fully_spoiled)
+        and @bunches[id].fate
+          == if @bunches[id].stage() == :spoiled { :spoiled } else { before.fate }
+    } else {
+      @bunches[id] == before
+    }
+  }
+
+  @air = next_air(@air, @room, @bunches)
+  weather = @weather[@day()]
+  @bunches = @bunches.map(bunch => ripened(bunch, @air, @room, weather))
+  @hour += 1
+}
+
+fn next_air(before: Air, room: Room, bunches: [Bunch]) -> Air {
+  var after = air.clean
+  for spot in 0..spot_count { after[spot] = air.drifted(before, room, spot) }
+  for bunch in bunches {
+    if bunch.fate is :shelved(spot) { after[spot] += bunch.stage().gas }
+  }
+
+  after
+}
+
+fn ripened(bunch: Bunch, gas: Air, room: Room, weather: Weather) -> Bunch {
+  spot = bunch.spot() else return bunch
+  ripeness = ripening.after_an_hour(bunch.ripeness, gas[spot], room.warmth_at(spot, weather))
+  Bunch { ..bunch, ripeness, fate: if ripeness == fully_spoiled { :spoiled } else { bunch.fate } }
+}
+
+pub fn Depot.pass_day(edit self) {
+  require @hour + hours_a_day <= last_hour
+
+  for _ in 0..hours_a_day { @pass_hour() }
+}

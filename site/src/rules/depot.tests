@@ -43,3 +43,55 @@ test "a buyer takes only the stage, the number and the day that they ordered" {
   expect depot.sell(1, 0) fails Refusal.not_on_a_shelf
   expect depot.sell(2, 0) fails Refusal.order_full
 }
+
+fn stages(depot: Depot) -> List<Stage> { depot.bunches.map(bunch => bunch.stage()) }
+
+test "green bunches alone ripen by the warmth of their shelf" {
+  var depot = depot_with([shelved(0, 100), shelved(6, 100), shelved(12, 100), on_a_bicycle(3000)])
+  depot.pass_day()
+
+  // They gain 11, 9 and 7 points an hour.
+  expect depot.bunches.map(bunch => bunch.ripeness) == [364, 316, 268, 200]
+}
+
+test "a bare yellow bunch hurries its neighbors, the nearest most" {
+  var depot = depot_with([shelved(6, 2000), shelved(7, 100), shelved(8, 100), shelved(11, 100)])
+  depot.pass_day()
+  [_, next, second, far] = depot.bunches.map(bunch => bunch.ripeness) else panic("four bunches")
+  expect next > second + 100 and second > far + 50
+}
+
+test "one yellow bunch in a tent starts a batch, without turning the room" {
+  var depot =
+    depot_with([6, 7, 8, 9, 10, 1].map(spot => shelved(spot, if spot == 7 { 2000 } else { 300 })))
+  for spot in 6..10 { depot.toggle_cover(spot) }
+  depot.pass_day()
+  expect stages(depot) == [:turning, :spotted, :turning, :turning, :green, :green]
+  expect depot.bunches[4].ripeness == 516 and depot.bunches[5].ripeness == 564
+}
+
+test "a draft hurries the bunch that's downwind, and spares the one that's upwind" {
+  var depot = depot_with([shelved(7, 500), shelved(8, 2000), shelved(9, 500)])
+  depot.toggle_shutter(Shutter { shelf: 1, side: :left })
+  depot.pass_day()
+  expect stages(depot) == [:green, :yellow, :turning]
+  expect depot.bunches[0].ripeness == 500 + 24 * 8
+}
+
+test "a bunch that spoils leaves its spot, and can't be sold" {
+  order = Order { shop: :brewer, posted: 0, due: 1, quantity: 1, price: 2500 }
+  var depot = depot_with([shelved(0, 3900)], orders: [order])
+  depot.pass_day()
+  expect depot.bunches[0].fate == :spoiled and depot.id_at(0) is none
+  expect depot.sell(0, 0) fails Refusal.not_on_a_shelf
+}
+
+test "each night has its own day's weather" {
+  var weather = [Weather.rainy; 7]
+  weather[0] = :sunny
+  var depot = Depot(Plan { weather, offers: [shelved(0, 0)], orders: [] })
+  depot.pass_day()
+  expect depot.bunches[0].ripeness == 24 * 13
+  depot.pass_day()
+  expect depot.bunches[0].ripeness == 24 * 13 + 24 * 9
+}
