@@ -42,6 +42,7 @@ pub type Refusal =
   | order_full
   | wrong_stage(shop: market.Shop, stage: Stage)
   | no_spare_cover
+  | week_over
 
 // A bunch is known by its position in `bunches`, which holds all that are offered in the week.
 pub type Depot {
