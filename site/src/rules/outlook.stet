@@ -1,0 +1,44 @@
+// What the mornings ahead will bring, if the room is left as it is.
+import ./depot { Depot, hours_a_day, last_hour }
+import ./market { Shop, asks_for }
+
+// The depot now, and then on each morning that's left in the week.
+pub fn mornings(today: Depot) -> List<Depot> {
+  var found: List<Depot> = [today], later = copy today
+  while later.hour + hours_a_day <= last_hour {
+    later.pass_day()
+    found.push(later)
+  }
+
+  found
+}
+
+// The depot halfway through the coming night, when the gas has found its level.
+pub fn tonight(today: Depot) -> Depot {
+  var later = copy today
+  for _ in 0..hours_a_day / 2 {
+    if later.hour < last_hour { later.pass_hour() }
+  }
+
+  later
+}
+
+// The shelved bunches that a shop would accept, ripest first.
+pub fn fitting(depot: Depot, shop: Shop) -> List<Int> {
+  var ids = List<Int>()
+  for id, bunch in depot.bunches {
+    if bunch.spot() is not none and asks_for(shop, bunch.stage()) { ids.push(id) }
+  }
+
+  ids.sorted_by(id => -depot.bunches[id].ripeness)
+}
+
+// The orders that are due today and still have room, in the order that they were planned.
+pub fn waiting_orders(depot: Depot) -> List<Int> {
+  var waiting = List<Int>()
+  for index, order in depot.orders {
+    if order.due == depot.day() and depot.sold_to(index) < order.quantity { waiting.push(index) }
+  }
+
+  waiting
+}
