@@ -33,7 +33,7 @@ const usual_cost = 3600
 // would make, to the thousand francs below.
 pub fn star_targets(orders: [Order]) -> List<Int> {
   possible = orders.sum(order => order.quantity * max(order.price - usual_cost, 0))
-  [40, 70, 90].map(percent => possible * percent / 100 / 1000 * 1000)
+  [40, 75, 90].map(percent => possible * percent / 100 / 1000 * 1000)
 }
 
 pub fn stars(depot: Depot) -> Size {

@@ -14,10 +14,10 @@ test "the accounts count what was bought, and what became of it" {
   expect of(depot).earnings() == 4000
 
   // Filling the order would make 10,800, and the first star is won by reaching its target exactly.
-  expect star_targets(depot.orders) == [4000, 7000, 9000] and stars(depot) == 1
+  expect star_targets(depot.orders) == [4000, 8000, 9000] and stars(depot) == 1
 }
 
 test "an order that pays less than a bunch costs doesn't lower the targets" {
   order = Order { shop: :hotel, posted: 0, due: 0, quantity: 10, price: 13_600 }
-  expect star_targets([order, Order { ..order, price: 2000 }]) == [40_000, 70_000, 90_000]
+  expect star_targets([order, Order { ..order, price: 2000 }]) == [40_000, 75_000, 90_000]
 }

@@ -25,17 +25,17 @@ pub type Source = last_week(Spot) | bicycle(Rider)
 // A bunch that can be bought, on one morning only.
 pub data Offer { day: Day, source: Source, cost: Francs, ripeness: Ripeness }
 
-// `price` is about what the shop pays for a bunch.
+// `price` is about what the shop pays for a bunch. A shop that takes two stages pays less.
 pub table Shop | label: Str            | purpose: Str               | price: Francs {
   kitchen      | "Mama Keza's Kitchen" | "for the cooking pot"      | 5000
   school       | "Remera School"       | "for the children's lunch" | 5000
   lodge        | "Lake Kivu Lodge"     | "to be ready next week"    | 7500
-  bus          | "Huye Night Bus"      | "to ripen on the road"     | 7500
-  stall        | "Kimironko Market"    | "for the front stall"      | 7000
-  kiosk        | "Nyamirambo Kiosk"    | "to sell one by one"       | 8000
+  bus          | "Huye Night Bus"      | "to ripen on the road"     | 8000
+  stall        | "Kimironko Market"    | "for the front stall"      | 5500
+  kiosk        | "Nyamirambo Kiosk"    | "to sell one by one"       | 8500
   hotel        | "Hotel Umucyo"        | "for the breakfast table"  | 9500
   wedding      | "Gasabo Wedding"      | "for three hundred guests" | 10_000
-  juice_bar    | "Kiyovu Juice Bar"    | "for the blender"          | 7500
+  juice_bar    | "Kiyovu Juice Bar"    | "for the blender"          | 6000
   bakery       | "Kacyiru Bakery"      | "for banana bread"         | 9000
   brewer       | "Kalisa the Brewer"   | "for banana beer"          | 2500
 }

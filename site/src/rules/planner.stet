@@ -38,8 +38,10 @@ const left_from_last_week: List<Offer> = [
 
 pub fn plan_week(number: Int) -> Plan {
   var rng = random.new(number)
-  var plan = Plan { weather: [:cloudy; day_count], offers: left_from_last_week, orders: [] }
-  for day in 0..day_count { plan.weather[day] = Weather.all[rng.below(Weather.all.size)] }
+  var plan = Plan { weather: [:sunny; day_count], offers: left_from_last_week, orders: [] }
+
+  // Monday is always sunny.
+  for day in 1..day_count { plan.weather[day] = Weather.all[rng.below(Weather.all.size)] }
   for outline in outlines { plan.orders.push(fill_in(outline, edit rng)) }
   for day in 0..riding_days {
     for rider in rng.sample(Rider.all, riders_a_day) {
