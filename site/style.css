@@ -6,3 +6,38 @@
   --font-heading: "Iowan Old Style", "Palatino Linotype", Georgia, "Liberation Serif", serif;
   --radius: 10px;
 }
+
+body { background: light-dark(#f7efdc, #1c1915); }
+
+.page { max-width: 1500px; margin: 0 auto; padding: 0 20px 20px; }
+
+/* The yard is as wide as it can be while all of it stays in the window. */
+.morning {
+  display: grid;
+  grid-template-columns: minmax(0, max(700px, (100dvh - 160px) * 1.42)) minmax(290px, 380px);
+  justify-content: center;
+  align-items: start;
+  gap: 20px;
+}
+
+.yard {
+  overflow: clip;
+  border-radius: 16px;
+  background: var(--card);
+  box-shadow: 0 2px 14px #3a24101f;
+  user-select: none;
+}
+
+/* A label in the color of a stage. */
+.stage { padding: 1px 7px; border-radius: 5px; color: #21180a; font-weight: 600; }
+.stage.green { background: #2f7d33; color: #fff; }
+.stage.turning { background: #b7d548; }
+.stage.yellow { background: #ffdf3d; }
+.stage.spotted { background: #e39a35; }
+.stage.spoiled { background: #2a1a12; color: #f0d9c4; }
+
+@media (width < 900px) {
+  .page { padding: 0 0 20px; }
+  .morning { grid-template-columns: minmax(0, 1fr); }
+  .yard { border-radius: 0; }
+}

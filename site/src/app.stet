@@ -1,12 +1,16 @@
-import ./art/scene { Scene }
-import ./rules/diary { Diary }
-import ./rules/outlook
-
-live depot = Diary {}.replay().depot
+import widgets/toasts
+import ./views/shelves { Shelves }
+import ./views/toolbar { Toolbar }
 
 view Page() {
-  <main class="flow">
+  <div class="page">
     <h1>"Bananas by Bicycle"</h1>
-    <Scene depot={@depot} air={outlook.tonight(@depot).air}/>
-  </main>
+    <main class="morning">
+      <div class="yard">
+        <Shelves/>
+        <Toolbar/>
+      </div>
+    </main>
+    <toasts.ToastList/>
+  </div>
 }

@@ -1,0 +1,22 @@
+// What the page tests do and read most often.
+import test_tabs { BrowserTab, css, role }
+
+pub fn spot(number: Int) -> Text { css("#spot-{number}") }
+
+// What the tag at a spot says, such as "Green T Y S".
+pub fn tag(tab: BrowserTab, number: Int) -> Text {
+  tab.texts(css("#spot-{number} .tag > *")).join(" ")
+}
+
+pub fn move(tab: BrowserTab, from: Int, to: Int) {
+  tab.click(spot(from))
+  tab.click(spot(to))
+}
+
+pub fn toggle_covers(tab: BrowserTab, spots: [Int]) {
+  tab.click(css(".covers"))
+  for number in spots { tab.click(spot(number)) }
+  tab.click(css(".covers"))
+}
+
+pub fn was_told(tab: BrowserTab, sentence: Str) -> Bool { tab.has_text(css(".toasts"), sentence) }

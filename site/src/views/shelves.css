@@ -1,0 +1,74 @@
+.shelves { position: relative; container-type: inline-size; }
+
+.overlay {
+  position: absolute;
+  min-height: 0;
+  padding: 0;
+  border: 0;
+  border-radius: 1cqw;
+  background: none;
+  color: #fff;
+  outline-offset: -3px;
+}
+
+.overlay:focus-visible { outline: 3px solid #fff; }
+.spot { cursor: default; }
+.spot.filled { cursor: grab; }
+.placing .spot { cursor: pointer; }
+
+.placing .spot::before {
+  content: "";
+  position: absolute;
+  inset: 6% 6% 23%;
+  border: 2px dashed #ffffff38;
+  border-radius: 1cqw;
+}
+
+.warmth {
+  position: absolute;
+  top: 7%;
+  left: 10%;
+  font-size: max(8px, 1.35cqw);
+  line-height: 1;
+  color: #ffe9d2c0;
+}
+
+.tag {
+  position: absolute;
+  inset: auto 0 1.5%;
+  height: 14.5%;
+  display: flex;
+  justify-content: center;
+  gap: 0.2cqw;
+  font-size: 1.25cqw;
+  line-height: 1;
+}
+
+.tag > * { display: grid; place-items: center; padding: 0; font-style: normal; font-weight: 700; }
+.tag b { padding: 0 0.5cqw; border-radius: 0.4cqw; }
+.tag i { aspect-ratio: 1; border-radius: 50%; }
+
+.verb {
+  position: absolute;
+  top: 42%;
+  left: 8%;
+  padding: 0.3cqw 0.6cqw;
+  border-radius: 1cqw;
+  background: #0e4a66;
+  font-size: 1.3cqw;
+  opacity: 0;
+}
+
+.shutter:nth-of-type(even) .verb { left: auto; right: 8%; }
+.shutter:focus-visible .verb { opacity: 1; }
+
+@media (hover: hover) {
+  .shutter:hover .verb { opacity: 1; }
+  .placing .spot:hover, .spot.filled:hover { background: #ffffff1c; }
+}
+
+/* On a phone the fruit's color gives its stage, which leaves the tag free for the days ahead. */
+@container (width < 620px) {
+  .tag { inset: auto 0 -2%; height: 13px; font-size: 9px; gap: 1px; }
+  .tag b, .verb { display: none; }
+}

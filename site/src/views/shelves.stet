@@ -1,0 +1,102 @@
+// The picture of the depot, with a button laid over each spot and each shutter.
+import ../art/layout { Area }
+import ../art/scene { Scene }
+import ../game
+import ../rules/ripening { Stage }
+import ../rules/room { Shutter, Spot, spot_count }
+import ../words
+
+const mornings_on_a_tag = 3
+
+pub view Shelves() {
+  <section class="shelves" class.placing={game.hand != :empty} aria-label="Shelves">
+    <Scene depot={game.depot} air={game.tonight.air} lifted={game.held}/>
+    for spot in 0..spot_count { <SpotButton spot={spot}/> }
+    for shutter in layout.shutters key (shutter.shelf, shutter.side) {
+      <ShutterButton shutter={shutter}/>
+    }
+  </section>
+}
+
+view Overlay(area: Area, children: view(), ...button) {
+  <button
+    class="plain overlay"
+    style.left="{F64(100 * area.x) / F64(layout.width)}%"
+    style.top="{F64(100 * area.y) / F64(layout.height)}%"
+    style.width="{F64(100 * area.width) / F64(layout.width)}%"
+    style.height="{F64(100 * area.height) / F64(layout.height)}%"
+    ...
+  >
+    children()
+  </button>
+}
+
+view ShutterButton(shutter: Shutter) {
+  <Overlay
+    area={layout.of_shutter(shutter)}
+    class="shutter"
+    aria-label={words.shutter(shutter)}
+    aria-pressed={game.depot.room.is_open(shutter)}
+    on.click={game.toggle_shutter(shutter)}
+  >
+    <span class="verb">
+      if game.depot.room.is_open(shutter) { "Close" } else { "Open" }
+    </span>
+  </Overlay>
+}
+
+view SpotButton(spot: Spot) {
+  live id = game.depot.id_at(spot)
+
+  <Overlay
+    area={layout.of_spot(spot)}
+    id="spot-{spot}"
+    class="spot"
+    class.filled={@id is not none}
+    aria-label={describe(spot)}
+    aria-pressed={@id is not none and @id == game.held}
+    on.click={game.choose_spot(spot)}
+  >
+    <span class="warmth">"{game.depot.warmth_at(spot)}°"</span>
+    if @id is some(id) { <Tag stages={stages_ahead(id)}/> }
+  </Overlay>
+}
+
+// A bunch's stage now and on the next few mornings, or until it spoils.
+fn stages_ahead(id: Int) -> List<Stage> {
+  var stages = List<Stage>()
+  for morning in game.mornings {
+    if stages.size > mornings_on_a_tag or stages.last() == :spoiled { break }
+    stages.push(morning.bunches[id].stage())
+  }
+
+  stages
+}
+
+view Tag(stages: [Stage]) {
+  <span class="tag">
+    for day, stage in stages key day {
+      if day == 0 {
+        <b class="stage {stage.name}">{stage.label}</b>
+      } else {
+        <i class="stage {stage.name}">{stage.letter}</i>
+      }
+    }
+  </span>
+}
+
+fn describe(spot: Spot) -> Text {
+  contents = if game.depot.id_at(spot) is some(id) {
+    stages_ahead(id).map(stage => stage.name).join(", then ")
+  } else {
+    "empty"
+  }
+
+  shelter = if game.depot.room.is_covered(spot) {
+    "Covered"
+  } else {
+    game.depot.room.draft_at(spot).label
+  }
+
+  "{words.spot(spot)}: {contents}. {shelter}, {game.depot.warmth_at(spot)} degrees."
+}

@@ -1,0 +1,85 @@
+// Every week opens on a sunny day, with bunches at spot 4 (turning), 7 (yellow), 8 and 17 (green).
+import test_tabs { css, open_tab }
+import ../steps { move, spot, tag, toggle_covers, was_told }
+
+with test_tabs
+
+test "the week opens with four bunches on the shelves" {
+  tab = open_tab("/")
+  expect tab.count(css(".shelved")) == 4
+  expect tab.count(css(".shelved[data-stage=green]")) == 2
+  expect tab.texts(css(".tag b")) == ["Turning", "Yellow", "Green", "Green"]
+}
+
+test "a tag forecasts the next mornings, and follows the room" {
+  tab = open_tab("/")
+  expect tag(tab, 8) == "Green T T Y"
+
+  // In a cold draft, with nothing upwind, it gains under 200 points a day from its 600.
+  move(tab, 8, 12)
+  tab.click("Bottom left shutter")
+  expect tag(tab, 8) == "" and tag(tab, 12) == "Green G G T"
+  expect tab.name_of(spot(12))
+    == "Bottom shelf, spot 1: green, then green, then green, then turning. Draft to the right, 18 degrees."
+}
+
+test "two bunches change places, and a bunch can be put back where it was" {
+  tab = open_tab("/")
+  move(tab, 7, 7)
+  expect tab.is_disabled("Undo") and tab.count(css(".lifted")) == 0
+  move(tab, 7, 17)
+  expect tab.texts(css(".tag b")) == ["Turning", "Green", "Green", "Yellow"]
+}
+
+test "a shutter lets in a draft, which cools its shelf as far as a cover" {
+  tab = open_tab("/")
+  toggle_covers(tab, [2])
+  tab.click("Top right shutter")
+  expect tab.texts(css(".warmth"))[..7] == ["28°", "28°", "30°", "26°", "26°", "26°", "24°"]
+  expect tab.count(css(".gust.leftward")) == 3 and tab.count(css(".flap.open")) == 1
+  tab.click("Top right shutter")
+  expect tab.count(css(".gust")) == 0 and tab.count(css(".flap.open")) == 0
+}
+
+test "covers that touch along a shelf are one tent, and there's no fifth" {
+  tab = open_tab("/")
+  toggle_covers(tab, [5, 6, 7, 8, 9])
+  expect tab.count(css(".tent")) == 2 and tab.count(css(".tent[data-spots='3']")) == 1
+  expect was_told(tab, "All 4 covers are in use.") and tab.is_visible("Covers (0)")
+  toggle_covers(tab, [7])
+  expect tab.count(css(".tent")) == 3 and tab.is_visible("Covers (1)")
+}
+
+test "the haze is thickest at the yellow bunch, and a cover keeps it from the next spot" {
+  tab = open_tab("/")
+  expect tab.attribute(css(".haze:nth-of-type(8)"), "opacity") == "1"
+  expect tab.attribute(css(".haze:nth-of-type(7)"), "opacity") != "0"
+  toggle_covers(tab, [6])
+  expect tab.attribute(css(".haze:nth-of-type(7)"), "opacity") == "0"
+}
+
+test "a move outlasts a reload, and can still be undone" {
+  tab = open_tab("/")
+  move(tab, 7, 0)
+  tab.reload()
+  expect tab.texts(css("#spot-0 b")) == ["Yellow"]
+  tab.click("Undo")
+  expect tab.texts(css("#spot-7 b")) == ["Yellow"] and tab.is_disabled("Undo")
+}
+
+test "two tabs play one game, and a move in one empties the other's hand" {
+  (first, second) = (open_tab("/"), open_tab("/"))
+  second.click(spot(7))
+  move(first, 7, 0)
+  expect second.count(css(".lifted")) == 0
+  move(second, 8, 1)
+  expect first.texts(css(".tag b")) == ["Yellow", "Green", "Turning", "Green"]
+}
+
+test "a saved game that can't be read gives way to a new one" {
+  tab = open_tab("/")
+  tab.store(:local, "diary", `{"number":1,"moves":[{"toggle_cover":99}]}`)
+  tab.reload()
+  move(tab, 7, 0)
+  expect tab.texts(css("#spot-0 b")) == ["Yellow"]
+}
