@@ -7,7 +7,7 @@
   --radius: 10px;
 }
 
-body { background: light-dark(#f7efdc, #1c1915); }
+html, body { background: light-dark(#f7efdc, #1c1915); }
 
 .page { max-width: 1500px; margin: 0 auto; padding: 0 20px 20px; }
 

@@ -1,13 +1,16 @@
 import widgets/toasts
+import ./views/masthead { Masthead }
+import ./views/road { Road }
 import ./views/shelves { Shelves }
 import ./views/toolbar { Toolbar }
 
 view Page() {
   <div class="page">
-    <h1>"Bananas by Bicycle"</h1>
+    <Masthead/>
     <main class="morning">
       <div class="yard">
         <Shelves/>
+        <Road/>
         <Toolbar/>
       </div>
     </main>

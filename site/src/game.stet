@@ -14,6 +14,7 @@ pub var hand = Hand.empty
 // Another tab may have sold the bunch that this one holds.
 live saved = storage.slot("diary", Diary {}, on.outside_change: let_go())
 
+pub live week_number = @saved.value.number
 pub live week = @saved.value.replay()
 pub live depot = @week.depot
 pub live mornings = outlook.mornings(@depot)
@@ -46,8 +47,11 @@ pub fn choose_spot(spot: Spot) {
   }
 }
 
+// A bunch from a bicycle is paid for as it's put on the shelf.
 fn put_down(id: Int, spot: Spot) {
-  if @depot.bunches[id].spot() == spot or play(:move(id, spot)) { let_go() }
+  bunch = @depot.bunches[id]
+  move: Move = if bunch.fate == :unbought { :buy(id, spot) } else { :move(id, spot) }
+  if bunch.spot() == spot or play(move) { let_go() }
 }
 
 pub fn toggle_shutter(shutter: Shutter) { play(:toggle_shutter(shutter)) }

@@ -20,3 +20,13 @@ pub fn toggle_covers(tab: BrowserTab, spots: [Int]) {
 }
 
 pub fn was_told(tab: BrowserTab, sentence: Str) -> Bool { tab.has_text(css(".toasts"), sentence) }
+
+// `id` counts the week's bunches, of which the first four are on the shelves from the start.
+pub fn offer(id: Int) -> Text { css("#offer-{id}") }
+
+pub fn buy(tab: BrowserTab, id: Int, to: Int) {
+  tab.click(offer(id))
+  tab.click(spot(to))
+}
+
+pub fn cash(tab: BrowserTab) -> Text { tab.texts(css("#cash")).join("") }

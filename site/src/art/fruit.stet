@@ -61,3 +61,8 @@ view Finger(is_spotted: Bool) {
     <path class="freckles" d="M 16 3 h 0.1 M 23 -3 h 1 M 30 -3 h 0.1 M 34 -12 v -1"/>
   }
 }
+
+// A bunch by itself, for use outside the picture of the depot.
+pub view BunchIcon(ripeness: Ripeness, ...svg) {
+  <svg viewBox="-50 -56 100 112" aria-hidden="true" ...><Bunch ripeness={ripeness}/></svg>
+}

@@ -19,6 +19,8 @@ pub view Scene(depot: Depot, air: Air, lifted: Int? = none) {
     }
     <atmosphere.Haze air={air}/>
     <atmosphere.Drafts room={depot.room}/>
+    // The covers go behind the fruit, so that they don't tint it.
+    <atmosphere.Tents room={depot.room}/>
     for id, bunch in depot.bunches key id {
       area = layout.of_spot(bunch.spot() else continue)
       <g
@@ -30,6 +32,5 @@ pub view Scene(depot: Depot, air: Air, lifted: Int? = none) {
         <fruit.Bunch ripeness={bunch.ripeness}/>
       </g>
     }
-    <atmosphere.Tents room={depot.room}/>
   </svg>
 }

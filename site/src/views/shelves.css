@@ -19,15 +19,15 @@
 .placing .spot::before {
   content: "";
   position: absolute;
-  inset: 6% 6% 23%;
-  border: 2px dashed #ffffff38;
+  inset: 5% 5% 22%;
+  border: 1px solid #ffffff40;
   border-radius: 1cqw;
 }
 
 .warmth {
   position: absolute;
-  top: 7%;
-  left: 10%;
+  top: 10%;
+  left: 12%;
   font-size: max(8px, 1.35cqw);
   line-height: 1;
   color: #ffe9d2c0;
@@ -68,7 +68,7 @@
 }
 
 /* On a phone the fruit's color gives its stage, which leaves the tag free for the days ahead. */
-@container (width < 620px) {
+@media (width < 620px) {
   .tag { inset: auto 0 -2%; height: 13px; font-size: 9px; gap: 1px; }
   .tag b, .verb { display: none; }
 }

@@ -1,0 +1,38 @@
+// The top of the page, with the week's weather and the cash in hand.
+import icons { Icon }
+import ../game
+import ../rules/room { Weather }
+import ../words
+
+pub view Masthead() {
+  <header>
+    <hgroup>
+      <h1>"Bananas by Bicycle"</h1>
+      <p>"Week {game.week_number} at a depot outside Kigali"</p>
+    </hgroup>
+    <ol class="days" aria-label="This week's weather">
+      for day, weather in game.depot.weather key day {
+        <li
+          class.past={day < game.depot.day()}
+          aria-current={if day == game.depot.day() { "date" } else { none }}
+        >
+          {words.day(day).first_bytes(3)}
+          <WeatherIcon weather={weather}/>
+        </li>
+      }
+    </ol>
+    <dl>
+      <div><dt>"Cash"</dt><dd id="cash">{words.francs(game.depot.cash)}</dd></div>
+    </dl>
+  </header>
+}
+
+view WeatherIcon(weather: Weather) {
+  <span class="weather {weather.name}" role="img" aria-label={weather.label}>
+    match weather {
+      :sunny => <Icon name={icons.sun}/>
+      :cloudy => <Icon name={icons.cloud}/>
+      :rainy => <Icon name={icons.cloud_rain}/>
+    }
+  </span>
+}

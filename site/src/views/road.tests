@@ -1,0 +1,46 @@
+// On the first Monday, Gasana has bunches 4 and 5, Ineza has 6 to 8, and Mugisha has 9 to 11.
+import test_tabs { css, open_tab }
+import ../steps { buy, cash, offer, spot, was_told }
+
+with test_tabs
+
+test "each cyclist shows a price, which is paid when a bunch is shelved" {
+  tab = open_tab("/")
+  expect tab.texts(css(".bicycle p"))
+    == ["Gasana 4,200 RWF each", "Ineza 4,100 RWF each", "Mugisha 3,200 RWF each"]
+  tab.click("Mugisha's green bunch 2, 3,200 RWF")
+  expect cash(tab) == "25,000 RWF"
+  tab.click(spot(0))
+  expect cash(tab) == "21,800 RWF" and tab.texts(css("#spot-0 b")) == ["Green"]
+  expect tab.count(offer(10)) == 0 and tab.count(css(".load button")) == 7
+}
+
+test "Undo puts a bunch back on its bicycle, and gives the money back" {
+  tab = open_tab("/")
+  buy(tab, 4, 0)
+  tab.click("Undo")
+  expect cash(tab) == "25,000 RWF" and tab.count(offer(4)) == 1 and tab.count(css("#spot-0 b")) == 0
+}
+
+test "a new bunch needs an empty spot, and stays in hand until it has one" {
+  tab = open_tab("/")
+  buy(tab, 4, 7)
+  expect was_told(tab, "That spot is taken.") and cash(tab) == "25,000 RWF"
+  tab.click(spot(0))
+  expect cash(tab) == "20,800 RWF"
+}
+
+test "a double click on a spot buys one bunch" {
+  tab = open_tab("/")
+  tab.click(offer(4))
+  tab.double_click(spot(0))
+  expect cash(tab) == "20,800 RWF" and tab.count(css(".shelved")) == 5
+}
+
+test "there's no buying on credit" {
+  tab = open_tab("/")
+  for index, id in [4, 5, 6, 7, 8, 9] { buy(tab, id, 9 + index) }
+  buy(tab, 10, 0)
+  expect was_told(tab, "That bunch costs 3,200 RWF, and you don't have enough.")
+  expect cash(tab) == "1,100 RWF" and tab.count(css(".dear")) == 3
+}
