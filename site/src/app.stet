@@ -1,5 +1,6 @@
 import widgets/toasts
 import ./views/masthead { Masthead }
+import ./views/order_book { OrderBook }
 import ./views/road { Road }
 import ./views/shelves { Shelves }
 import ./views/toolbar { Toolbar }
@@ -13,6 +14,7 @@ view Page() {
         <Road/>
         <Toolbar/>
       </div>
+      <OrderBook/>
     </main>
     <toasts.ToastList/>
   </div>

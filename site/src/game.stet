@@ -60,3 +60,9 @@ pub fn undo() {
   let_go()
   @saved.change(it => it.undo())
 }
+
+// Sells the bunch that's in hand, or else the ripest that the shop would take.
+pub fn sell_to(order: Int) {
+  id = @held else (outlook.fitting(@depot, @depot.orders[order].shop).first() else return)
+  if play(:sell(id, order)) { let_go() }
+}

@@ -1,0 +1,56 @@
+import test_tabs { css, open_tab }
+import ../steps { buy, cash, offer, spot, toggle_covers, was_told }
+
+with test_tabs
+
+const sell = "Sell to Mama Keza's Kitchen"
+
+test "the book lists the orders that have come in, by their day" {
+  tab = open_tab("/")
+  expect tab.texts(css("aside h2")) == ["Today Monday", "Tomorrow Tuesday", "Wednesday", "Thursday"]
+  expect tab.texts(css(".wish")) == [
+    "1 green at 5,500 RWF",
+    "3 turning or yellow at 6,000 RWF",
+    "3 yellow at 8,500 RWF",
+    "1 yellow or spotted at 6,000 RWF",
+  ]
+  expect tab.count(css(".sell")) == 1
+}
+
+test "with nothing in hand, Sell takes the ripest bunch that fits" {
+  tab = open_tab("/")
+  expect tab.texts(css("#order-0 .progress")) == ["0 sold, 2 ready on the shelves"]
+  tab.click(sell)
+  expect cash(tab) == "30,500 RWF" and tab.count(css("#spot-8 b")) == 0
+  expect tab.is_visible("Filled") and tab.count(css(".sell")) == 0
+}
+
+test "a bunch in hand is the one that's sold" {
+  tab = open_tab("/")
+  tab.click(spot(17))
+  expect tab.count(css(".keen")) == 1
+  tab.click(sell)
+  expect tab.count(css("#spot-17 b")) == 0 and tab.count(css("#spot-8 b")) == 1
+}
+
+test "a buyer turns down the wrong stage, and a bunch that's still on its bicycle" {
+  tab = open_tab("/")
+  tab.click(spot(7))
+  expect tab.count(css(".keen")) == 0
+  tab.click(sell)
+  expect was_told(tab, "Mama Keza's Kitchen takes only green fruit, and that bunch is yellow.")
+  tab.click(offer(4))
+  tab.click(sell)
+  expect was_told(tab, "Put the bunch on a shelf first.") and cash(tab) == "25,000 RWF"
+}
+
+test "an order counts the bunches that will be at its stage on its day" {
+  tab = open_tab("/")
+
+  // Tomorrow, the turning bunch will be yellow, and the yellow one's neighbor will be turning.
+  expect tab.texts(css("#order-1 .progress")) == ["2 on course to be ready"]
+  buy(tab, 9, 6)
+  expect tab.texts(css("#order-1 .progress.enough")) == ["3 on course to be ready"]
+  toggle_covers(tab, [7])
+  expect tab.texts(css("#order-1 .progress")) == ["1 on course to be ready"]
+}
