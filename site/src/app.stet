@@ -1,3 +1,4 @@
+import widgets/dialog
 import widgets/toasts
 import ./views/masthead { Masthead }
 import ./views/order_book { OrderBook }
@@ -16,6 +17,7 @@ view Page() {
       </div>
       <OrderBook/>
     </main>
+    <dialog.ConfirmDialog/>
     <toasts.ToastList/>
   </div>
 }

@@ -1,6 +1,8 @@
 // The game in progress, which is saved in the browser after every move.
 import storage
+import widgets/dialog
 import widgets/toasts
+import ./rules/depot { Depot }
 import ./rules/diary { Diary, Move }
 import ./rules/outlook
 import ./rules/room { Shutter, Spot }
@@ -11,12 +13,22 @@ pub type Hand = empty | bunch(id: Int) | covers
 
 pub var hand = Hand.empty
 
+// A night is saved at once, and then shown hour by hour. Until it's over, the rest of the page
+// stays as it was in the evening.
+data Night { evening: Depot, now: Depot }
+
+var night: Night? = none
+
+const time_for_an_hour = 110ms
+
 // Another tab may have sold the bunch that this one holds.
 live saved = storage.slot("diary", Diary {}, on.outside_change: let_go())
 
 pub live week_number = @saved.value.number
 pub live week = @saved.value.replay()
-pub live depot = @week.depot
+pub live depot = @night?.evening else @week.depot
+pub live night_scene = @night?.now
+pub live is_night = @night is not none
 pub live mornings = outlook.mornings(@depot)
 pub live tonight = outlook.tonight(@depot)
 pub live can_undo = @saved.value.can_undo()
@@ -24,6 +36,7 @@ pub live held: Int? = if @hand is :bunch(id) { id } else { none }
 
 // Returns false if the depot refuses the move, and tells the player why.
 fn play(move: Move) -> ignorable Bool {
+  if @is_night { return false }
   @saved.change(it => it.record(move)) catch refusal {
     toasts.show(words.refusal(refusal), kind: :warning)
     return false
@@ -36,12 +49,12 @@ pub fn let_go() { @hand = :empty }
 
 // Picks a thing up, or puts it back if it's already in hand.
 pub fn toggle_hand(hand: Hand) {
-  @hand = if @hand == hand { :empty } else { hand }
+  @hand = if @hand == hand or @is_night { :empty } else { hand }
 }
 
 pub fn choose_spot(spot: Spot) {
   match @hand {
-    :empty => if @depot.id_at(spot) is some(id) { @hand = :bunch(id) }
+    :empty => if @depot.id_at(spot) is some(id) { toggle_hand(:bunch(id)) }
     :bunch(id) => put_down(id, spot)
     :covers => play(:toggle_cover(spot))
   }
@@ -65,4 +78,34 @@ pub fn undo() {
 pub fn sell_to(order: Int) {
   id = @held else (outlook.fitting(@depot, @depot.orders[order].shop).first() else return)
   if play(:sell(id, order)) { let_go() }
+}
+
+pub action close_up() {
+  skip if running
+
+  let_go()
+  hour = @depot.hour
+  if not await is_sure_to_close() { return }
+
+  // Another tab may have closed up while the question was open.
+  if @depot.hour != hour { return }
+  hours = diary.night_of(@depot)
+  if not play(:close_up) or @week.is_over { return }
+  for now in hours {
+    @night = Night { evening: hours[0], now }
+    await sleep(time_for_an_hour)
+  }
+
+  @night = none
+}
+
+// A buyer never comes back, so this asks before one is sent away while there's fruit for them.
+fn is_sure_to_close() -> Bool {
+  shop = outlook.shop_to_serve(@depot) else return true
+  await dialog.confirm(
+    "{shop.label} is still waiting",
+    detail: "You have fruit that they'd take, and they won't be back for this order.",
+    accept: "Close anyway",
+    decline: "Go back",
+  )
 }

@@ -1,5 +1,5 @@
 // What the page tests do and read most often.
-import test_tabs { BrowserTab, css, role }
+import test_tabs { BrowserTab, css, wait }
 
 pub fn spot(number: Int) -> Text { css("#spot-{number}") }
 
@@ -30,3 +30,14 @@ pub fn buy(tab: BrowserTab, id: Int, to: Int) {
 }
 
 pub fn cash(tab: BrowserTab) -> Text { tab.texts(css("#cash")).join("") }
+
+pub fn advice(tab: BrowserTab) -> Text { tab.texts(css("#advice")).join("") }
+
+pub fn today(tab: BrowserTab) -> Text { tab.texts(css(".days [aria-current]")).join("") }
+
+// Closes up, whoever is waiting, and waits for the morning.
+pub fn pass_night(tab: BrowserTab) {
+  tab.click(css(".toolbar .primary"))
+  if tab.count(css("dialog")) > 0 { tab.click("Close anyway") }
+  wait(3s)
+}

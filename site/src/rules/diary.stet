@@ -3,6 +3,7 @@
 import json { Json }
 import ./depot { Depot, Refusal, hours_a_day, last_hour }
 import ./planner
+import ./ripening { Stage }
 import ./room { Shutter, Spot }
 
 pub type Move =
@@ -19,8 +20,13 @@ pub type WeekNumber = Int where 1 <= it
 
 pub data Diary is Json { number: WeekNumber = 1, moves: List<Move> = [] }
 
-// It's over once the depot has closed on Sunday.
-pub data Week { depot: Depot, is_over: Bool = false }
+pub data Week {
+  depot: Depot,
+  // It's over once the depot has closed on Sunday.
+  is_over: Bool = false,
+  // The new stage of each bunch that reached one last night.
+  overnight: List<Stage> = [],
+}
 
 pub fn Week.play(edit self, move: Move) {
   if @is_over { fail Refusal.week_over }
@@ -30,7 +36,16 @@ pub fn Week.play(edit self, move: Move) {
     :sell(bunch, order) => @depot.sell(bunch, order)
     :toggle_cover(spot) => @depot.toggle_cover(spot)
     :toggle_shutter(shutter) => @depot.toggle_shutter(shutter)
-    :close_up => if @depot.hour == last_hour { @is_over = true } else { @depot.pass_day() }
+    :close_up => if @depot.hour == last_hour { @is_over = true } else { @pass_night() }
+  }
+}
+
+fn Week.pass_night(edit self) {
+  before = @depot.bunches.map(bunch => bunch.stage())
+  @depot.pass_day()
+  @overnight.clear()
+  for id, bunch in @depot.bunches {
+    if bunch.stage() != before[id] { @overnight.push(bunch.stage()) }
   }
 }
 

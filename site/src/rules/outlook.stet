@@ -42,3 +42,9 @@ pub fn waiting_orders(depot: Depot) -> List<Int> {
 
   waiting
 }
+
+// A shop that's waiting today, and would take something that's on the shelves.
+pub fn shop_to_serve(depot: Depot) -> Shop? {
+  shops = waiting_orders(depot).map(order => depot.orders[order].shop)
+  shops.first_where(shop => not fitting(depot, shop).is_empty())
+}

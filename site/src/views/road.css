@@ -8,7 +8,11 @@
   overflow: clip;
   background: linear-gradient(#b8683f 0 4%, #dd9f6c 4% 81%, #c98551 81%);
   color: #2a160b;
+  transition: filter 0.9s;
 }
+
+.night { filter: brightness(0.55); }
+.night .bicycle { translate: 340% 0; pointer-events: none; }
 
 .bicycle { position: relative; --arrival: 1.8s; }
 .bicycle:nth-child(2) { --arrival: 1.4s; }
@@ -41,6 +45,7 @@
 
 @media (prefers-reduced-motion: no-preference) {
   .bicycle { animation: roll-in var(--arrival) ease-out; }
+  .night .bicycle { transition: translate var(--arrival) ease-in; }
 }
 
 @keyframes roll-in { from { translate: -330% 0; } }

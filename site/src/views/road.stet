@@ -23,7 +23,7 @@ fn loads_at(depot: Depot) -> List<Load> {
 pub view Road() {
   live loads = loads_at(game.depot)
 
-  <section class="road" aria-label="Cyclists">
+  <section class="road" class.night={game.is_night} aria-label="Cyclists">
     for load in @loads key (game.depot.day(), load.rider) { <Bicycle load={load}/> }
     if @loads.is_empty() {
       <p class="quiet">

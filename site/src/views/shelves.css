@@ -11,6 +11,7 @@
   outline-offset: -3px;
 }
 
+.night .overlay { visibility: hidden; }
 .overlay:focus-visible { outline: 3px solid #fff; }
 .spot { cursor: default; }
 .spot.filled { cursor: grab; }

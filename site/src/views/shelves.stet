@@ -9,8 +9,18 @@ import ../words
 const mornings_on_a_tag = 3
 
 pub view Shelves() {
-  <section class="shelves" class.placing={game.hand != :empty} aria-label="Shelves">
-    <Scene depot={game.depot} air={game.tonight.air} lifted={game.held}/>
+  <section
+    class="shelves"
+    class.placing={game.hand != :empty}
+    class.night={game.is_night}
+    aria-label="Shelves"
+  >
+    // By day, the haze shows where the gas is going to gather, so that it answers each move.
+    <Scene
+      depot={game.night_scene else game.depot}
+      air={game.night_scene?.air else game.tonight.air}
+      lifted={game.held}
+    />
     for spot in 0..spot_count { <SpotButton spot={spot}/> }
     for shutter in layout.shutters key (shutter.shelf, shutter.side) {
       <ShutterButton shutter={shutter}/>

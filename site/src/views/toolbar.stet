@@ -1,15 +1,28 @@
-// The player's tools.
+// The player's tools, beside a line of advice.
 import icons { Icon }
+import ../advice
 import ../game
+import ../rules/market { last_day }
 
 pub view Toolbar() {
   <div class="toolbar">
-    <button class="covers" aria-pressed={game.hand == :covers} on.click={game.toggle_hand(:covers)}>
+    <p id="advice" role="status">{advice.line}</p>
+    <button
+      class="covers"
+      aria-pressed={game.hand == :covers}
+      disabled={game.is_night}
+      on.click={game.toggle_hand(:covers)}
+    >
       <Icon name={icons.tent}/>
       "Covers ({game.depot.room.spare_covers()})"
     </button>
     <button disabled={not game.can_undo} on.click={game.undo()}>
-      <Icon name={icons.undo_2}/>"Undo"
+      <Icon name={icons.undo_2}/>
+      "Undo"
+    </button>
+    <button class="primary" on.click={game.close_up()}>
+      <Icon name={icons.moon}/>
+      if game.depot.day() == last_day { "End the week" } else { "Close up" }
     </button>
   </div>
 }

@@ -1,0 +1,53 @@
+// The line under the picture, which says what has happened or what can be done next.
+import ./game
+import ./rules/depot { Bunch }
+import ./rules/outlook
+import ./rules/ripening { Stage }
+import ./words
+
+pub live line: Text = match game.hand {
+  :covers => "Choose spots to cover or uncover. Covers side by side make one airtight tent."
+  :bunch(id) => about(game.depot.bunches[id])
+  :empty => if game.is_night { "The depot is closed, and the fruit ripens…" } else { next_step() }
+}
+
+fn about(bunch: Bunch) -> Text {
+  spot = bunch.spot()
+    else return "Choose an empty spot to buy this bunch for {words.francs(bunch.offer.cost)}."
+  "This bunch is at {game.depot.warmth_at(spot)}°, with {words.gas(game.tonight.air[spot])} tonight."
+    + " Choose a spot to move it, or an order to sell it."
+}
+
+fn next_step() -> Text {
+  if not game.can_undo {
+    return if game.depot.day() == 0 { welcome } else { news(game.week.overnight) }
+  }
+
+  if outlook.shop_to_serve(game.depot) is some(shop) {
+    return "{shop.label} is waiting, and you have fruit that they'd take."
+  }
+
+  "Each tag shows a bunch now, then on the next three mornings. Close up when you like what you see."
+}
+
+const welcome = "Ripe bananas give off a gas that ripens their neighbors."
+  + " Take a bunch off a bicycle, and shelve it beside the yellow one."
+
+fn news(changes: [Stage]) -> Text {
+  var parts = List<Text>()
+  for stage in Stage.all {
+    count = changes.count(change => change == stage)
+    if count > 0 {
+      parts.push("{count.with_noun("bunch", "bunches")} {reached(stage)}")
+    }
+  }
+
+  "Mwaramutse! Overnight, {if parts.is_empty() { "no bunch changed its stage" } else { parts.join(", ") }}."
+}
+
+table reached(stage: Stage) -> Str {
+  :green or :turning => "began to turn"
+  :yellow            => "went yellow"
+  :spotted           => "got spots"
+  :spoiled           => "spoiled"
+}

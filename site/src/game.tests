@@ -1,0 +1,86 @@
+import test_tabs { css, open_tab, wait }
+import ./steps { advice, buy, cash, move, offer, pass_night, spot, tag, today, toggle_covers }
+
+with test_tabs
+
+const kitchen = "Sell to Mama Keza's Kitchen"
+
+test "the mornings bring what the tags forecast" {
+  tab = open_tab("/")
+  expect tag(tab, 8) == "Green T T Y" and tag(tab, 7) == "Yellow S S ×"
+  for _ in 0..2 {
+    pass_night(tab)
+    expect tab.texts(css("#spot-7 b, #spot-8 b")) == ["Spotted", "Turning"]
+  }
+
+  pass_night(tab)
+  expect tab.texts(css("#spot-7 b, #spot-8 b")) == ["Yellow"] and today(tab) == "Thu"
+  expect advice(tab).contains("2 bunches spoiled")
+}
+
+test "a tent of bunches from Monday fills Tuesday's order" {
+  tab = open_tab("/")
+  tab.click(offer(9))
+  expect advice(tab) == "Choose an empty spot to buy this bunch for 3,200 RWF."
+  tab.click(spot(6))
+  buy(tab, 10, 9)
+  toggle_covers(tab, [6, 7, 8, 9])
+  pass_night(tab)
+  expect advice(tab)
+    == "Mwaramutse! Overnight, 3 bunches began to turn, 1 bunch went yellow, 1 bunch got spots."
+  for _ in 0..3 { tab.click("Sell to Kimironko Market") }
+  expect cash(tab) == "36,600 RWF" and tab.texts(css("#order-1 .progress")) == ["3 sold"]
+}
+
+test "closing up asks first if a buyer could still be served" {
+  tab = open_tab("/")
+  tab.click("Close up")
+  expect tab.is_visible("Mama Keza's Kitchen is still waiting")
+  tab.click("Go back")
+  wait(3s)
+  expect today(tab) == "Mon"
+
+  tab.click(kitchen)
+  tab.click("Close up")
+  wait(3s)
+  expect today(tab) == "Tue" and tab.is_disabled("Undo") and tab.count(offer(4)) == 0
+}
+
+test "nothing can be done in the night, and closing up twice passes one night" {
+  tab = open_tab("/")
+  tab.click("Close up")
+  tab.click("Close anyway")
+  wait(1s)
+  tab.click("Close up")
+  tab.click(kitchen)
+  expect tab.is_disabled(css(".covers")) and tab.is_disabled("Undo")
+  wait(10s)
+  expect today(tab) == "Tue" and cash(tab) == "25,000 RWF" and tab.count(css(".toast")) == 0
+}
+
+test "a reload in the night wakes up in the morning" {
+  tab = open_tab("/")
+  tab.click(kitchen)
+  tab.click("Close up")
+  wait(1s)
+  tab.reload()
+  move(tab, 7, 0)
+  expect today(tab) == "Tue" and tab.texts(css("#spot-0 b")) == ["Spotted"]
+}
+
+test "a question left open in one tab doesn't close the day that another has begun" {
+  (first, second) = (open_tab("/"), open_tab("/"))
+  first.click("Close up")
+  pass_night(second)
+  first.click("Close anyway")
+  wait(3s)
+  expect today(first) == "Tue" and today(second) == "Tue"
+}
+
+test "nobody rides at the weekend" {
+  tab = open_tab("/")
+  for _ in 0..4 { pass_night(tab) }
+  expect tab.count(css(".bicycle")) == 3
+  pass_night(tab)
+  expect tab.count(css(".bicycle")) == 0 and tab.has_text(css(".road"), "umuganda")
+}
