@@ -12,7 +12,7 @@ html, body { background: light-dark(#f7efdc, #1c1915); }
 .page { max-width: 1500px; margin: 0 auto; padding: 0 20px 20px; }
 
 /* The yard is as wide as it can be while all of it stays in the window. */
-.morning {
+.spread {
   display: grid;
   grid-template-columns: minmax(0, max(700px, (100dvh - 160px) * 1.42)) minmax(290px, 380px);
   justify-content: center;
@@ -38,6 +38,6 @@ html, body { background: light-dark(#f7efdc, #1c1915); }
 
 @media (width < 900px) {
   .page { padding: 0 0 20px; }
-  .morning { grid-template-columns: minmax(0, 1fr); }
+  .spread { grid-template-columns: minmax(0, 1fr); }
   .yard { border-radius: 0; }
 }

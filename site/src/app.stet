@@ -1,23 +1,30 @@
+// A game about ripening bananas at a depot outside Kigali.
 import widgets/dialog
 import widgets/toasts
+import ./game
 import ./views/masthead { Masthead }
 import ./views/order_book { OrderBook }
 import ./views/road { Road }
 import ./views/shelves { Shelves }
 import ./views/toolbar { Toolbar }
+import ./views/week_end { WeekEnd }
 
 view Page() {
   <div class="page">
     <Masthead/>
-    <main class="morning">
-      <div class="yard">
-        <Shelves/>
-        <Road/>
-        <Toolbar/>
-      </div>
-      <OrderBook/>
-    </main>
+    if game.week.is_over { <WeekEnd/> } else { <Morning/> }
     <dialog.ConfirmDialog/>
     <toasts.ToastList/>
   </div>
+}
+
+view Morning() {
+  <main class="spread">
+    <div class="yard">
+      <Shelves/>
+      <Road/>
+      <Toolbar/>
+    </div>
+    <OrderBook/>
+  </main>
 }

@@ -2,8 +2,9 @@
 import storage
 import widgets/dialog
 import widgets/toasts
+import ./rules/accounts
 import ./rules/depot { Depot }
-import ./rules/diary { Diary, Move }
+import ./rules/diary { Diary, Move, WeekNumber }
 import ./rules/outlook
 import ./rules/room { Shutter, Spot }
 import ./words
@@ -24,6 +25,9 @@ const time_for_an_hour = 110ms
 // Another tab may have sold the bunch that this one holds.
 live saved = storage.slot("diary", Diary {}, on.outside_change: let_go())
 
+// The best earnings so far, by the week's number.
+live scores = storage.slot("scores", Map<Int, Int>())
+
 pub live week_number = @saved.value.number
 pub live week = @saved.value.replay()
 pub live depot = @night?.evening else @week.depot
@@ -31,6 +35,8 @@ pub live night_scene = @night?.now
 pub live is_night = @night is not none
 pub live mornings = outlook.mornings(@depot)
 pub live tonight = outlook.tonight(@depot)
+pub live film = @saved.value.film()
+pub live best_earnings = @scores.value.get(@week_number)
 pub live can_undo = @saved.value.can_undo()
 pub live held: Int? = if @hand is :bunch(id) { id } else { none }
 
@@ -90,7 +96,8 @@ pub action close_up() {
   // Another tab may have closed up while the question was open.
   if @depot.hour != hour { return }
   hours = diary.night_of(@depot)
-  if not play(:close_up) or @week.is_over { return }
+  if not play(:close_up) { return }
+  if @week.is_over { return keep_score() }
   for now in hours {
     @night = Night { evening: hours[0], now }
     await sleep(time_for_an_hour)
@@ -108,4 +115,14 @@ fn is_sure_to_close() -> Bool {
     accept: "Close anyway",
     decline: "Go back",
   )
+}
+
+fn keep_score() {
+  (number, earnings) = (@week_number, accounts.of(@depot).earnings())
+  @scores.change(it => it[number] = max(earnings, it.get(number) else earnings))
+}
+
+pub fn start_week(number: WeekNumber) {
+  let_go()
+  @saved.set(Diary { number })
 }

@@ -41,3 +41,7 @@ pub fn pass_night(tab: BrowserTab) {
   if tab.count(css("dialog")) > 0 { tab.click("Close anyway") }
   wait(3s)
 }
+
+pub fn end_the_week(tab: BrowserTab) {
+  while tab.count(css("#earnings")) == 0 { pass_night(tab) }
+}

@@ -1,5 +1,5 @@
 // The page's words for the things in the rules.
-import ./rules/depot { Refusal }
+import ./rules/depot { Hour, Refusal, hours_a_day, opening_time }
 import ./rules/market { Day, Shop, asks_for }
 import ./rules/ripening { Gas, Stage }
 import ./rules/room { Shelf, Shutter, Spot, column_of, cover_count, shelf_of }
@@ -11,6 +11,13 @@ const day_names: List<Text> = [
 const shelf_names: List<Text> = ["Top", "Middle", "Bottom"]
 
 pub fn day(day: Day) -> Text { day_names[day] }
+
+pub fn short_day(day: Day) -> Text { day_names[day].first_bytes(3) }
+
+pub fn time(hour: Hour) -> Text {
+  since_midnight = opening_time + hour
+  "{day(since_midnight / hours_a_day)} {(since_midnight % hours_a_day).zero_pad(2)}:00"
+}
 
 pub fn francs(amount: Int) -> Text { "{amount.with_commas().replace("-", "−")} RWF" }
 

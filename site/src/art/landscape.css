@@ -3,7 +3,7 @@
 .rainy .sky { fill: #8fa5b3; }
 .sun { fill: #ffe17a; stroke: #fff6cf88; stroke-width: 12; }
 .rainy .sun { opacity: 0.25; }
-.moon { fill: #fff; }
+.moon { fill: #f4f1dc; r: 12px; }
 .clouds { fill: #fff; opacity: 0.95; transition: opacity 0.6s; }
 .sunny .clouds { opacity: 0; }
 .rainy .clouds { fill: #d3dce2; }

@@ -1,12 +1,7 @@
 // The sky and the hills behind the depot.
-import ../rules/depot { Hour, hours_a_day }
+import ../rules/depot { Hour, hours_a_day, opening_time }
 import ../rules/room { Weather }
 import ./layout
-
-// The game's days begin at this hour by the clock.
-const opening_time = 8
-
-pub fn clock_at(hour: Hour) -> Int { (opening_time + hour) % hours_a_day }
 
 // So near the equator, the sun keeps the same hours all year.
 table darkness_at(clock: Int) -> F64 {
@@ -18,11 +13,12 @@ table darkness_at(clock: Int) -> F64 {
 }
 
 pub view Landscape(weather: Weather, hour: Hour) {
-  live clock = clock_at(hour)
+  live clock = (opening_time + hour) % hours_a_day
+  live is_day = 6 <= @clock < 18
 
   <g class="landscape {weather.name}">
     <rect class="sky" width={layout.width} height={layout.height}/>
-    <SunOrMoon clock={@clock}/>
+    if @is_day { <Orb class="sun" clock={@clock}/> }
     <g class="clouds">
       <path transform="translate(250 40)" d={cloud}/>
       <path transform="translate(610 30) scale(0.8)" d={cloud}/>
@@ -47,22 +43,18 @@ pub view Landscape(weather: Weather, hour: Hour) {
       height={layout.height}
       opacity={0.72 * darkness_at(@clock)}
     />
+    if not @is_day { <Orb class="moon" clock={@clock}/> }
   </g>
 }
 
 const cloud =
   "M -50 10 a 13 13 0 0 1 8 -23 a 21 21 0 0 1 38 -8 a 16 16 0 0 1 28 7 a 12 12 0 0 1 10 24 Z"
 
-view SunOrMoon(clock: Int) {
-  live is_day = 6 <= clock < 18
+// The sun and the moon each take twelve hours to cross the sky.
+view Orb(clock: Int, ...circle) {
   live hours_up = (clock + 6) % 12
 
-  <circle
-    class={if @is_day { "sun" } else { "moon" }}
-    cx={20 + 80 * @hours_up}
-    cy={20 + (@hours_up - 6) * (@hours_up - 6) * 3 / 4}
-    r="18"
-  />
+  <circle cx={20 + 80 * @hours_up} cy={20 + (@hours_up - 6) * (@hours_up - 6) * 3 / 4} r="18" .../>
 }
 
 view BananaPlant() {

@@ -7,7 +7,8 @@ import ./room { Room, Shutter, Spot, Weather, spot_count }
 pub const opening_cash = 25_000
 pub const hours_a_day = 24
 
-// Hours are counted from Monday morning to Sunday morning.
+// Hours are counted from opening time on Monday to opening time on Sunday.
+pub const opening_time = 8
 pub const last_hour = last_day * hours_a_day
 pub type Hour = Int where 0 <= it <= last_hour
 

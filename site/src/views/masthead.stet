@@ -16,7 +16,7 @@ pub view Masthead() {
           class.past={day < game.depot.day()}
           aria-current={if day == game.depot.day() { "date" } else { none }}
         >
-          {words.day(day).first_bytes(3)}
+          {words.short_day(day)}
           <WeatherIcon weather={weather}/>
         </li>
       }

@@ -27,8 +27,8 @@
 
 .warmth {
   position: absolute;
-  top: 10%;
-  left: 12%;
+  top: 9%;
+  left: 8%;
   font-size: max(8px, 1.35cqw);
   line-height: 1;
   color: #ffe9d2c0;

@@ -1,0 +1,97 @@
+// The end of a week: its earnings, its time-lapse, and how each order went.
+import fields
+import icons { Icon }
+import extra/data_table
+import ../game
+import ../rules/accounts
+import ../rules/depot { Depot }
+import ../rules/market { Day }
+import ../words
+import ./time_lapse { TimeLapse }
+
+table verdict(stars: Size) -> Str {
+  0    => "A hard week on the hill"
+  1    => "The depot pays its way"
+  2    => "The shops are asking for you"
+  else => "The best bananas in Kigali"
+}
+
+pub view WeekEnd() {
+  <main class="spread week-end">
+    <Earnings/>
+    <TimeLapse film={game.film}/>
+    <OrderTable/>
+  </main>
+}
+
+view Earnings() {
+  live figures = accounts.of(game.depot)
+  live stars = accounts.stars(game.depot)
+
+  <section class="earnings">
+    <h2 tabindex="-1" autofocus>{verdict(@stars)}</h2>
+    <p id="earnings"><b>{words.francs(@figures.earnings())}</b>" earned"</p>
+    <ul class="stars" aria-label="{@stars} of 3 stars">
+      for index, target in accounts.star_targets(game.depot.orders) key index {
+        <li class.won={index < @stars}><Icon name={icons.star}/>{target.with_commas()}</li>
+      }
+    </ul>
+    <p id="money">
+      "{words.francs(@figures.sales)} from shops, {words.francs(@figures.purchases)} to cyclists."
+    </p>
+    <p id="fates">
+      "Of {@figures.bought} bunches: {@figures.sold} sold, {@figures.spoiled} spoiled, {@figures.shelved} still shelved."
+    </p>
+    if game.best_earnings is some(best) and best > @figures.earnings() {
+      <p id="best">"Your best at this week is {words.francs(best)}."</p>
+    }
+    <div class="row">
+      <button class="primary" on.click={game.start_week(game.week_number + 1)}>
+        "Start week {game.week_number + 1}"
+      </button>
+      <button on.click={game.start_week(game.week_number)}>"Try this week again"</button>
+    </div>
+  </section>
+}
+
+pub data Outcome { shop: Text, day: Day, sold: Int, ordered: Int, paid: Int }
+pub Outcome is fields.Fields
+
+fn outcomes(depot: Depot) -> List<Outcome> {
+  List.filled_by(depot.orders.size, index => {
+    (order, sold) = (depot.orders[index], depot.sold_to(index))
+    Outcome {
+      shop: order.shop.label,
+      day: order.due,
+      sold,
+      ordered: order.quantity,
+      paid: sold * order.price,
+    }
+  })
+}
+
+view OrderTable() {
+  live columns = [
+    data_table.column("day", "Day"),
+    data_table.column("shop", "Shop"),
+    data_table.column("sold", "Sold"),
+    data_table.column("paid", "RWF"),
+  ]
+  live table = data_table.table(
+    outcomes(game.depot),
+    row => "{row.day} {row.shop}",
+    @columns,
+    default_sort: "day",
+  )
+
+  <data_table.Table table={@table} label="The week's orders" cards={false} class="outcomes">
+    view cell(row, field) {
+      match field {
+        "day" => "{words.short_day(row.day)}"
+        "shop" => "{row.shop}"
+        "sold" => <span class.short={row.sold < row.ordered}>"{row.sold} of {row.ordered}"</span>
+        else => "{row.paid.with_commas()}"
+      }
+    }
+  </data_table.Table>
+}
