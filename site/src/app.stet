@@ -1,6 +1,7 @@
 // A game about ripening bananas at a depot outside Kigali.
 import widgets/dialog
 import widgets/toasts
+import ./carrying { CarriedBunch }
 import ./game
 import ./views/masthead { Masthead }
 import ./views/order_book { OrderBook }
@@ -10,7 +11,7 @@ import ./views/toolbar { Toolbar }
 import ./views/week_end { WeekEnd }
 
 view Page() {
-  <div class="page">
+  <div class="page" on.keydown.escape={game.let_go()}>
     <Masthead/>
     if game.week.is_over { <WeekEnd/> } else { <Morning/> }
     <dialog.ConfirmDialog/>
@@ -26,5 +27,6 @@ view Morning() {
       <Toolbar/>
     </div>
     <OrderBook/>
+    <CarriedBunch/>
   </main>
 }

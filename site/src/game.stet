@@ -1,4 +1,5 @@
 // The game in progress, which is saved in the browser after every move.
+import json { Json }
 import storage
 import widgets/dialog
 import widgets/toasts
@@ -26,7 +27,9 @@ const time_for_an_hour = 110ms
 live saved = storage.slot("diary", Diary {}, on.outside_change: let_go())
 
 // The best earnings so far, by the week's number.
-live scores = storage.slot("scores", Map<Int, Int>())
+data Scores is Json { best: Map<Int, Int> = Map() }
+
+live scores = storage.slot("scores", Scores {})
 
 pub live week_number = @saved.value.number
 pub live week = @saved.value.replay()
@@ -36,7 +39,7 @@ pub live is_night = @night is not none
 pub live mornings = outlook.mornings(@depot)
 pub live tonight = outlook.tonight(@depot)
 pub live film = @saved.value.film()
-pub live best_earnings = @scores.value.get(@week_number)
+pub live best_earnings = @scores.value.best.get(@week_number)
 pub live can_undo = @saved.value.can_undo()
 pub live held: Int? = if @hand is :bunch(id) { id } else { none }
 
@@ -53,6 +56,10 @@ fn play(move: Move) -> ignorable Bool {
 
 pub fn let_go() { @hand = :empty }
 
+pub fn pick_up(id: Int) {
+  if not @is_night { @hand = :bunch(id) }
+}
+
 // Picks a thing up, or puts it back if it's already in hand.
 pub fn toggle_hand(hand: Hand) {
   @hand = if @hand == hand or @is_night { :empty } else { hand }
@@ -60,7 +67,7 @@ pub fn toggle_hand(hand: Hand) {
 
 pub fn choose_spot(spot: Spot) {
   match @hand {
-    :empty => if @depot.id_at(spot) is some(id) { toggle_hand(:bunch(id)) }
+    :empty => if @depot.id_at(spot) is some(id) { pick_up(id) }
     :bunch(id) => put_down(id, spot)
     :covers => play(:toggle_cover(spot))
   }
@@ -119,7 +126,7 @@ fn is_sure_to_close() -> Bool {
 
 fn keep_score() {
   (number, earnings) = (@week_number, accounts.of(@depot).earnings())
-  @scores.change(it => it[number] = max(earnings, it.get(number) else earnings))
+  @scores.change(it => it.best[number] = max(earnings, it.best.get(number) else earnings))
 }
 
 pub fn start_week(number: WeekNumber) {

@@ -1,5 +1,5 @@
 import test_tabs { css, open_tab, wait }
-import ./steps { advice, buy, cash, move, offer, pass_night, spot, tag, today, toggle_covers }
+import ./steps { advice, buy, cash, move, offer, pass_night, lift, spot, tag, today, toggle_covers }
 
 with test_tabs
 
@@ -20,7 +20,7 @@ test "the mornings bring what the tags forecast" {
 
 test "a tent of bunches from Monday fills Tuesday's order" {
   tab = open_tab("/")
-  tab.click(offer(9))
+  lift(tab, offer(9))
   expect advice(tab) == "Choose an empty spot to buy this bunch for 3,200 RWF."
   tab.click(spot(6))
   buy(tab, 10, 9)

@@ -8,9 +8,12 @@ pub fn tag(tab: BrowserTab, number: Int) -> Text {
   tab.texts(css("#spot-{number} .tag > *")).join(" ")
 }
 
+// A pointer on a bunch may begin a drag, which needs Chromium. The keys keep a long test quick.
+pub fn lift(tab: BrowserTab, target: Str) { tab.press_in(target, "enter") }
+
 pub fn move(tab: BrowserTab, from: Int, to: Int) {
-  tab.click(spot(from))
-  tab.click(spot(to))
+  lift(tab, spot(from))
+  tab.press_in(spot(to), "enter")
 }
 
 pub fn toggle_covers(tab: BrowserTab, spots: [Int]) {
@@ -25,8 +28,8 @@ pub fn was_told(tab: BrowserTab, sentence: Str) -> Bool { tab.has_text(css(".toa
 pub fn offer(id: Int) -> Text { css("#offer-{id}") }
 
 pub fn buy(tab: BrowserTab, id: Int, to: Int) {
-  tab.click(offer(id))
-  tab.click(spot(to))
+  lift(tab, offer(id))
+  tab.press_in(spot(to), "enter")
 }
 
 pub fn cash(tab: BrowserTab) -> Text { tab.texts(css("#cash")).join("") }

@@ -36,6 +36,7 @@
   padding: 0;
   background: none;
   cursor: grab;
+  touch-action: none;
   transition: scale 0.15s;
 }
 

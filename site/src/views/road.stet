@@ -1,6 +1,7 @@
 // The road in front of the depot, where the morning's cyclists wait with their bunches.
 import ../art/cyclist { Cyclist }
 import ../art/fruit { BunchIcon }
+import ../carrying
 import ../game
 import ../rules/depot { Depot }
 import ../rules/market { Francs, Rider, last_day }
@@ -50,6 +51,7 @@ view Bicycle(load: Load) {
           style.grid-column="{3 - hook}"
           aria-label="{load.rider.label}'s green bunch {hook + 1}, {words.francs(load.cost)}"
           aria-pressed={game.held == id}
+          on.pointerdown={carrying.press(id, event)}
           on.click={game.toggle_hand(:bunch(id))}
         >
           <BunchIcon ripeness={bunch.ripeness}/>

@@ -14,7 +14,7 @@
 .night .overlay { visibility: hidden; }
 .overlay:focus-visible { outline: 3px solid #fff; }
 .spot { cursor: default; }
-.spot.filled { cursor: grab; }
+.spot.filled { cursor: grab; touch-action: none; }
 .placing .spot { cursor: pointer; }
 
 .placing .spot::before {

@@ -1,6 +1,7 @@
 // The picture of the depot, with a button laid over each spot and each shutter.
 import ../art/layout { Area }
 import ../art/scene { Scene }
+import ../carrying
 import ../game
 import ../rules/ripening { Stage }
 import ../rules/room { Shutter, Spot, spot_count }
@@ -65,6 +66,7 @@ view SpotButton(spot: Spot) {
     class.filled={@id is not none}
     aria-label={describe(spot)}
     aria-pressed={@id is not none and @id == game.held}
+    on.pointerdown={if @id is some(id) { carrying.press(id, event) }}
     on.click={game.choose_spot(spot)}
   >
     <span class="warmth">"{game.depot.warmth_at(spot)}°"</span>

@@ -1,5 +1,5 @@
 import test_tabs { BrowserTab, css, open_tab }
-import ../steps { buy, cash, end_the_week, pass_night, today }
+import ../steps { buy, cash, end_the_week, pass_night, lift, spot, today }
 
 with test_tabs
 
@@ -7,7 +7,7 @@ with test_tabs
 fn trade_a_little(tab: BrowserTab) {
   buy(tab, 9, 6)
   buy(tab, 10, 16)
-  tab.click(css("#spot-17"))
+  lift(tab, spot(17))
   tab.click("Sell to Mama Keza's Kitchen")
   pass_night(tab)
   for _ in 0..3 { tab.click("Sell to Kimironko Market") }

@@ -1,0 +1,40 @@
+// Dragging a bunch. A drag does just what picking the bunch up and choosing its target would.
+import page
+import extra/sortable/dragging
+import ./art/fruit { BunchIcon }
+import ./game
+import ./rules/room { spot_count }
+
+live drag =
+  dragging.drag<Int>(on.lift: game.pick_up(value), on.drop: drop(), on.cancel: game.let_go())
+
+// Call this when the pointer goes down on a bunch.
+pub fn press(id: Int, event: PointerEvent) {
+  if game.hand != :covers { @drag.begin(id, event.handle, on_handle: true) }
+}
+
+fn drop() {
+  if game.held is none { return }
+  for spot in 0..spot_count {
+    if is_under_pointer("#spot-{spot}") { game.choose_spot(spot) }
+  }
+
+  for order in 0..game.depot.orders.size {
+    if is_under_pointer("#order-{order}") { game.sell_to(order) }
+  }
+
+  game.let_go()
+}
+
+fn is_under_pointer(selector: Str) -> Bool {
+  box = page.rect(selector) else return false
+  box.x <= @drag.pointer.x < box.x + box.width and box.y <= @drag.pointer.y < box.y + box.height
+}
+
+pub view CarriedBunch() {
+  if @drag.is_lifted and game.held is some(id) {
+    <div class="carried" style.translate="{@drag.pointer.x}px {@drag.pointer.y}px">
+      <BunchIcon ripeness={game.depot.bunches[id].ripeness}/>
+    </div>
+  }
+}

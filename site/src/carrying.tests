@@ -1,0 +1,65 @@
+import test_tabs { BrowserTab, css, open_tab, wait }
+import ./steps { cash, offer, spot, was_told }
+
+with test_tabs
+
+// The cyclists have to pull up before a pointer can find their bunches.
+fn open_and_wait() -> BrowserTab {
+  tab = open_tab("/")
+  wait(2s)
+  tab
+}
+
+fn is_hand_empty(tab: BrowserTab) -> Bool {
+  tab.count(css(".carried, .lifted, .load [aria-pressed=true]")) == 0
+}
+
+test "a bunch is dragged from its bicycle to a shelf, along the shelves, and to a buyer" {
+  set_time_limit(2m)
+  tab = open_and_wait()
+  tab.drag(offer(9), spot(12))
+  expect cash(tab) == "21,800 RWF" and is_hand_empty(tab)
+  tab.drag(spot(12), spot(0))
+  expect tab.texts(css("#spot-0 b")) == ["Green"] and is_hand_empty(tab)
+  tab.drag(spot(0), css("#order-0"))
+  expect cash(tab) == "27,300 RWF" and tab.count(css("#spot-0 b")) == 0
+}
+
+test "a drag that's refused, or that ends nowhere, changes nothing" {
+  set_time_limit(2m)
+  tab = open_and_wait()
+  tab.drag(spot(7), css("h1"))
+  expect is_hand_empty(tab)
+  tab.drag(spot(7), css("#order-2"))
+  expect was_told(tab, "That order is collected on Wednesday.") and is_hand_empty(tab)
+  expect tab.is_disabled("Undo")
+}
+
+test "a drag is dropped by Escape, or by an interrupted touch" {
+  set_time_limit(2m)
+  tab = open_and_wait()
+  tab.point_at(spot(7), 40.0, 40.0)
+  tab.pointer_down()
+  tab.point_at(spot(0), 40.0, 40.0)
+  expect tab.count(css(".carried")) == 1
+  tab.press("escape")
+  tab.pointer_up()
+  expect is_hand_empty(tab) and tab.is_disabled("Undo")
+
+  tab.finger_down(spot(7), 40.0, 40.0)
+  tab.finger_move(spot(0), 40.0, 40.0)
+  expect tab.count(css(".carried")) == 1
+  tab.cancel_touch()
+  expect is_hand_empty(tab) and tab.is_disabled("Undo")
+}
+
+test "a finger can drag a bunch, or tap it and then its new spot" {
+  set_time_limit(2m)
+  tab = open_and_wait()
+  tab.finger_down(spot(7), 40.0, 40.0)
+  tab.finger_move(spot(0), 40.0, 40.0)
+  tab.finger_up()
+  tab.tap(spot(0))
+  tab.tap(spot(8))
+  expect tab.texts(css("#spot-0 b, #spot-8 b")) == ["Green", "Yellow"] and is_hand_empty(tab)
+}
