@@ -3,6 +3,7 @@ import widgets/dialog
 import widgets/toasts
 import ./carrying { CarriedBunch }
 import ./game
+import ./keys
 import ./views/masthead { Masthead }
 import ./views/order_book { OrderBook }
 import ./views/road { Road }
@@ -11,7 +12,7 @@ import ./views/toolbar { Toolbar }
 import ./views/week_end { WeekEnd }
 
 view Page() {
-  <div class="page" on.keydown.escape={game.let_go()}>
+  <div class="page" on.keydown={keys.press(event)}>
     <Masthead/>
     if game.week.is_over { <WeekEnd/> } else { <Morning/> }
     <dialog.ConfirmDialog/>

@@ -13,7 +13,8 @@ hgroup p, dt { margin: 0; font-size: 0.8rem; color: var(--muted-foreground); }
 [aria-current] .weather { color: #ffe17a; }
 
 dl { display: flex; gap: 22px; margin: 0; }
-dd { margin: 0; font-size: 1.1rem; font-weight: 700; font-variant-numeric: tabular-nums; white-space: nowrap; }
+dl > div { display: block; }
+dd { margin: 0; font-size: 1.05rem; font-weight: 700; font-variant-numeric: tabular-nums; white-space: nowrap; }
 
 @media (width < 900px) {
   header { padding: 10px 12px; gap: 6px 12px; }

@@ -1,10 +1,15 @@
 // The top of the page, with the week's weather and the cash in hand.
 import icons { Icon }
 import ../game
+import ../rules/accounts
 import ../rules/room { Weather }
 import ../words
+import ./help { Help }
 
 pub view Masthead() {
+  live earnings = accounts.of(game.depot).earnings()
+  live next_target = accounts.star_targets(game.depot.orders).get(accounts.stars(game.depot))
+
   <header>
     <hgroup>
       <h1>"Bananas by Bicycle"</h1>
@@ -23,7 +28,12 @@ pub view Masthead() {
     </ol>
     <dl>
       <div><dt>"Cash"</dt><dd id="cash">{words.francs(game.depot.cash)}</dd></div>
+      <div><dt>"Earned"</dt><dd id="earned">{words.francs(@earnings)}</dd></div>
+      if @next_target is some(target) {
+        <div><dt>"Next star at"</dt><dd id="next-star">{words.francs(target)}</dd></div>
+      }
     </dl>
+    <Help/>
   </header>
 }
 

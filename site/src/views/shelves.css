@@ -68,8 +68,11 @@
   .placing .spot:hover, .spot.filled:hover { background: #ffffff1c; }
 }
 
-/* On a phone the fruit's color gives its stage, which leaves the tag free for the days ahead. */
+/* On a phone, a tag has room for only the first letter of today's stage. */
 @media (width < 620px) {
-  .tag { inset: auto 0 -2%; height: 13px; font-size: 9px; gap: 1px; }
-  .tag b, .verb { display: none; }
+  .tag { inset: auto 0 -2%; height: 3.1cqw; font-size: 2.2cqw; gap: 0; }
+  .tag b { aspect-ratio: 1; grid-template-rows: 1fr 0; padding: 0; font-size: 0; }
+  .tag b::before { content: attr(data-letter); font-size: 2.2cqw; }
+  .warmth { top: 3%; left: 4%; }
+  .verb { display: none; }
 }

@@ -4,7 +4,7 @@ import ../art/scene { Scene }
 import ../carrying
 import ../game
 import ../rules/ripening { Stage }
-import ../rules/room { Shutter, Spot, spot_count }
+import ../rules/room { Shutter, Spot, column_count, spot_count }
 import ../words
 
 const mornings_on_a_tag = 3
@@ -66,12 +66,26 @@ view SpotButton(spot: Spot) {
     class.filled={@id is not none}
     aria-label={describe(spot)}
     aria-pressed={@id is not none and @id == game.held}
+    on.keydown={step_with_arrows(spot, event)}
     on.pointerdown={if @id is some(id) { carrying.press(id, event) }}
     on.click={game.choose_spot(spot)}
   >
     <span class="warmth">"{game.depot.warmth_at(spot)}°"</span>
     if @id is some(id) { <Tag stages={stages_ahead(id)}/> }
   </Overlay>
+}
+
+fn step_with_arrows(from: Spot, event: KeyEvent) {
+  step = match event.key {
+    "ArrowLeft" => -1
+    "ArrowRight" => 1
+    "ArrowUp" => -column_count
+    "ArrowDown" => column_count
+    else => return
+  }
+
+  event.prevent_default()
+  if Spot.of(from + step) is some(to) { Window.focus("spot-{to}") }
 }
 
 // A bunch's stage now and on the next few mornings, or until it spoils.
@@ -89,7 +103,7 @@ view Tag(stages: [Stage]) {
   <span class="tag">
     for day, stage in stages key day {
       if day == 0 {
-        <b class="stage {stage.name}">{stage.label}</b>
+        <b class="stage {stage.name}" data-letter={stage.letter}>{stage.label}</b>
       } else {
         <i class="stage {stage.name}">{stage.letter}</i>
       }

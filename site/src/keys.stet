@@ -1,0 +1,24 @@
+// The keyboard's shortcuts.
+import widgets/shortcuts { Command }
+import ./game
+
+pub type Shortcut = covers | undo | put_back | close_up
+
+pub const commands: List<Command<Shortcut>> = [
+  Command { id: :covers, label: "Take up the covers, or put them down", keys: "c" },
+  Command { id: :put_back, label: "Put back what's in hand", keys: "escape" },
+  Command { id: :undo, label: "Undo", keys: "mod+z" },
+  Command { id: :close_up, label: "Close up for the night", keys: "n" },
+]
+
+var listener = shortcuts.Listener()
+
+pub fn press(event: KeyEvent) {
+  if game.week.is_over { return }
+  match @listener.press(event, commands) else return {
+    :covers => game.toggle_hand(:covers)
+    :put_back => game.let_go()
+    :undo => game.undo()
+    :close_up => game.close_up()
+  }
+}

@@ -1,0 +1,96 @@
+// The instructions, and a button that opens them.
+import icons { Icon }
+import widgets/dialog
+import widgets/shortcuts
+import ../art/fruit { BunchIcon }
+import ../game
+import ../keys
+import ../rules/ripening { Stage, fully_spoiled, points_per_stage }
+import ../rules/room { cover_count }
+
+pub view Help() {
+  var is_open = false
+
+  action start_over() {
+    skip if running
+
+    @is_open = false
+    is_sure = await dialog.confirm(
+      "Start week {game.week_number} over?",
+      detail: "The same cyclists and orders will come again, from Monday.",
+      accept: "Start over",
+      is_destructive: true,
+    )
+
+    if is_sure { game.start_week(game.week_number) }
+  }
+
+  <button class="opener" on.click={@is_open = true}>
+    <Icon name={icons.book_open}/>"How to play"
+  </button>
+  if @is_open {
+    <dialog.Dialog class="help" aria-label="How to run the depot" on.close={@is_open = false}>
+      <h2 tabindex="-1" autofocus>"How to run the depot"</h2>
+      <p>
+        "Buy green bunches from the cyclists, and have them at the right stage on the day that each "
+        "shop calls. Drag a bunch, or choose it and then where it goes. Time only passes when you close up."
+      </p>
+      <Stages/>
+      <Lessons/>
+      <details>
+        <summary>"Keys"</summary>
+        <p>"The arrows move between spots, and Enter picks up or puts down."</p>
+        <shortcuts.Sheet commands={keys.commands}/>
+      </details>
+      <footer>
+        <button class="ghost" disabled={game.is_night} on.click={start_over()}>
+          "Start this week over"
+        </button>
+        <button class="primary" on.click={@is_open = false}>"Back to the depot"</button>
+      </footer>
+    </dialog.Dialog>
+  }
+}
+
+view Stages() {
+  <ol class="stages" aria-label="The stages, in order">
+    for stage in Stage.all {
+      <li>
+        <BunchIcon ripeness={min(Int(stage) * points_per_stage + 400, fully_spoiled)}/>
+        <span class="stage {stage.name}">{stage.label}</span>
+      </li>
+    }
+  </ol>
+}
+
+view Lessons() {
+  <dl class="lessons">
+    <Lesson title="Gas">
+      "Once a bunch begins to turn, it gives off gas, and yellow ones give the most. The violet haze "
+      "shows where it will gather tonight. In thick gas, fruit ripens four times as fast."
+    </Lesson>
+    <Lesson title="Warmth">
+      "Warm fruit ripens faster. The top shelf bakes under the tin roof, most of all on sunny days."
+    </Lesson>
+    <Lesson title="Covers">
+      "You have {cover_count}. A cover keeps gas in, keeps it out, and adds a little warmth. Side by side "
+      "they make one tent, where a yellow bunch can start a batch without turning the room."
+    </Lesson>
+    <Lesson title="Shutters">
+      "An open shutter cools its shelf, and blows the gas away from it as far as the first cover. "
+      "Open both ends to sweep the gas outdoors."
+    </Lesson>
+    <Lesson title="Tags">
+      "Under each bunch is its stage now, then on the next three mornings if nothing is moved or sold. "
+      "An order's count looks ahead in the same way, so two orders may be counting on one bunch."
+    </Lesson>
+    <Lesson title="Buyers">
+      "A shop calls on one morning, and pays for each bunch that it takes. Nobody buys spoiled fruit, "
+      "and what's left on Sunday earns nothing. No cyclists come at the weekend."
+    </Lesson>
+  </dl>
+}
+
+view Lesson(title: Str, children: view()) {
+  <div><dt>{title}</dt><dd>children()</dd></div>
+}

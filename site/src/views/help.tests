@@ -1,0 +1,28 @@
+import test_tabs { css, open_tab }
+import ../steps { buy, cash, pass_night, today }
+
+with test_tabs
+
+test "the instructions show the stages in order, and keep the shortcuts quiet" {
+  tab = open_tab("/")
+  tab.click("How to play")
+  expect tab.texts(css(".stages li")) == ["Green", "Turning", "Yellow", "Spotted", "Spoiled"]
+  tab.press("n")
+  tab.click("Back to the depot")
+  expect tab.count(css("dialog")) == 0
+}
+
+test "starting a week over asks first" {
+  tab = open_tab("/")
+  buy(tab, 4, 0)
+  pass_night(tab)
+  tab.click("How to play")
+  tab.click("Start this week over")
+  tab.click("Cancel")
+  expect today(tab) == "Tue"
+
+  tab.click("How to play")
+  tab.click("Start this week over")
+  tab.click("Start over")
+  expect today(tab) == "Mon" and cash(tab) == "25,000 RWF"
+}
