@@ -5,20 +5,24 @@
 :root {
   --font-heading: "Iowan Old Style", "Palatino Linotype", Georgia, "Liberation Serif", serif;
   --radius: 10px;
+  --card: light-dark(#fff, #26211c);
 }
 
-html, body { background: light-dark(#f7efdc, #1c1915); }
+html, body { background: light-dark(#f7efdc, #0f0d0b); }
 
 .page { max-width: 1500px; margin: 0 auto; padding: 0 20px 20px; }
 
 /* The yard is as wide as it can be while all of it stays in the window. */
 .spread {
   display: grid;
-  grid-template-columns: minmax(0, max(700px, (100dvh - 160px) * 1.42)) minmax(290px, 380px);
+  grid-template-columns: minmax(0, max(700px, (100dvh - 190px) * 1.42)) clamp(330px, 30vw, 380px);
   justify-content: center;
   align-items: start;
   gap: 20px;
 }
+
+/* The shelves stay in the window while a long list of orders is scrolled. */
+.in-sight { position: sticky; top: 8px; }
 
 .yard {
   overflow: clip;
@@ -40,4 +44,5 @@ html, body { background: light-dark(#f7efdc, #1c1915); }
   .page { padding: 0 0 20px; }
   .spread { grid-template-columns: minmax(0, 1fr); }
   .yard { border-radius: 0; }
+  .in-sight { position: static; }
 }

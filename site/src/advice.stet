@@ -1,6 +1,7 @@
 // The line under the picture, which says what has happened or what can be done next.
 import ./game
 import ./rules/depot { Bunch }
+import ./rules/market { last_day }
 import ./rules/outlook
 import ./rules/ripening { Stage }
 import ./words
@@ -25,6 +26,10 @@ fn next_step() -> Text {
 
   if outlook.shop_to_serve(game.depot) is some(shop) {
     return "{shop.label} is waiting, and you have fruit that they'd take."
+  }
+
+  if game.depot.day() == last_day {
+    return "There's nothing more to sell. End the week, and see how it went."
   }
 
   "Each tag shows a bunch now, then on the next three mornings. Close up when you like what you see."

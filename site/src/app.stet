@@ -4,6 +4,7 @@ import widgets/toasts
 import ./carrying { CarriedBunch }
 import ./game
 import ./keys
+import ./views/legend { Legend }
 import ./views/masthead { Masthead }
 import ./views/order_book { OrderBook }
 import ./views/road { Road }
@@ -22,10 +23,13 @@ view Page() {
 
 view Morning() {
   <main class="spread">
-    <div class="yard">
-      <Shelves/>
-      <Road/>
-      <Toolbar/>
+    <div class="in-sight">
+      <div class="yard">
+        <Shelves/>
+        <Road/>
+        <Toolbar/>
+      </div>
+      <Legend/>
     </div>
     <OrderBook/>
     <CarriedBunch/>

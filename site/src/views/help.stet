@@ -67,7 +67,7 @@ view Lessons() {
   <dl class="lessons">
     <Lesson title="Gas">
       "Once a bunch begins to turn, it gives off gas, and yellow ones give the most. The violet haze "
-      "shows where it will gather tonight. In thick gas, fruit ripens four times as fast."
+      "shows where it will gather tonight. In thick gas, fruit ripens about four times as fast."
     </Lesson>
     <Lesson title="Warmth">
       "Warm fruit ripens faster. The top shelf bakes under the tin roof, most of all on sunny days."

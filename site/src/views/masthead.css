@@ -1,5 +1,6 @@
 header { display: flex; flex-wrap: wrap; align-items: center; gap: 8px 24px; padding: 10px 0; }
-hgroup { flex: 1; display: block; white-space: nowrap; }
+hgroup { flex: 1; display: block; }
+hgroup > * { white-space: nowrap; }
 h1 { margin: 0; font-size: 1.7rem; line-height: 1.1; color: var(--primary-text); }
 hgroup p, dt { margin: 0; font-size: 0.8rem; color: var(--muted-foreground); }
 
@@ -16,9 +17,15 @@ dl { display: flex; gap: 22px; margin: 0; }
 dl > div { display: block; }
 dd { margin: 0; font-size: 1.05rem; font-weight: 700; font-variant-numeric: tabular-nums; white-space: nowrap; }
 
+@media (width < 1100px) {
+  header, dl { column-gap: 12px; }
+  .days li { width: 35px; }
+}
+
 @media (width < 900px) {
   header { padding: 10px 12px; gap: 6px 12px; }
   h1 { font-size: 1.45rem; }
   .days { order: 1; width: 100%; justify-content: space-between; }
+  .days li { width: 44px; }
   dl { order: 2; width: 100%; justify-content: space-between; }
 }

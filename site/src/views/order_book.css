@@ -18,11 +18,11 @@ article {
 
 article.keen { border-color: var(--primary); }
 h3 { margin: 0; font: 700 0.92rem / 1.3 var(--font-sans); }
+h3 small { font: italic 400 0.85rem var(--font-heading); color: var(--muted-foreground); }
 p { margin: 0; }
-.wish { margin: 2px 0; white-space: nowrap; }
+.wish { margin: 2px 0; }
 .progress { font-size: 0.78rem; color: light-dark(#9a4a12, #f0b27a); }
 .progress.enough { color: var(--primary-text); }
-.purpose { max-width: 7em; font: italic 0.85rem / 1.15 var(--font-heading); text-align: right; color: var(--muted-foreground); }
 .sell { flex: none; background: #ffd93b; color: #2a1f05; font-weight: 700; }
 
 .stamp {

@@ -45,7 +45,7 @@ view Slip(index: Int, order: Order) {
 
   <article id="order-{index}" class.keen={@is_open and @takes_held}>
     <div>
-      <h3>{order.shop.label}</h3>
+      <h3>{order.shop.label}<small>" {order.shop.purpose}"</small></h3>
       <p class="wish">
         <b>"{order.quantity} "</b>
         for position, stage in words.stages_for(order.shop) key stage {
@@ -69,8 +69,6 @@ view Slip(index: Int, order: Order) {
       </button>
     } else if @wanted == 0 {
       <span class="stamp"><Icon name={icons.check}/>"Filled"</span>
-    } else {
-      <p class="purpose">{order.shop.purpose}</p>
     }
   </article>
 }

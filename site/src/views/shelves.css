@@ -41,7 +41,7 @@
   display: flex;
   justify-content: center;
   gap: 0.2cqw;
-  font-size: 1.25cqw;
+  font-size: 1.4cqw;
   line-height: 1;
 }
 

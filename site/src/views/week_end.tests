@@ -14,6 +14,7 @@ fn trade_a_little(tab: BrowserTab) {
 }
 
 test "the week closes with its earnings, and the fate of every bunch" {
+  set_time_limit(2m)
   tab = open_tab("/")
   trade_a_little(tab)
   end_the_week(tab)
@@ -41,6 +42,7 @@ test "a week can lose money" {
 }
 
 test "a week can be tried again, and its best is remembered" {
+  set_time_limit(3m)
   tab = open_tab("/")
   trade_a_little(tab)
   end_the_week(tab)

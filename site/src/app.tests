@@ -1,0 +1,64 @@
+import test_tabs { BrowserTab, css, open_tab, wait }
+import ./steps { buy, cash, end_the_week, pass_night, toggle_covers }
+
+with test_tabs
+
+// The bunches to buy on each weekday, and the spots to put them at.
+const purchases: List<List<(Int, Int)>> = [
+  [(9, 6), (10, 9), (11, 3), (6, 5), (8, 2), (5, 1)],
+  [(15, 12), (16, 13), (17, 14), (14, 0), (12, 10)],
+  [(20, 15), (21, 11), (22, 16), (23, 8), (24, 7)],
+  [(29, 4), (30, 5)],
+]
+
+// It goes down the order book, and sells each shop all that it will take.
+fn serve_everyone(tab: BrowserTab) {
+  for order in 0..13 {
+    sell = css("#order-{order} .sell:enabled")
+    while tab.count(sell) > 0 { tab.click(sell) }
+  }
+}
+
+fn last_figure(row: Str) -> Int {
+  (_, figure) = row.cut_last(' ')
+  (figure else row).replace(",", "").to_int() else panic("the row doesn't end in a figure")
+}
+
+test "a busy week wins a star, and its cash agrees with its table of orders" {
+  set_time_limit(3m)
+  tab = open_tab("/")
+  toggle_covers(tab, [6, 7, 8, 9])
+  tab.click("Bottom left shutter")
+  for day in 0..7 {
+    serve_everyone(tab)
+    for (id, spot) in purchases.get(day) else [] { buy(tab, id, spot) }
+    pass_night(tab)
+  }
+
+  // The cyclists were paid 22,000, 17,800, 16,200 and 6,400.
+  earnings = tab.texts(css("tbody tr")).sum(row => last_figure(row)) - 62_400
+  expect tab.texts(css("#earnings b")) == ["{earnings.with_commas()} RWF"]
+  expect cash(tab) == "{(25_000 + earnings).with_commas()} RWF"
+  expect 41_000 <= earnings < 78_000 and tab.count(css(".won")) == 1
+  expect tab.is_visible("The depot pays its way") and tab.texts(css("#next-star")) == ["78,000 RWF"]
+}
+
+test "the page fits a phone, from Monday to the end of the week" {
+  set_time_limit(3m)
+  tab = open_tab("/")
+  tab.resize(360, 740)
+  wait(2s)
+  expect not tab.overflows_horizontally(css("html"))
+  tab.store(
+    :local,
+    "diary",
+    `{"moves":["close_up","close_up","close_up","close_up","close_up","close_up"]}`,
+  )
+  end_the_week(tab)
+  expect not tab.overflows_horizontally(css("html"))
+}
+
+test "pressing things at random breaks nothing" {
+  set_time_limit(3m)
+  open_tab("/").run_random_steps(60)
+}
