@@ -97,16 +97,15 @@ pub action close_up() {
   skip if running
 
   let_go()
-  hour = @depot.hour
+  evening = @depot
   if not await is_sure_to_close() { return }
 
-  // Another tab may have closed up while the question was open.
-  if @depot.hour != hour { return }
-  hours = diary.night_of(@depot)
+  // Another tab may have moved on while the question was open.
+  if @depot != evening { return }
   if not play(:close_up) { return }
   if @week.is_over { return keep_score() }
-  for now in hours {
-    @night = Night { evening: hours[0], now }
+  for now in diary.night_of(evening) {
+    @night = Night { evening, now }
     await sleep(time_for_an_hour)
   }
 
