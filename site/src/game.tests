@@ -84,3 +84,13 @@ test "nobody rides at the weekend" {
   pass_night(tab)
   expect tab.count(css(".bicycle")) == 0 and tab.has_text(css(".road"), "umuganda")
 }
+
+test "the fruit is seen to ripen under the moon, before the morning comes" {
+  tab = open_tab("/")
+  tab.click(kitchen)
+  tab.click("Close up")
+  expect tab.count(css(".sun")) == 1 and tab.count(css(".shelved[data-stage=turning]")) == 1
+  wait(2350ms)
+  expect tab.count(css(".moon")) == 1 and tab.count(css(".shelved[data-stage=turning]")) == 0
+  expect today(tab) == "Mon"
+}

@@ -1,5 +1,5 @@
 // Every week opens on a sunny day, with bunches at spot 4 (turning), 7 (yellow), 8 and 17 (green).
-import test_tabs { css, open_tab }
+import test_tabs { css, open_tab, wait }
 import ../steps { move, spot, tag, toggle_covers, was_told }
 
 with test_tabs
@@ -82,4 +82,17 @@ test "a saved game that can't be read gives way to a new one" {
   tab.reload()
   move(tab, 7, 0)
   expect tab.texts(css("#spot-0 b")) == ["Yellow"]
+}
+
+test "a bunch and its cover are drawn at their own spot" {
+  set_time_limit(2m)
+  tab = open_tab("/")
+  move(tab, 7, 15)
+  toggle_covers(tab, [15])
+  wait(1s)
+  for drawing in [css(".shelved[data-stage=yellow]"), css(".tent")] {
+    for number in [9, 14, 15, 16] {
+      expect tab.bounding_box(drawing).overlaps(tab.bounding_box(spot(number))) == (number == 15)
+    }
+  }
 }

@@ -44,3 +44,11 @@ test "a ribbon has the colors of whatever lay at its spot" {
   expect tab.count(css(".ribbon[data-spot='0'] rect")) == 0
   expect tab.attribute(css(".ribbon[data-spot='7'] rect:first-child"), "fill") == "hsl(52 96% 60%)"
 }
+
+test "the marker on the ribbons follows the slider, and meets Tuesday's patches on Tuesday" {
+  tab = open_tab("/")
+  end_the_week(tab)
+  tab.type("Hour of the week", "24")
+  expect tab.attribute(css(".now"), "d") == "M 208 4 V 168"
+  expect tab.attribute(css(".ribbon[data-spot='17'] rect:nth-child(9)"), "x") == "208"
+}
