@@ -49,6 +49,10 @@ test "an order counts the bunches that will be at its stage on its day" {
 
   // Tomorrow, the turning bunch will be yellow, and the yellow one's neighbor will be turning.
   expect tab.texts(css("#order-1 .progress")) == ["2 on course to be ready"]
+
+  // By Wednesday nothing will be yellow, and on Thursday that neighbor will be.
+  expect tab.texts(css("#order-2 .progress, #order-3 .progress"))
+    == ["0 on course to be ready", "1 on course to be ready"]
   buy(tab, 9, 6)
   expect tab.texts(css("#order-1 .progress.enough")) == ["3 on course to be ready"]
   toggle_covers(tab, [7])

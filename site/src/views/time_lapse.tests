@@ -27,6 +27,9 @@ test "the slider stops the film, and shows the shelves as they were" {
     expect tab.count(css(".shelved[data-stage={stage}]")) == 1
   }
 
+  expect tab.attribute(css(".haze:nth-of-type(8)"), "opacity") == "1"
+  tab.type("Hour of the week", "0")
+  expect tab.attribute(css(".haze:nth-of-type(8)"), "opacity") == "0"
   tab.type("Hour of the week", "16")
   expect caption(tab) == "Tuesday 00:00"
 }
