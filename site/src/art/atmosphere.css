@@ -6,10 +6,15 @@
 .hem { stroke: #3f95e6; stroke-width: 8; stroke-linecap: round; }
 
 @media (prefers-reduced-motion: no-preference) {
-  .streams { animation: blow 1.1s linear infinite; }
-  .through .streams { animation-duration: 0.45s; }
+  .streams { animation: blow 1.3s linear infinite; }
+  .through .streams { animation-duration: 0.7s; }
   .sheet { animation: unroll 0.25s ease-out; }
 }
 
-@keyframes blow { to { stroke-dashoffset: -68; } }
+@keyframes blow {
+  from { transform: translateX(-6px); opacity: 0; }
+  35%, 65% { opacity: 1; }
+  to { transform: translateX(34px); opacity: 0; }
+}
+
 @keyframes unroll { from { transform: scaleY(0.1); } }

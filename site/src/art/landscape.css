@@ -20,4 +20,5 @@
   .rain { animation: fall 0.4s linear infinite; }
 }
 
-@keyframes fall { to { stroke-dashoffset: -60; } }
+/* The rain moves along its own slant by one dash and gap, so that the loop has no seam. */
+@keyframes fall { from { transform: translate(6.7px, -59.6px); } }
