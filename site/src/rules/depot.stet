@@ -1,8 +1,9 @@
 // The depot during one week. Every change to a bunch or to the cash goes through a method here.
 import ./air { Air }
+import ./laws
 import ./market { Day, Francs, Offer, Order, Plan, asks_for, last_day }
 import ./ripening { Ripeness, Stage, Warmth, fully_spoiled, stage_at }
-import ./room { Room, Shutter, Spot, Weather, spot_count }
+import ./room { Room, Shutter, Spot, Weather, has_cover_toggled, has_shutter_toggled, spot_count }
 
 pub const opening_cash = 25_000
 pub const hours_a_day = 24
@@ -58,7 +59,7 @@ pub type Depot {
   // A bunch's life runs one way, whatever is done to the depot.
   claim every method {
     @bunches.size == (old @bunches).size
-      and every id in 0..@bunches.size { may_become((old @bunches)[id], @bunches[id]) }
+      and every id in 0..@bunches.size { laws.may_become((old @bunches)[id], @bunches[id]) }
   }
   // Only time ripens a bunch, and time never runs backward.
   claim every method {
@@ -66,7 +67,11 @@ pub type Depot {
       or @hour == old @hour
         and every id in 0..@bunches.size { @bunches[id].ripeness == (old @bunches)[id].ripeness }
   }
-  claim every method { @orders == old @orders }
+  claim every method { @orders == old @orders and @weather == old @weather }
+  // Nothing that the player does by day moves the clock or the gas.
+  claim every method except [pass_hour, pass_day] { @hour == old @hour and @air == old @air }
+  // Only the player moves a cover or a shutter.
+  claim every method except [toggle_cover, toggle_shutter] { @room == old @room }
   claim every bunch in @bunches {
     if bunch.fate == :spoiled { bunch.stage() == :spoiled }
   }
@@ -91,15 +96,9 @@ pub type Depot {
     }
   }
 
-spec fn may_become(before: Bunch, after: Bunch) -> Bool {
-  after.offer == before.offer and after.ripeness >= before.ripeness and match before.fate {
-    :unbought => after == before or after.fate is :shelved(_)
-    :shelved(_) => after.fate != :unbought
-    :sold(_, _) | :spoiled => after == before
-  }
-}
-
 pub fn Depot.new(plan: Plan) -> Depot {
+  claim laws.is_opening(result, plan)
+
   var depot = Depot {
     weather: plan.weather,
     orders: plan.orders,
@@ -131,13 +130,8 @@ pub fn Depot.id_at(self, spot: Spot) -> Int? {
 pub fn Depot.sold_to(self, order: Int) -> Size { @bunches.count(bunch => bunch.is_sold_to(order)) }
 
 pub fn Depot.buy(edit self, id: Int, spot: Spot) {
-  claim succeeds
-    == (0 <= id < (old @bunches).size
-      and (old @bunches)[id].fate == :unbought
-      and (old @bunches)[id].offer.day == old @day()
-      and (old @bunches)[id].offer.cost <= old @cash
-      and every other in old @bunches { other.fate != :shelved(spot) })
-  claim if fails { identical(self, old self) } else { @bunches[id].fate == :shelved(spot) }
+  claim succeeds == laws.can_buy(old self, id, spot)
+  claim if fails { identical(self, old self) } else { laws.has_bought(old self, self, id, spot) }
 
   bunch = @bunches.get(id) else fail Refusal.not_on_offer
   if bunch.fate != :unbought or bunch.offer.day != @day() { fail Refusal.not_on_offer }
@@ -148,9 +142,9 @@ pub fn Depot.buy(edit self, id: Int, spot: Spot) {
   @bunches[id].fate = :shelved(spot)
 }
 
-// If another bunch is at the spot, the two change places.
 pub fn Depot.move(edit self, id: Int, to: Spot) {
-  claim if fails { identical(self, old self) } else { @bunches[id].fate == :shelved(to) }
+  claim succeeds == laws.is_shelved(old self, id)
+  claim if fails { identical(self, old self) } else { laws.has_moved(old self, self, id, to) }
 
   from = @bunches.get(id)?.spot() else fail Refusal.not_on_a_shelf
   if @id_at(to) is some(other) { @bunches[other].fate = :shelved(from) }
@@ -158,14 +152,8 @@ pub fn Depot.move(edit self, id: Int, to: Spot) {
 }
 
 pub fn Depot.sell(edit self, id: Int, order: Int) {
-  claim succeeds
-    == (0 <= id < (old @bunches).size
-      and 0 <= order < @orders.size
-      and (old @bunches)[id].fate is :shelved(_)
-      and @orders[order].due == @day()
-      and old @sold_to(order) < @orders[order].quantity
-      and asks_for(@orders[order].shop, (old @bunches)[id].stage()))
-  claim if fails { identical(self, old self) } else { @bunches[id].is_sold_to(order) }
+  claim succeeds == laws.can_sell(old self, id, order)
+  claim if fails { identical(self, old self) } else { laws.has_sold(old self, self, id, order) }
 
   wanted = @orders.get(order) else fail Refusal.no_such_order
   bunch = @bunches.get(id) else fail Refusal.not_on_a_shelf
@@ -181,10 +169,19 @@ pub fn Depot.sell(edit self, id: Int, order: Int) {
 }
 
 pub fn Depot.toggle_cover(edit self, spot: Spot) {
+  claim succeeds == laws.can_toggle_cover(old self, spot)
+  claim if fails { identical(self, old self) } else { has_cover_toggled(old @room, @room, spot) }
+  claim laws.differs_only_in_room(old self, self)
+
   if not @room.toggle_cover(spot) { fail Refusal.no_spare_cover }
 }
 
-pub fn Depot.toggle_shutter(edit self, shutter: Shutter) { @room.toggle_shutter(shutter) }
+pub fn Depot.toggle_shutter(edit self, shutter: Shutter) {
+  claim has_shutter_toggled(old @room, @room, shutter)
+  claim laws.differs_only_in_room(old self, self)
+
+  @room.toggle_shutter(shutter)
+}
 
 pub fn Depot.pass_hour(edit self) {
   require @hour < last_hour

@@ -30,6 +30,32 @@ test "a bunch that's moved onto another changes places with it" {
   expect depot.move(2, 4) fails Refusal.not_on_a_shelf
 }
 
+test "a bunch can be moved on every morning of the week" {
+  var depot = depot_with([shelved(12, 0), shelved(13, 0)])
+  loop {
+    displaced = depot.id_at(13)
+    depot.move(depot.id_at(12) else panic("the spot is empty"), 13)
+    expect depot.id_at(12) == displaced
+    if depot.day() == last_day { return }
+    depot.pass_day()
+  }
+}
+
+test "no move by day disturbs the gas" {
+  order = Order { shop: :bakery, posted: 0, due: 1, quantity: 1, price: 9000 }
+  var depot = depot_with([shelved(7, 2500), on_a_bicycle(3000, day: 1)], orders: [order])
+  depot.pass_day()
+  morning_air = copy depot.air
+  expect morning_air[7] > 0 and morning_air[8] > 0
+
+  depot.toggle_cover(7)
+  depot.toggle_shutter(Shutter { shelf: 1, side: :left })
+  depot.buy(1, 8)
+  depot.move(0, 8)
+  depot.sell(0, 0)
+  expect depot.air == morning_air
+}
+
 test "a buyer takes only the stage, the number and the day that they ordered" {
   today = Order { shop: :hotel, posted: 0, due: 0, quantity: 1, price: 9000 }
   offers: List<Offer> = [shelved(0, 1999), shelved(1, 2000), shelved(2, 2999), shelved(3, 3000)]

@@ -42,20 +42,45 @@ pub type Room {
 }
   claim @covered.count(is_covered => is_covered) <= cover_count
 
-pub fn Room.new() -> Room { Room {} }
+pub fn Room.new() -> Room {
+  claim result.is_bare_and_shut()
+
+  Room {}
+}
+
+pub spec fn Room.is_bare_and_shut(self) -> Bool {
+  not @covered.has(true) and not @open_left.has(true) and not @open_right.has(true)
+}
 
 pub fn Room.is_covered(self, spot: Spot) -> Bool { @covered[spot] }
+
+pub spec fn Room.covers_in_use(self) -> Int { @covered.count(is_covered => is_covered) }
 
 pub fn Room.spare_covers(self) -> Int { cover_count - @covered.count(is_covered => is_covered) }
 
 // Returns false if the spot is bare and every cover is in use.
 pub fn Room.toggle_cover(edit self, spot: Spot) -> Bool {
-  claim result == (old @is_covered(spot) or old @spare_covers() > 0)
+  claim result == (old @is_covered(spot) or old @covers_in_use() < cover_count)
   claim result or identical(self, old self)
+  claim if result { has_cover_toggled(old self, self, spot) }
 
   if not @covered[spot] and @spare_covers() == 0 { return false }
   @covered[spot] = not @covered[spot]
   true
+}
+
+// One spot's cover has gone on or come off, and all else is as it was.
+pub spec fn has_cover_toggled(before: Room, after: Room, spot: Spot) -> Bool {
+  (every near in 0..spot_count {
+    (after.is_covered(near) != before.is_covered(near)) == (near == spot)
+  }) and every shutter: Shutter { after.is_open(shutter) == before.is_open(shutter) }
+}
+
+// One shutter has opened or closed, and all else is as it was.
+pub spec fn has_shutter_toggled(before: Room, after: Room, shutter: Shutter) -> Bool {
+  (every other: Shutter {
+    (after.is_open(other) != before.is_open(other)) == (other == shutter)
+  }) and every spot in 0..spot_count { after.is_covered(spot) == before.is_covered(spot) }
 }
 
 pub fn Room.is_open(self, shutter: Shutter) -> Bool {
@@ -66,6 +91,8 @@ pub fn Room.is_open(self, shutter: Shutter) -> Bool {
 }
 
 pub fn Room.toggle_shutter(edit self, shutter: Shutter) {
+  claim has_shutter_toggled(old self, self, shutter)
+
   match shutter.side {
     :left => @open_left[shutter.shelf] = not @open_left[shutter.shelf]
     :right => @open_right[shutter.shelf] = not @open_right[shutter.shelf]

@@ -1,0 +1,109 @@
+// What may happen to the depot, stated apart from the code that does it. The methods in depot.stet
+// claim to keep these laws, and none of this is built into the page.
+import ./depot { Bunch, Depot, Fate, hours_a_day }
+import ./market { Plan, asks_for }
+import ./ripening { stage_at }
+import ./room { Spot, cover_count }
+
+// The week opens in clean air, and only last week's bunches are on the shelves.
+pub spec fn is_opening(depot: Depot, plan: Plan) -> Bool {
+  depot.hour == 0
+    and depot.weather == plan.weather
+    and depot.orders == plan.orders
+    and depot.room.is_bare_and_shut()
+    and (every gas in depot.air { gas == 0 })
+    and depot.bunches.size == plan.offers.size
+    and every id, offer in plan.offers {
+      depot.bunches[id] == Bunch {
+        offer,
+        ripeness: offer.ripeness,
+        fate: if offer.source is :last_week(spot) { :shelved(spot) } else { :unbought },
+      }
+    }
+}
+
+pub spec fn may_become(before: Bunch, after: Bunch) -> Bool {
+  after.offer == before.offer and after.ripeness >= before.ripeness and match before.fate {
+    :unbought => after == before or after.fate is :shelved(_)
+    :shelved(_) => after.fate != :unbought
+    :sold(_, _) | :spoiled => after == before
+  }
+}
+
+pub spec fn can_buy(depot: Depot, id: Int, spot: Spot) -> Bool {
+  0 <= id < depot.bunches.size
+    and depot.bunches[id].fate == :unbought
+    and depot.bunches[id].offer.day == depot.hour / hours_a_day
+    and depot.bunches[id].offer.cost <= depot.cash
+    and every other in depot.bunches { other.fate != :shelved(spot) }
+}
+
+pub spec fn has_bought(before: Depot, after: Depot, id: Int, spot: Spot) -> Bool {
+  has_one_new_fate(before, after, id, :shelved(spot))
+    and after.cash == before.cash - before.bunches[id].offer.cost
+}
+
+pub spec fn is_shelved(depot: Depot, id: Int) -> Bool {
+  0 <= id < depot.bunches.size and depot.bunches[id].fate is :shelved(_)
+}
+
+// If another bunch was at the spot, the two have changed places.
+pub spec fn has_moved(before: Depot, after: Depot, id: Int, to: Spot) -> Bool {
+  is_shelved(before, id)
+    and has_same_setting(before, after)
+    and after.room == before.room
+    and after.cash == before.cash
+    and after.bunches.size == before.bunches.size
+    and every other, bunch in before.bunches {
+      after.bunches[other]
+        == if other == id {
+          Bunch { ..bunch, fate: :shelved(to) }
+        } else if bunch.fate == :shelved(to) {
+          Bunch { ..bunch, fate: before.bunches[id].fate }
+        } else {
+          bunch
+        }
+    }
+}
+
+pub spec fn can_sell(depot: Depot, id: Int, order: Int) -> Bool {
+  is_shelved(depot, id)
+    and 0 <= order < depot.orders.size
+    and depot.orders[order].due == depot.hour / hours_a_day
+    and depot.bunches.count(bunch => bunch.fate is :sold(buyer, _) and buyer == order)
+      < depot.orders[order].quantity
+    and asks_for(depot.orders[order].shop, stage_at(depot.bunches[id].ripeness))
+}
+
+pub spec fn has_sold(before: Depot, after: Depot, id: Int, order: Int) -> Bool {
+  0 <= order < before.orders.size
+    and has_one_new_fate(before, after, id, :sold(order, before.orders[order].price))
+    and after.cash == before.cash + before.orders[order].price
+}
+
+pub spec fn can_toggle_cover(depot: Depot, spot: Spot) -> Bool {
+  depot.room.is_covered(spot) or depot.room.covers_in_use() < cover_count
+}
+
+pub spec fn differs_only_in_room(before: Depot, after: Depot) -> Bool {
+  has_same_setting(before, after) and after.bunches == before.bunches and after.cash == before.cash
+}
+
+// One bunch has met this fate, and nothing else has changed but the cash.
+spec fn has_one_new_fate(before: Depot, after: Depot, id: Int, fate: Fate) -> Bool {
+  0 <= id < before.bunches.size
+    and has_same_setting(before, after)
+    and after.room == before.room
+    and after.bunches.size == before.bunches.size
+    and every other, bunch in before.bunches {
+      after.bunches[other] == if other == id { Bunch { ..bunch, fate } } else { bunch }
+    }
+}
+
+// These are the parts of a depot that no move by day can change.
+spec fn has_same_setting(before: Depot, after: Depot) -> Bool {
+  after.weather == before.weather
+    and after.orders == before.orders
+    and after.air == before.air
+    and after.hour == before.hour
+}
