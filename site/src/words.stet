@@ -34,7 +34,12 @@ pub table gas(gas: Gas) -> Str {
   else      => "thick gas"
 }
 
-pub fn stages_for(shop: Shop) -> List<Stage> { Stage.all.filter(stage => asks_for(shop, stage)) }
+// The stages on a shop's slip.
+pub fn stages_for(shop: Shop) -> List<Stage> {
+  claim every stage: Stage { result.has(stage) == asks_for(shop, stage) }
+
+  Stage.all.filter(stage => asks_for(shop, stage))
+}
 
 pub fn wishes(shop: Shop) -> Text { stages_for(shop).map(stage => stage.name).join(" or ") }
 

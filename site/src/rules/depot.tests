@@ -1,3 +1,4 @@
+import ./market { Shop }
 import ./samples { depot_with, shelved }
 
 fn on_a_bicycle(cost: Francs, day: Day = 0) -> Offer {
@@ -68,6 +69,34 @@ test "a buyer takes only the stage, the number and the day that they ordered" {
   expect depot.cash == 34_000 and depot.id_at(1) is none
   expect depot.sell(1, 0) fails Refusal.not_on_a_shelf
   expect depot.sell(2, 0) fails Refusal.order_full
+}
+
+// Offers a shop the greenest and the ripest bunch of each stage, and lists those that it takes.
+fn taken_by(shop: Shop) -> List<Int> {
+  edges: List<Ripeness> = [0, 999, 1000, 1999, 2000, 2999, 3000, 3999, 4000]
+  offers = List.filled_by(edges.size, id => shelved(id, edges[id]))
+  var depot = depot_with(offers, orders: [Order { shop, posted: 0, due: 0, quantity: 9, price: 1 }])
+  var taken = List<Int>()
+  for id, ripeness in edges {
+    depot.sell(id, 0) catch :wrong_stage(_, _) { continue }
+    taken.push(ripeness)
+  }
+
+  taken
+}
+
+test taken_by {
+  :kitchen   => [0, 999]
+  :school    => [0, 999]
+  :lodge     => [0, 999]
+  :bus       => [1000, 1999]
+  :stall     => [1000, 1999, 2000, 2999]
+  :kiosk     => [2000, 2999]
+  :hotel     => [2000, 2999]
+  :wedding   => [2000, 2999]
+  :juice_bar => [2000, 2999, 3000, 3999]
+  :bakery    => [3000, 3999]
+  :brewer    => [3000, 3999]
 }
 
 fn stages(depot: Depot) -> List<Stage> { depot.bunches.map(bunch => bunch.stage()) }

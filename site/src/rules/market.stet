@@ -50,6 +50,14 @@ pub table asks_for(shop: Shop, stage: Stage) -> Bool {
   _                             | _                   => false
 }
 
+// The same again, by stage, so that a slip in one row of the table can't pass.
+claim every shop: Shop {
+  asks_for(shop, :green) == (shop is :kitchen | :school | :lodge)
+    and asks_for(shop, :turning) == (shop is :bus | :stall)
+    and asks_for(shop, :yellow) == (shop is :stall | :kiosk | :hotel | :wedding | :juice_bar)
+    and asks_for(shop, :spotted) == (shop is :juice_bar | :bakery | :brewer)
+}
+
 claim every shop: Shop { not asks_for(shop, :spoiled) }
 
 claim every shop: Shop {

@@ -31,6 +31,14 @@ pub table stage_at(ripeness: Ripeness) -> Stage {
   else        => :spoiled
 }
 
+// Each stage lasts for as many points as the last.
+claim every ripeness: Ripeness { Int(stage_at(ripeness)) == ripeness / points_per_stage }
+
+// Only a bunch that's ripening gives off gas, and a yellow one gives the most.
+claim every stage: Stage {
+  (stage.gas > 0) == (stage is :turning | :yellow | :spotted) and stage.gas <= Stage.yellow.gas
+}
+
 // The points of ripeness that a bunch gains in an hour.
 pub fn speed(gas: Gas, warmth: Warmth) -> Int {
   claim 1 <= result <= 75
