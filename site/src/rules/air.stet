@@ -2,6 +2,8 @@
 import ./ripening { Gas }
 import ./room { Draft, Room, Spot, column_count, column_of, shelf_count, shelf_of, spot_count }
 
+part proofs/air
+
 // The gas at each spot.
 pub type Air = [Gas; spot_count]
 
@@ -24,7 +26,10 @@ fn flow_at(room: Room, spot: Spot) -> Flow {
 }
 
 // The gas that a spot has an hour later, before its own bunch adds any.
-pub fn drifted(air: Air, room: Room, spot: Spot) -> Gas {
+pub fn drifted(air: Air, room: Room, spot: Spot) -> Int {
+  claim never panics
+  claim result >= 0
+
   var gas = air[spot] - air[spot] * flow_at(room, spot).lost / 100 - 1
   (shelf, column) = (shelf_of(spot), column_of(spot))
   if column > 0 { gas += crossing_sideways(air, room, spot - 1) }
@@ -58,4 +63,36 @@ pub proof fn covers_are_airtight(one: Air, other: Air, room: Room, spot: Spot) {
   }
 
   claim drifted(one, room, spot) == drifted(other, room, spot)
+}
+
+// A shutter steers the gas. Where a draft blows, none of it comes from the spot that's downwind.
+pub proof fn nothing_drifts_upwind(one: Air, other: Air, room: Room, upwind: Spot, downwind: Spot) {
+  require shelf_of(upwind) == shelf_of(downwind)
+  require (downwind == upwind + 1 and room.draft_at(downwind) == :rightward)
+    or (downwind == upwind - 1 and room.draft_at(downwind) == :leftward)
+  require every spot in 0..spot_count { spot == downwind or one[spot] == other[spot] }
+
+  claim drifted(one, room, upwind) == drifted(other, room, upwind)
+}
+
+// Gas does spread. In a tent or in still air, some reaches a clean spot from the next on its shelf.
+pub proof fn gas_reaches_a_neighbor(air: Air, room: Room, from: Spot, to: Spot) {
+  require shelf_of(from) == shelf_of(to) and (to == from + 1 or to == from - 1)
+  require room.is_covered(from) == room.is_covered(to) and room.draft_at(from) == :still
+  require air[from] >= 100 and air[to] == 0
+
+  claim drifted(air, room, to) >= air[from] / 10
+}
+
+// Gas only moves and escapes, so the room never has more of it than its bunches gave off.
+pub proof fn drifting_never_makes_gas(air: Air, room: Room) {
+  claim drifted_total(air, room, spot_count) <= air.sum()
+
+  total_up_to(air, room, spot_count)
+}
+
+pub spec fn drifted_total(air: Air, room: Room, end: Int) -> Int {
+  require 0 <= end <= spot_count
+
+  range_list(0, end).sum(spot => drifted(air, room, spot))
 }

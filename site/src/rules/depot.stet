@@ -185,19 +185,7 @@ pub fn Depot.toggle_shutter(edit self, shutter: Shutter) {
 
 pub fn Depot.pass_hour(edit self) {
   require @hour < last_hour
-  claim @hour == old @hour + 1
-
-  // A shelved bunch ripens by the gas and the warmth at its own spot, and by nothing else.
-  claim every id, before in old @bunches {
-    if before.fate is :shelved(spot) {
-      gain = ripening.speed(@air[spot], (old self).warmth_at(spot))
-      @bunches[id].ripeness == min(before.ripeness + gain, fully_spoiled)
-        and @bunches[id].fate
-          == if @bunches[id].stage() == :spoiled { :spoiled } else { before.fate }
-    } else {
-      @bunches[id] == before
-    }
-  }
+  claim laws.is_an_hour_later(old self, self)
 
   @air = next_air(@air, @room, @bunches)
   weather = @weather[@day()]
@@ -206,9 +194,22 @@ pub fn Depot.pass_hour(edit self) {
 }
 
 fn next_air(before: Air, room: Room, bunches: [Bunch]) -> Air {
+  claim every spot in 0..spot_count {
+    result[spot] == air.drifted(before, room, spot) + laws.given_off(bunches, spot)
+  }
+
   var after = air.clean
-  for spot in 0..spot_count { after[spot] = air.drifted(before, room, spot) }
-  for bunch in bunches {
+  for spot in 0..spot_count {
+    invariant every done in 0..spot { after[done] == air.drifted(before, room, done) }
+
+    after[spot] = air.drifted(before, room, spot)
+  }
+
+  for id, bunch in bunches {
+    invariant every spot in 0..spot_count {
+      after[spot] == air.drifted(before, room, spot) + laws.given_off(bunches[..id], spot)
+    }
+
     if bunch.fate is :shelved(spot) { after[spot] += bunch.stage().gas }
   }
 

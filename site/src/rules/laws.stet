@@ -1,9 +1,10 @@
 // What may happen to the depot, stated apart from the code that does it. The methods in depot.stet
 // claim to keep these laws, and none of this is built into the page.
+import ./air { drifted }
 import ./depot { Bunch, Depot, Fate, hours_a_day }
 import ./market { Plan, asks_for }
-import ./ripening { stage_at }
-import ./room { Spot, cover_count }
+import ./ripening { Gas, Warmth, fully_spoiled, speed, stage_at }
+import ./room { Spot, cover_count, spot_count }
 
 // The week opens in clean air, and only last week's bunches are on the shelves.
 pub spec fn is_opening(depot: Depot, plan: Plan) -> Bool {
@@ -89,6 +90,39 @@ pub spec fn differs_only_in_room(before: Depot, after: Depot) -> Bool {
   has_same_setting(before, after) and after.bunches == before.bunches and after.cash == before.cash
 }
 
+// First the gas drifts, and each bunch adds its own. Then each ripens in the new air.
+pub spec fn is_an_hour_later(before: Depot, after: Depot) -> Bool {
+  after.hour == before.hour + 1
+    and after.weather == before.weather
+    and after.orders == before.orders
+    and after.room == before.room
+    and after.cash == before.cash
+    and (every spot in 0..spot_count {
+      after.air[spot] == drifted(before.air, before.room, spot) + given_off(before.bunches, spot)
+    })
+    and after.bunches.size == before.bunches.size
+    and every id, bunch in before.bunches {
+      if bunch.fate is :shelved(spot) {
+        warmth = before.room.warmth_at(spot, before.weather[before.hour / hours_a_day])
+        has_ripened(bunch, after.bunches[id], after.air[spot], warmth)
+      } else {
+        after.bunches[id] == bunch
+      }
+    }
+}
+
+// The gas that's given off at a spot in an hour.
+pub spec fn given_off(bunches: [Bunch], spot: Spot) -> Int {
+  bunches.sum(bunch => if bunch.fate == :shelved(spot) { stage_at(bunch.ripeness).gas } else { 0 })
+}
+
+// A shelved bunch ripens by the gas and the warmth at its own spot, and by nothing else.
+spec fn has_ripened(before: Bunch, after: Bunch, gas: Gas, warmth: Warmth) -> Bool {
+  after.offer == before.offer
+    and after.ripeness == min(before.ripeness + speed(gas, warmth), fully_spoiled)
+    and after.fate == if stage_at(after.ripeness) == :spoiled { :spoiled } else { before.fate }
+}
+
 // One bunch has met this fate, and nothing else has changed but the cash.
 spec fn has_one_new_fate(before: Depot, after: Depot, id: Int, fate: Fate) -> Bool {
   0 <= id < before.bunches.size
@@ -106,4 +140,35 @@ spec fn has_same_setting(before: Depot, after: Depot) -> Bool {
     and after.orders == before.orders
     and after.air == before.air
     and after.hour == before.hour
+}
+
+// Covers are airtight in the depot itself. If two depots are alike on one side of the covers, under
+// them or outside them, then an hour later they still are, whatever is on the other side.
+pub proof fn covers_keep_bunches_apart(
+  one: Depot,
+  other: Depot,
+  one_later: Depot,
+  other_later: Depot,
+  is_covered: Bool,
+) {
+  require are_alike_on_one_side(one, other, is_covered)
+  require is_an_hour_later(one, one_later) and is_an_hour_later(other, other_later)
+
+  claim are_alike_on_one_side(one_later, other_later, is_covered)
+}
+
+pub spec fn are_alike_on_one_side(one: Depot, other: Depot, is_covered: Bool) -> Bool {
+  one.room == other.room
+    and one.weather == other.weather
+    and one.hour == other.hour
+    and one.bunches.size == other.bunches.size
+    and every spot in 0..spot_count {
+      if one.room.is_covered(spot) == is_covered {
+        one.air[spot] == other.air[spot] and every id in 0..one.bunches.size {
+          if one.bunches[id].fate == :shelved(spot) or other.bunches[id].fate == :shelved(spot) {
+            one.bunches[id] == other.bunches[id]
+          }
+        }
+      }
+    }
 }

@@ -102,12 +102,22 @@ pub fn Room.toggle_shutter(edit self, shutter: Shutter) {
 // Air blows in at an open shutter, and along the shelf until it meets a cover.
 pub fn Room.draft_at(self, spot: Spot) -> Draft {
   claim if @covered[spot] { result == :still }
+  claim (result is :rightward | :through) == @is_reached_from(:left, spot)
+  claim (result is :leftward | :through) == @is_reached_from(:right, spot)
 
   shelf = shelf_of(spot)
   start = shelf * column_count
   from_left = @open_left[shelf] and not @covered[start..spot + 1].has(true)
   from_right = @open_right[shelf] and not @covered[spot..start + column_count].has(true)
   draft_between(from_left, from_right)
+}
+
+// The shutter on this side of the spot's shelf is open, with no cover from there to the spot.
+spec fn Room.is_reached_from(self, side: Side, spot: Spot) -> Bool {
+  @is_open(Shutter { shelf: shelf_of(spot), side }) and every near in 0..spot_count {
+    is_on_the_way = if side == :left { near <= spot } else { near >= spot }
+    if shelf_of(near) == shelf_of(spot) and is_on_the_way { not @is_covered(near) }
+  }
 }
 
 table draft_between(from_left: Bool, from_right: Bool) -> Draft {
