@@ -13,6 +13,8 @@ pub const opening_time = 8
 pub const last_hour = last_day * hours_a_day
 pub type Hour = Int where 0 <= it <= last_hour
 
+const most_gas_an_hour = spot_count * Stage.yellow.gas
+
 // `order` is a position in the week's orders.
 pub type Fate = unbought | shelved(Spot) | sold(order: Int, price: Francs) | spoiled
 
@@ -89,6 +91,8 @@ pub type Depot {
   }
   // Each bunch is paid for once at most, and brings in money once at most.
   claim @cash == opening_cash + @bunches.sum(bunch => bunch.fetched() - bunch.paid())
+  // There's never more gas than a room full of yellow bunches would have given off.
+  claim @air.sum() <= @hour * most_gas_an_hour
   // Two bunches never share a spot.
   claim every later in 0..@bunches.size {
     every earlier in 0..later {
@@ -185,19 +189,26 @@ pub fn Depot.toggle_shutter(edit self, shutter: Shutter) {
 
 pub fn Depot.pass_hour(edit self) {
   require @hour < last_hour
+  claim never panics
   claim laws.is_an_hour_later(old self, self)
 
-  @air = next_air(@air, @room, @bunches)
   weather = @weather[@day()]
+  @air = next_air(@air, @room, @bunches)
   @bunches = @bunches.map(bunch => ripened(bunch, @air, @room, weather))
   @hour += 1
 }
 
 fn next_air(before: Air, room: Room, bunches: [Bunch]) -> Air {
+  proved require before.sum() <= last_hour * most_gas_an_hour
+  proved require every spot in 0..spot_count { laws.given_off(bunches, spot) <= Stage.yellow.gas }
+  claim never panics
+  claim result.sum() <= before.sum() + most_gas_an_hour
   claim every spot in 0..spot_count {
     result[spot] == air.drifted(before, room, spot) + laws.given_off(bunches, spot)
   }
 
+  proof air.drifting_never_makes_gas(before, room)
+  prove every spot in 0..spot_count { air.drifted(before, room, spot) <= before.sum() }
   var after = air.clean
   for spot in 0..spot_count {
     invariant every done in 0..spot { after[done] == air.drifted(before, room, done) }
@@ -210,7 +221,14 @@ fn next_air(before: Air, room: Room, bunches: [Bunch]) -> Air {
       after[spot] == air.drifted(before, room, spot) + laws.given_off(bunches[..id], spot)
     }
 
-    if bunch.fate is :shelved(spot) { after[spot] += bunch.stage().gas }
+    if bunch.fate is :shelved(spot) {
+      prove laws.given_off(bunches[..id + 1], spot) <= laws.given_off(bunches, spot)
+      after[spot] += bunch.stage().gas
+    }
+  }
+
+  prove every end in 0..=spot_count {
+    after[..end].sum() <= air.drifted_total(before, room, end) + end * Stage.yellow.gas
   }
 
   after
@@ -224,6 +242,22 @@ fn ripened(bunch: Bunch, gas: Air, room: Room, weather: Weather) -> Bunch {
 
 pub fn Depot.pass_day(edit self) {
   require @hour + hours_a_day <= last_hour
+  claim never panics
+  claim laws.hours_later(old self, hours_a_day) == self
 
-  for _ in 0..hours_a_day { @pass_hour() }
+  for passed in 0..hours_a_day {
+    invariant laws.hours_later(old self, passed) == self
+
+    @pass_hour()
+  }
+}
+
+// A claim can't call a method that edits, so the laws call this in its place.
+pub fn Depot.an_hour_later(self) -> Depot? {
+  claim if result is some(later) { laws.is_an_hour_later(self, later) } else { @hour == last_hour }
+
+  if @hour == last_hour { return none }
+  var later = copy self
+  later.pass_hour()
+  later
 }

@@ -2,6 +2,7 @@
 // those by its own methods, so nothing that's been saved can break its rules.
 import json { Json }
 import ./depot { Depot, Refusal, hours_a_day, last_hour }
+import ./laws
 import ./planner
 import ./ripening { Stage }
 import ./room { Shutter, Spot }
@@ -91,6 +92,9 @@ pub fn Diary.film(self) -> List<Depot> {
 
 // The depot at each hour from now until just before the next morning.
 pub fn night_of(depot: Depot) -> List<Depot> {
+  claim result.size == min(hours_a_day, last_hour - depot.hour + 1)
+  claim every hours, frame in result { laws.hours_later(depot, hours) == frame }
+
   var frames: List<Depot> = [depot], later = copy depot
   while frames.size < hours_a_day and later.hour < last_hour {
     later.pass_hour()

@@ -23,12 +23,28 @@ pub spec fn is_opening(depot: Depot, plan: Plan) -> Bool {
     }
 }
 
+// What one move or one night may do to a bunch.
 pub spec fn may_become(before: Bunch, after: Bunch) -> Bool {
   after.offer == before.offer and after.ripeness >= before.ripeness and match before.fate {
     :unbought => after == before or after.fate is :shelved(_)
     :shelved(_) => after.fate != :unbought
     :sold(_, _) | :spoiled => after == before
   }
+}
+
+// Over any number of moves and hours, neither time nor a bunch's life runs backward.
+pub spec fn may_follow(before: Depot, after: Depot) -> Bool {
+  after.hour >= before.hour
+    and after.orders == before.orders
+    and after.bunches.size == before.bunches.size
+    and every id, bunch in before.bunches {
+      later = after.bunches[id]
+      later.offer == bunch.offer and later.ripeness >= bunch.ripeness and match bunch.fate {
+        :unbought => true
+        :shelved(_) => later.fate != :unbought
+        :sold(_, _) | :spoiled => later == bunch
+      }
+    }
 }
 
 pub spec fn can_buy(depot: Depot, id: Int, spot: Spot) -> Bool {
@@ -109,6 +125,15 @@ pub spec fn is_an_hour_later(before: Depot, after: Depot) -> Bool {
         after.bunches[id] == bunch
       }
     }
+}
+
+// The depot when it has been left alone for some hours.
+pub spec fn hours_later(depot: Depot, hours: Int) -> Depot? {
+  claim if result is some(later) {
+    later.hour == depot.hour + max(hours, 0) and may_follow(depot, later)
+  }
+
+  if hours <= 0 { depot } else { (try hours_later(depot, hours - 1)).an_hour_later() }
 }
 
 // The gas that's given off at a spot in an hour.

@@ -1,11 +1,24 @@
 // What the mornings ahead will bring, if the room is left as it is.
 import ./depot { Depot, hours_a_day, last_hour }
+import ./laws
 import ./market { Shop, asks_for }
 
 // The depot now, and then on each morning that's left in the week.
 pub fn mornings(today: Depot) -> List<Depot> {
+  claim result.size == (last_hour - today.hour) / hours_a_day + 1
+  claim result[0] == today
+  claim every day in 1..result.size {
+    laws.hours_later(result[day - 1], hours_a_day) == result[day]
+  }
+
   var found: List<Depot> = [today], later = copy today
   while later.hour + hours_a_day <= last_hour {
+    invariant found.size > 0 and found[0] == today and found[found.size - 1] == later
+    invariant later.hour == today.hour + (found.size - 1) * hours_a_day
+    invariant every day in 1..found.size {
+      laws.hours_later(found[day - 1], hours_a_day) == found[day]
+    }
+
     later.pass_day()
     found.push(later)
   }
@@ -25,6 +38,10 @@ pub fn tonight(today: Depot) -> Depot {
 
 // The shelved bunches that a shop would accept, ripest first.
 pub fn fitting(depot: Depot, shop: Shop) -> List<Int> {
+  claim every id: Int {
+    result.has(id) == (laws.is_shelved(depot, id) and asks_for(shop, depot.bunches[id].stage()))
+  }
+
   var ids = List<Int>()
   for id, bunch in depot.bunches {
     if bunch.spot() is not none and asks_for(shop, bunch.stage()) { ids.push(id) }
