@@ -2,6 +2,7 @@
 // those by its own methods, so nothing that's been saved can break its rules.
 import json { Json }
 import ./depot { Depot, Refusal, hours_a_day, last_hour }
+import ./diary_laws
 import ./laws
 import ./planner
 import ./ripening { Stage }
@@ -21,15 +22,25 @@ pub type WeekNumber = Int where 1 <= it
 
 pub data Diary is Json { number: WeekNumber = 1, moves: List<Move> = [] }
 
-pub data Week {
-  depot: Depot,
+pub type Week {
+  pub readonly depot: Depot,
   // It's over once the depot has closed on Sunday.
-  is_over: Bool = false,
+  pub readonly is_over: Bool = false,
   // The new stage of each bunch that reached one last night.
-  overnight: List<Stage> = [],
+  pub readonly overnight: List<Stage> = [],
 }
+  // Moves are made at opening time.
+  claim @depot.hour % hours_a_day == 0
+  claim if @is_over { @depot.hour == last_hour }
+  claim every method { laws.may_follow(old @depot, @depot) }
 
 pub fn Week.play(edit self, move: Move) {
+  claim succeeds == diary_laws.is_allowed(old self, move)
+  claim if fails { identical(self, old self) } else { diary_laws.has_played(old self, self, move) }
+
+  // A sale could overflow the cash, though only at prices that the planner never sets.
+  claim never panics except [Depot.sell]
+
   if @is_over { fail Refusal.week_over }
   match move {
     :buy(bunch, spot) => @depot.buy(bunch, spot)
@@ -42,6 +53,8 @@ pub fn Week.play(edit self, move: Move) {
 }
 
 fn Week.pass_night(edit self) {
+  require @depot.hour < last_hour
+
   before = @depot.bunches.map(bunch => bunch.stage())
   @depot.pass_day()
   @overnight.clear()
