@@ -24,7 +24,7 @@ var night: Night? = none
 const time_for_an_hour = 110ms
 
 // Another tab may have sold the bunch that this one holds.
-live saved = storage.slot("diary", Diary {}, on.outside_change: let_go())
+live saved = storage.slot("diary", Diary(1), on.outside_change: let_go())
 
 // The best earnings so far, by the week's number.
 data Scores is Json { best: Map<Int, Int> = Map() }
@@ -130,5 +130,5 @@ fn keep_score() {
 
 pub fn start_week(number: WeekNumber) {
   let_go()
-  @saved.set(Diary { number })
+  @saved.set(Diary(number))
 }

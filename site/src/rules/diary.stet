@@ -2,7 +2,7 @@
 // those by its own methods, so nothing that's been saved can break its rules.
 import json { Json }
 import ./depot { Depot, Refusal, hours_a_day, last_hour }
-import ./diary_laws
+import ./diary_laws { replayed }
 import ./laws
 import ./planner
 import ./ripening { Stage }
@@ -20,7 +20,20 @@ pub Move is Json
 
 pub type WeekNumber = Int where 1 <= it
 
-pub data Diary is Json { number: WeekNumber = 1, moves: List<Move> = [] }
+pub type Diary { pub readonly number: WeekNumber = 1, pub readonly moves: List<Move> = [] }
+  // Whatever is done to a diary, the game that's rebuilt from it has the same past.
+  claim every method {
+    @number == old @number
+      and if replayed(@number, old @moves) is some(before) {
+        replayed(@number, @moves) is some(after)
+          and diary_laws.keeps_the_past(before.depot, after.depot)
+      }
+  }
+
+pub Diary is Json
+
+// A reload finds the diary that was saved, and so the same game.
+pub proof fn reads_back(diary: Diary) { claim json.try_decode<Diary>(json.encode(diary)) == diary }
 
 pub type Week {
   pub readonly depot: Depot,
@@ -63,12 +76,44 @@ fn Week.pass_night(edit self) {
   }
 }
 
-fn Diary.opening(self) -> Week { Week { depot: Depot(planner.plan_week(@number)) } }
+pub fn Diary.new(number: WeekNumber) -> Diary {
+  claim result.number == number and result.moves.is_empty()
+
+  Diary { number }
+}
+
+fn opening(number: WeekNumber) -> Week {
+  claim laws.is_opening(result.depot, planner.plan_week(number)) and not result.is_over
+
+  Week { depot: Depot(planner.plan_week(number)) }
+}
+
+// The laws call these two. To a proof, each is none if it doesn't return.
+pub fn opened(number: WeekNumber) -> Week? { opening(number) }
+
+pub fn Week.after(self, move: Move) -> Week? {
+  claim result is some(week)
+    and if diary_laws.is_allowed(self, move) {
+      diary_laws.has_played(self, week, move)
+    } else {
+      week == self
+    }
+
+  claim result is some(week) and laws.may_follow(@depot, week.depot)
+
+  var week = copy self
+  week.play(move) catch _ { return week }
+  week
+}
 
 // Only a diary that was edited by hand has a move that's refused, and that move is passed over.
 pub fn Diary.replay(self) -> Week {
-  var week = @opening()
-  for move in @moves {
+  claim replayed(@number, @moves) == result
+
+  var week = opening(@number)
+  for done, move in @moves {
+    invariant replayed(@number, @moves[..done]) == week
+
     week.play(move) catch _ { continue }
   }
 
@@ -77,6 +122,14 @@ pub fn Diary.replay(self) -> Week {
 
 // Writes a move down, unless the depot refuses it.
 pub fn Diary.record(edit self, move: Move) {
+  claim replayed(@number, old @moves) is some(before)
+    and succeeds == diary_laws.is_allowed(before, move)
+    and if succeeds {
+      replayed(@number, @moves) is some(after) and diary_laws.has_played(before, after, move)
+    }
+
+  claim if fails { identical(self, old self) } else { @moves == old @moves + [move] }
+
   var week = @replay()
   week.play(move)
   @moves.push(move)
@@ -89,12 +142,19 @@ pub fn Diary.undo(edit self) {
   // A night is never taken back, since that would make the fruit greener.
   claim @moves.count(move => move == :close_up) == (old @moves).count(move => move == :close_up)
 
+  // Otherwise, the diary is just as it was before its last move.
+  claim if (old @moves).last() is some(move) and move != :close_up {
+    @moves + [move] == old @moves
+  } else {
+    @moves == old @moves
+  }
+
   if @can_undo() { _ = @moves.pop() }
 }
 
 // The depot at each hour up to its latest closing. A morning is shown as the player left it.
 pub fn Diary.film(self) -> List<Depot> {
-  var week = @opening(), frames = List<Depot>()
+  var week = opening(@number), frames = List<Depot>()
   for move in @moves {
     if move == :close_up and not week.is_over { frames.append(night_of(week.depot)) }
     week.play(move) catch _ { continue }

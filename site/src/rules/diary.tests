@@ -38,6 +38,31 @@ test "a diary reads back from JSON" (diary: Diary) {
   expect json.try_decode<Diary>(json.encode(diary)) == diary
 }
 
+test "a game that an earlier version saved still opens" {
+  saved = `{"number":2,"moves":[{"buy":[4,0]},{"move":[4,1]},{"sell":[4,0]},{"toggle_cover":7},`
+    + `{"toggle_shutter":{"shelf":2,"side":"right"}},"close_up"]}`
+  shutter = Shutter { shelf: 2, side: :right }
+  expect json.try_decode<Diary>(saved) == Diary {
+    number: 2,
+    moves: [
+      :buy(4, 0),
+      :move(4, 1),
+      :sell(4, 0),
+      :toggle_cover(7),
+      :toggle_shutter(shutter),
+      :close_up,
+    ],
+  }
+}
+
+test "Undo takes back this morning's sale, but not yesterday's" {
+  var diary = diary_of([:sell(1, 0), :close_up])
+  morning = diary.replay()
+  diary.record(:sell(2, 1))
+  for _ in 0..3 { diary.undo() }
+  expect diary.replay() == morning and morning.depot.bunches[1].fate == :sold(0, 5500)
+}
+
 test "the film has each hour of the week, and ends as the week did" (moves: List<Move>) {
   diary = Diary { moves: moves + [Move.close_up; 7] }
   film = diary.film()

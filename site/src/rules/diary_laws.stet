@@ -1,7 +1,7 @@
 // What may happen to the game that's played, saved, undone and reloaded. The methods in diary.stet
 // claim to keep these laws, and none of this is built into the page.
-import ./depot { hours_a_day, last_hour }
-import ./diary { Move, Week }
+import ./depot { Depot, hours_a_day, last_hour }
+import ./diary { Move, Week, WeekNumber }
 import ./laws
 import ./room { has_cover_toggled, has_shutter_toggled }
 
@@ -27,4 +27,26 @@ pub spec fn has_played(before: Week, after: Week, move: Move) -> Bool {
       laws.differs_only_in_room(was, now) and has_shutter_toggled(was.room, now.room, shutter)
     :close_up => if after.is_over { now == was } else { laws.hours_later(was, hours_a_day) == now }
   }
+}
+
+// The game after these moves, played in order from the week's opening.
+pub spec fn replayed(number: WeekNumber, moves: [Move]) -> Week? {
+  last = moves.last() else return diary.opened(number)
+  (try replayed(number, moves[..moves.size - 1])).after(last)
+}
+
+// This holds even across Undo, which can take back this morning's trade. No fruit gets greener or
+// unspoils, and what was bought or sold on an earlier day stays so.
+pub spec fn keeps_the_past(before: Depot, after: Depot) -> Bool {
+  today = before.hour / hours_a_day
+  after.hour >= before.hour
+    and after.bunches.size == before.bunches.size
+    and every id, bunch in before.bunches {
+      later = after.bunches[id]
+      later.offer == bunch.offer
+        and later.ripeness >= bunch.ripeness
+        and (if bunch.fate != :unbought and bunch.offer.day < today { later.fate != :unbought })
+        and (if bunch.fate == :spoiled { later == bunch })
+        and if bunch.fate is :sold(order, _) and before.orders[order].due < today { later == bunch }
+    }
 }
