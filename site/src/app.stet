@@ -4,6 +4,7 @@ import widgets/toasts
 import ./carrying { CarriedBunch }
 import ./game
 import ./keys
+import ./rules/diary { Diary }
 import ./views/legend { Legend }
 import ./views/masthead { Masthead }
 import ./views/order_book { OrderBook }
@@ -11,6 +12,11 @@ import ./views/road { Road }
 import ./views/shelves { Shelves }
 import ./views/toolbar { Toolbar }
 import ./views/week_end { WeekEnd }
+
+// No handler goes around the diary's methods. The page saves only for a move, Undo, a new week or a
+// score, and only starting a week makes a blank diary.
+claim never uses Storage.set except [game.play, game.undo, game.start_week, game.keep_score]
+claim never uses Diary.new except [game.start_week]
 
 view Page() {
   <div class="page" on.keydown={keys.press(event)}>

@@ -23,8 +23,10 @@ var night: Night? = none
 
 const time_for_an_hour = 110ms
 
+const first_diary = Diary(1)
+
 // Another tab may have sold the bunch that this one holds.
-live saved = storage.slot("diary", Diary(1), on.outside_change: let_go())
+live saved = storage.slot("diary", first_diary, on.outside_change: let_go())
 
 // The best earnings so far, by the week's number.
 data Scores is Json { best: Map<Int, Int> = Map() }

@@ -154,8 +154,20 @@ pub fn Diary.undo(edit self) {
 
 // The depot at each hour up to its latest closing. A morning is shown as the player left it.
 pub fn Diary.film(self) -> List<Depot> {
+  claim every hour, frame in result { frame.hour == hour }
+  claim every hour in 1..result.size { laws.may_follow(result[hour - 1], result[hour]) }
+  claim if replayed(@number, @moves) is some(week) and week.is_over { result.last() == week.depot }
+
   var week = opening(@number), frames = List<Depot>()
-  for move in @moves {
+  for done, move in @moves {
+    invariant replayed(@number, @moves[..done]) == week
+    invariant frames.size == week.depot.hour + if week.is_over { 1 } else { 0 }
+    invariant every hour, frame in frames { frame.hour == hour }
+    invariant every hour in 1..frames.size { laws.may_follow(frames[hour - 1], frames[hour]) }
+    invariant if frames.last() is some(frame) {
+      laws.may_follow(frame, week.depot) and if week.is_over { frame == week.depot }
+    }
+
     if move == :close_up and not week.is_over { frames.append(night_of(week.depot)) }
     week.play(move) catch _ { continue }
   }
