@@ -124,10 +124,16 @@ pub fn Depot.new(plan: Plan) -> Depot {
 
 pub fn Depot.day(self) -> Day { @hour / hours_a_day }
 
-pub fn Depot.warmth_at(self, spot: Spot) -> Warmth { @room.warmth_at(spot, @weather[@day()]) }
+pub fn Depot.warmth_at(self, spot: Spot) -> Warmth {
+  claim result == laws.warmth_at(self, spot)
+
+  @room.warmth_at(spot, @weather[@day()])
+}
 
 // The bunch that's at a spot.
 pub fn Depot.id_at(self, spot: Spot) -> Int? {
+  claim every id, bunch in @bunches { (result == id) == (bunch.fate == :shelved(spot)) }
+
   @bunches.find_where(bunch => bunch.fate == :shelved(spot))
 }
 

@@ -119,8 +119,7 @@ pub spec fn is_an_hour_later(before: Depot, after: Depot) -> Bool {
     and after.bunches.size == before.bunches.size
     and every id, bunch in before.bunches {
       if bunch.fate is :shelved(spot) {
-        warmth = before.room.warmth_at(spot, before.weather[before.hour / hours_a_day])
-        has_ripened(bunch, after.bunches[id], after.air[spot], warmth)
+        has_ripened(bunch, after.bunches[id], after.air[spot], warmth_at(before, spot))
       } else {
         after.bunches[id] == bunch
       }
@@ -134,6 +133,11 @@ pub spec fn hours_later(depot: Depot, hours: Int) -> Depot? {
   }
 
   if hours <= 0 { depot } else { (try hours_later(depot, hours - 1)).an_hour_later() }
+}
+
+// Each night has the weather of the day that it began on.
+pub spec fn warmth_at(depot: Depot, spot: Spot) -> Warmth {
+  depot.room.warmth_at(spot, depot.weather[depot.hour / hours_a_day])
 }
 
 // The gas that's given off at a spot in an hour.

@@ -28,8 +28,12 @@ pub fn mornings(today: Depot) -> List<Depot> {
 
 // The depot halfway through the coming night, when the gas has found its level.
 pub fn tonight(today: Depot) -> Depot {
+  claim laws.hours_later(today, min(hours_a_day / 2, last_hour - today.hour)) == result
+
   var later = copy today
-  for _ in 0..hours_a_day / 2 {
+  for passed in 0..hours_a_day / 2 {
+    invariant laws.hours_later(today, min(passed, last_hour - today.hour)) == later
+
     if later.hour < last_hour { later.pass_hour() }
   }
 
