@@ -53,6 +53,7 @@ test "nothing can be done in the night, and closing up twice passes one night" {
   wait(1s)
   tab.click("Close up")
   tab.click(kitchen)
+  expect tab.count(css(".toast")) == 0
   expect tab.is_disabled(css(".covers")) and tab.is_disabled("Undo")
   wait(10s)
   expect today(tab) == "Tue" and cash(tab) == "25,000 RWF" and tab.count(css(".toast")) == 0
@@ -75,6 +76,17 @@ test "a question left open in one tab doesn't close the day that another has beg
   first.click("Close anyway")
   wait(3s)
   expect today(first) == "Tue" and today(second) == "Tue"
+}
+
+test "Undo in one tab can't take back a sale once another has closed up" {
+  (first, second) = (open_tab("/"), open_tab("/"))
+  first.click(kitchen)
+  pass_night(second)
+  first.press_in(spot(7), "ctrl+z")
+  first.reload()
+  expect today(first) == "Tue"
+    and cash(first) == "30,500 RWF"
+    and tag(first, 7).starts_with("Spotted")
 }
 
 test "nobody rides at the weekend" {

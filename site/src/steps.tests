@@ -48,3 +48,9 @@ pub fn pass_night(tab: BrowserTab) {
 pub fn end_the_week(tab: BrowserTab) {
   while tab.count(css("#earnings")) == 0 { pass_night(tab) }
 }
+
+// Jumps to a morning of a week in which nothing was done. Monday is day 0.
+pub fn skip_to(tab: BrowserTab, day: Int, week: Int = 1) {
+  moves = List.filled(day, `"close_up"`).join(",")
+  tab.store(:local, "diary", `{"number":` + "{week}" + `,"moves":[` + moves + "]}")
+}

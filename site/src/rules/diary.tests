@@ -74,3 +74,19 @@ test "the film has each hour of the week, and ends as the week did" (moves: List
     }
   }
 }
+
+test "any week opens with four free bunches, and can be played to its end" (
+  number: WeekNumber,
+  moves: List<Move>,
+) {
+  monday = Diary(number).replay().depot
+  expect monday.cash == 25_000
+  expect monday.bunches
+      .filter(bunch => bunch.fate != :unbought)
+      .map(bunch => (bunch.fate, bunch.stage()))
+    == [
+      (:shelved(7), :yellow), (:shelved(8), :green), (:shelved(4), :turning),
+      (:shelved(17), :green),
+    ]
+  expect Diary { number, moves: moves + [Move.close_up; 7] }.replay().is_over
+}

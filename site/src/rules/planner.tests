@@ -1,3 +1,5 @@
+import codec
+import sha256
 import ./ripening { stage_at }
 
 test "a week's number decides its plan" {
@@ -25,4 +27,19 @@ test "shops order for today, for tomorrow and for next week, and never for the p
 test "no shop has two orders for one day" (week: Int) {
   orders = plan_week(week).orders
   expect Set.of(orders.map(order => (order.shop, order.due))).size == orders.size
+}
+
+// A saved game is replayed against its week's plan, so a new plan changes what was bought and sold.
+test "the first twenty weeks are planned as they were when people saved them" {
+  var text = ""
+  for week in 1..=20 {
+    plan = plan_week(week)
+    for weather in plan.weather { text.add("{weather.name} ") }
+    for offer in plan.offers { text.add("{offer.day} {offer.cost} {offer.ripeness} ") }
+    for order in plan.orders {
+      text.add("{order.shop.name} {order.posted} {order.due} {order.quantity} {order.price} ")
+    }
+  }
+
+  expect codec.hex(sha256.sha256(text))[..16] == "ae28ee5604a5dd72"
 }

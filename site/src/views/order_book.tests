@@ -1,5 +1,5 @@
 import test_tabs { css, open_tab }
-import ../steps { buy, cash, offer, spot, toggle_covers, was_told }
+import ../steps { buy, cash, offer, skip_to, spot, toggle_covers, was_told }
 
 with test_tabs
 
@@ -57,4 +57,37 @@ test "an order counts the bunches that will be at its stage on its day" {
   expect tab.texts(css("#order-1 .progress.enough")) == ["3 on course to be ready"]
   toggle_covers(tab, [7])
   expect tab.texts(css("#order-1 .progress")) == ["1 on course to be ready"]
+}
+
+const stages_by_shop: List<(Text, Text)> = [
+  ("Mama Keza's Kitchen", "green"),
+  ("Remera School", "green"),
+  ("Lake Kivu Lodge", "green"),
+  ("Huye Night Bus", "turning"),
+  ("Kimironko Market", "turning or yellow"),
+  ("Nyamirambo Kiosk", "yellow"),
+  ("Hotel Umucyo", "yellow"),
+  ("Gasabo Wedding", "yellow"),
+  ("Kiyovu Juice Bar", "yellow or spotted"),
+  ("Kacyiru Bakery", "spotted"),
+  ("Kalisa the Brewer", "spotted"),
+]
+
+test "every shop's slip names the stages that it takes" {
+  tab = open_tab("/")
+  var seen = Set<Text>()
+  for week in 1..=4 {
+    for day in [0, 2, 4] {
+      skip_to(tab, day, week: week)
+      wishes = tab.texts(css(".wish"))
+      for slip, heading in tab.texts(css("article h3")) {
+        (shop, stages) = stages_by_shop.first_where(((shop, _)) => heading.starts_with(shop))
+          else panic("no such shop")
+        expect wishes[slip][2..].starts_with("{stages} at ")
+        seen.add(shop)
+      }
+    }
+  }
+
+  expect seen.size == stages_by_shop.size
 }

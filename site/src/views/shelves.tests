@@ -1,6 +1,6 @@
 // Every week opens on a sunny day, with bunches at spot 4 (turning), 7 (yellow), 8 and 17 (green).
 import test_tabs { css, open_tab, wait }
-import ../steps { move, spot, tag, toggle_covers, was_told }
+import ../steps { move, skip_to, spot, tag, toggle_covers, was_told }
 
 with test_tabs
 
@@ -21,6 +21,24 @@ test "a tag forecasts the next mornings, and follows the room" {
   expect tag(tab, 8) == "" and tag(tab, 12) == "Green G G T"
   expect tab.name_of(spot(12))
     == "Bottom shelf, spot 1: green, then green, then green, then turning. Draft to the right, 18 degrees."
+}
+
+test "a tag forecasts as far as Sunday, and no further" {
+  tab = open_tab("/")
+  skip_to(tab, 4)
+  expect tag(tab, 17) == "Turning T Y"
+  skip_to(tab, 5)
+  expect tag(tab, 17) == "Turning Y"
+  skip_to(tab, 6)
+  expect tag(tab, 17) == "Yellow"
+}
+
+test "the warmth that's shown follows the day's weather" {
+  tab = open_tab("/")
+  first_column = css("#spot-0 .warmth, #spot-6 .warmth, #spot-12 .warmth")
+  expect tab.texts(first_column) == ["28°", "24°", "20°"]
+  skip_to(tab, 1)
+  expect tab.texts(first_column) == ["21°", "19°", "17°"]
 }
 
 test "two bunches change places, and a bunch can be put back where it was" {

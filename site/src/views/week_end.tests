@@ -39,6 +39,7 @@ test "a week can lose money" {
   buy(tab, 4, 0)
   end_the_week(tab)
   expect tab.texts(css("#earnings")) == ["−4,200 RWF earned"]
+  expect tab.count(css("#best")) == 0
 }
 
 test "a week can be tried again, and its best is remembered" {
