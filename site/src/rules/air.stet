@@ -91,6 +91,7 @@ pub proof fn drifting_never_makes_gas(air: Air, room: Room) {
   total_up_to(air, room, spot_count)
 }
 
+// The gas that the spots before `end` have after drifting.
 pub spec fn drifted_total(air: Air, room: Room, end: Int) -> Int {
   require 0 <= end <= spot_count
 

@@ -205,6 +205,7 @@ pub fn Depot.pass_hour(edit self) {
 }
 
 fn next_air(before: Air, room: Room, bunches: [Bunch]) -> Air {
+  // These bounds keep the gas far from overflowing.
   proved require before.sum() <= last_hour * most_gas_an_hour
   proved require every spot in 0..spot_count { laws.given_off(bunches, spot) <= Stage.yellow.gas }
   claim never panics
@@ -217,6 +218,7 @@ fn next_air(before: Air, room: Room, bunches: [Bunch]) -> Air {
   prove every spot in 0..spot_count { air.drifted(before, room, spot) <= before.sum() }
   var after = air.clean
   for spot in 0..spot_count {
+    // Without this, the proof takes a long search.
     invariant every done in 0..spot { after[done] == air.drifted(before, room, done) }
 
     after[spot] = air.drifted(before, room, spot)

@@ -88,9 +88,11 @@ fn opening(number: WeekNumber) -> Week {
   Week { depot: Depot(planner.plan_week(number)) }
 }
 
-// The laws call these two. To a proof, each is none if it doesn't return.
+// Only the laws call this and `Week.after`. Each result is optional because a proof reads it as
+// none if the call doesn't return.
 pub fn opened(number: WeekNumber) -> Week? { opening(number) }
 
+// The week after a move, which is passed over if it's refused.
 pub fn Week.after(self, move: Move) -> Week? {
   claim result is some(week)
     and if diary_laws.is_allowed(self, move) {

@@ -15,9 +15,6 @@ pub fn mornings(today: Depot) -> List<Depot> {
   while later.hour + hours_a_day <= last_hour {
     invariant found.size > 0 and found[0] == today and found[found.size - 1] == later
     invariant later.hour == today.hour + (found.size - 1) * hours_a_day
-    invariant every day in 1..found.size {
-      laws.hours_later(found[day - 1], hours_a_day) == found[day]
-    }
 
     later.pass_day()
     found.push(later)

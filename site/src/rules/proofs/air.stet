@@ -1,3 +1,4 @@
+// The steps that show that drifting never makes gas.
 part of air
 
 // The net amounts that leave a spot for the one on its right, and for the one below it.
