@@ -34,36 +34,78 @@ Where SPEC.md is silent, these were decided:
 
 ## The rules that it keeps
 
-These are **proved** of the depot, for any week and any moves:
+### Proved
+
+Of the depot, for any plan and any moves:
 
 - **Ripeness never goes backward,** and only the passing of time changes it.
 - **Its speed depends on the gas and the warmth at that bunch's own spot,** and on nothing else.
   More gas or more warmth never slows it, and two more degrees always speed it up.
-- **Buyers accept only the stages that they asked for.** They pay their own price, take no more
-  than they ordered, and never take spoiled fruit. A sale goes through exactly when the bunch is
-  shelved, at a wanted stage, and the order is due today and has room.
+- **Each hour, the gas drifts, and each bunch adds its own at its spot.** Only turning, yellow and
+  spotted fruit gives any off. Drifting never makes gas, and never carries it upwind. In still air
+  or a tent, it does reach the next spot on the shelf. A night is 24 such hours and nothing more.
+- **Covers are airtight.** The gas and the fruit under them make no difference to the gas and the
+  fruit outside, nor the other way round. No more than four are in use. A draft runs from an open
+  shutter along its shelf, as far as the first cover.
+- **Buyers accept only the stages that they asked for,** which are those in the table below. They
+  pay their own price, take no more than they ordered, and never take spoiled fruit.
 - **Each bunch is bought once, and then is shelved, sold or spoiled.** Sold and spoiled are final,
   and no two bunches share a spot.
 - **The money adds up.** Cash is the opening cash, plus sales, less purchases, and the week's
-  earnings are its change. A purchase that you can't afford is refused.
-- No more than four covers are in use, and as gas drifts, none passes between a covered spot and a
-  bare one.
+  earnings are its change.
+- **A move goes through exactly when it should.** You can buy today's bunch if you can afford it and
+  the spot is free. You can move any shelved bunch anywhere, and one that's there takes its place.
+  You can sell a shelved bunch at a wanted stage, if the order is due today and has room. You can
+  lay any spare cover, lift any cover, and open or close any shutter.
+- **A move changes nothing else.** It leaves the gas, the clock and the other bunches alone, and one
+  that's refused changes nothing at all.
 
-These are **only tested**:
+| Stage | Who takes it |
+|-|-|
+| Green | the kitchen, the school and the lodge |
+| Turning | the night bus and the market |
+| Yellow | the market, the kiosk, the hotel, the wedding and the juice bar |
+| Spotted | the juice bar, the bakery and the brewer |
 
-- How much gas and warmth each spot has: what bunches give off, how it drifts, and where drafts go.
-- Where each stage begins, and that the stages on an order's slip are the ones that its shop takes.
-- The planning of weeks. A simple automatic player wins three stars in weeks 1 and 2, and one that
-  ignores the room wins one at most. Nothing shows that every week has three stars to win.
-- Saving and replaying a game. It's proved that Undo removes no night from the list of moves.
-- The forecasts, the stars, the time-lapse, and all that the page draws or does with a pointer or
-  the keys.
+Of the game that's played, saved, undone and reloaded, even if its moves were edited by hand:
+
+- Until the week is over, a move is saved exactly when the depot allows it, and the game that's
+  rebuilt from the save differs by just that move. After that, every move is refused.
+- **Undo takes back the morning's last move, and the past stays as it was.** The clock never goes
+  back, no fruit gets greener or unspoils, and what was bought or sold on an earlier day stays so.
+  Any method that's added to the diary has to keep this too.
+- A diary reads back from its JSON as it was written, so it rebuilds the same game.
+- The page saves only for a move, Undo, a new week or a score. Only starting a week makes a blank
+  diary, apart from the one that stands in when no save can be read.
+- The outlook's mornings are the ones that will come if nothing is touched. The time-lapse has a
+  frame for each hour, never runs a bunch's life backward, and ends as the week did.
+
+### Where the proofs stop
+
+- They're about calls that return. A night is proved never to panic, and so is a move, unless a
+  sale overflows the cash. That the planner's prices can't, and that its weeks open, is only tested.
+- They take the browser's storage and its JSON parser on trust. If two tabs save within a few
+  milliseconds, one's move may be lost. A save that's edited by hand can be any legal game.
+- They don't cover what the four functions in game.stet that may save pass to the diary, or which
+  depot the page draws.
+
+### Only tested
+
+- The amounts: how much gas a stage gives off, how much drifts each way, how warm each spot is, and
+  just how fast that ripens fruit. A plain model checks these on generated rooms.
+- The planning of weeks, and that weeks 1 to 20 keep the plans that saved games rely on. A simple
+  automatic player wins three stars in weeks 1 and 2, and one that ignores the room wins one at
+  most. Nothing shows that every week has three stars to win.
+- The stars, the best scores and the morning's news.
+- All that the page draws, including the slips, the tags and the time-lapse, and all that it does
+  with a pointer or the keys.
 
 ## The code
 
 | In site/src | |
 |-|-|
 | rules/ | The rules and their claims, with no page in them. Start at depot.stet. |
+| rules/laws.stet, rules/diary_laws.stet | What each move and each hour may do, for the claims. |
 | game.stet | The game in progress, and what the player's gestures do to it. |
 | carrying.stet, keys.stet | Dragging, and the shortcuts. |
 | advice.stet, words.stet | What the page says. |
@@ -71,7 +113,8 @@ These are **only tested**:
 | views/ | The parts of the page. |
 
 A saved game is a week's number and a list of moves. So a change to the planner or to the speed of
-ripening also changes the games that people have saved.
+ripening also changes the games that people have saved. planner.tests and night.tests fail if one
+is made by accident.
 
 It uses Stet's look, icons, dialogs, toasts, shortcuts and data table, and the drag of
 extra/sortable. It leaves these:
