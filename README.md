@@ -43,10 +43,11 @@ Of the depot, for any plan and any moves:
   More gas or more warmth never slows it, and two more degrees always speed it up.
 - **Each hour, the gas drifts, and each bunch adds its own at its spot.** Only turning, yellow and
   spotted fruit gives any off. Drifting never makes gas, and never carries it upwind. In still air
-  or a tent, it does reach the next spot on the shelf. A night is 24 such hours and nothing more.
-- **Covers are airtight.** The gas and the fruit under them make no difference to the gas and the
-  fruit outside, nor the other way round. No more than four are in use. A draft runs from an open
-  shutter along its shelf, as far as the first cover.
+  or a tent, more than a trace of it does reach a clean spot that's next on the shelf. A night is
+  just such hours, one after another.
+- **Covers are airtight.** While they stay put, the gas and the fruit under them make no difference
+  to the gas and the fruit outside, nor the other way round. No more are in use than the depot has.
+  A draft runs from an open shutter along its shelf, as far as the first cover.
 - **Buyers accept only the stages that they asked for,** which are those in the table below. They
   pay their own price, take no more than they ordered, and never take spoiled fruit.
 - **Each bunch is bought once, and then is shelved, sold or spoiled.** Sold and spoiled are final,
@@ -69,8 +70,8 @@ Of the depot, for any plan and any moves:
 
 Of the game that's played, saved, undone and reloaded, even if its moves were edited by hand:
 
-- Until the week is over, a move is saved exactly when the depot allows it, and the game that's
-  rebuilt from the save differs by just that move. After that, every move is refused.
+- Until the week is over, the diary records a move exactly when the depot allows it, and the game
+  that's rebuilt from it differs by just that move. After that, every move is refused.
 - **Undo takes back the morning's last move, and the past stays as it was.** The clock never goes
   back, no fruit gets greener or unspoils, and what was bought or sold on an earlier day stays so.
   Any method that's added to the diary has to keep this too.
@@ -93,6 +94,7 @@ Of the game that's played, saved, undone and reloaded, even if its moves were ed
 
 - The amounts: how much gas a stage gives off, how much drifts each way, how warm each spot is, and
   just how fast that ripens fruit. A plain model checks these on generated rooms.
+- That there are four covers, 24 hours to a night and 25,000 RWF to open with.
 - The planning of weeks, and that weeks 1 to 20 keep the plans that saved games rely on. A simple
   automatic player wins three stars in weeks 1 and 2, and one that ignores the room wins one at
   most. Nothing shows that every week has three stars to win.
