@@ -1,5 +1,5 @@
 import test_tabs { css, open_tab }
-import ../steps { buy, cash, pass_night, today }
+import ../steps { buy, cash, end_the_week, pass_night, today }
 
 with test_tabs
 
@@ -25,4 +25,15 @@ test "starting a week over asks first" {
   tab.click("Start this week over")
   tab.click("Start over")
   expect today(tab) == "Mon" and cash(tab) == "25,000 RWF"
+}
+
+test "agreeing to start week 1 over doesn't erase the week 2 that another tab has begun" {
+  (first, second) = (open_tab("/"), open_tab("/"))
+  first.click("How to play")
+  first.click("Start this week over")
+  end_the_week(second)
+  second.click("Start week 2")
+  pass_night(second)
+  first.click("Start over")
+  expect second.is_visible("Week 2 at a depot outside Kigali") and today(second) == "Tue"
 }
