@@ -1,0 +1,105 @@
+// Several tabs share one saved game, and a tab may be showing a game that's no longer that one.
+import test_tabs { BrowserTab, css, open_tab, wait }
+import ./steps { buy, move, skip_to, spot, today, toggle_covers, was_told }
+
+with test_tabs
+
+// Each way that a player has to change the saved game.
+type Gesture =
+  | buy
+  | move
+  | sell
+  | cover
+  | shutter
+  | undo
+  | close_up
+  | end_week
+  | start_over
+  | next_week
+  | try_again
+
+// Takes the tab to a game in which the gesture is allowed.
+fn prepare(tab: BrowserTab, gesture: Gesture) {
+  match gesture {
+    :undo | :start_over => move(tab, 7, 0)
+    :end_week => skip_to(tab, 6)
+    :next_week | :try_again => skip_to(tab, 7)
+    else => skip_to(tab, 0)
+  }
+}
+
+// It stops at the question, if the gesture has one.
+fn begin(tab: BrowserTab, gesture: Gesture) {
+  match gesture {
+    :buy => buy(tab, 4, 0)
+    :move => move(tab, 17, 0)
+    :sell => tab.click("Sell to Mama Keza's Kitchen")
+    :cover => toggle_covers(tab, [0])
+    :shutter => tab.click("Top left shutter")
+    :undo => tab.click("Undo")
+    :close_up => tab.click("Close up")
+    :end_week => tab.click("End the week")
+    :start_over => {
+      tab.click("How to play")
+      tab.click("Start this week over")
+    }
+    :next_week => tab.click("Start week 2")
+    :try_again => tab.click("Try this week again")
+  }
+}
+
+fn agree_if_asked(tab: BrowserTab, gesture: Gesture) {
+  if tab.count(css("dialog")) > 0 {
+    tab.click(if gesture == :start_over { "Start over" } else { "Close anyway" })
+  }
+}
+
+// Games that another tab might have saved meanwhile, with their week and their day.
+table Elsewhere | diary: Str                                  | week: Int    | day: Str {
+  one_move_on   | `{"number":1,"moves":[{"toggle_cover":5}]}` | 1            | "Mon"
+  next_morning  | `{"number":1,"moves":["close_up",{"toggle_cover":5}]}` | 1 | "Tue"
+  later_week    | `{"number":5,"moves":[{"toggle_cover":5}]}` | 5            | "Mon"
+}
+
+fn expect_left_alone(tab: BrowserTab, elsewhere: Elsewhere) {
+  expect tab.stored(:local, "diary") == elsewhere.diary
+  expect was_told(tab, "The game has moved on in another tab")
+  expect tab.is_visible("Week {elsewhere.week} at a depot outside Kigali")
+  expect today(tab) == elsewhere.day and tab.name_of(spot(5)).contains("Covered")
+  wait(3s)
+  expect tab.stored(:local, "diary") == elsewhere.diary and tab.stored(:local, "scores") is none
+}
+
+test "each gesture changes the saved game, if that's the one in sight" {
+  set_time_limit(2m)
+  gesture = each(Gesture.all)
+  tab = open_tab("/")
+  prepare(tab, gesture)
+  before = tab.stored(:local, "diary")
+  begin(tab, gesture)
+  agree_if_asked(tab, gesture)
+  expect tab.stored(:local, "diary") != before and tab.count(css(".toast")) == 0
+}
+
+test "a tab that slept through another's saves catches up, and changes nothing" {
+  set_time_limit(3m)
+  (gesture, elsewhere) = (each(Gesture.all), each(Elsewhere.all))
+  tab = open_tab("/")
+  prepare(tab, gesture)
+  tab.store(:local, "diary", elsewhere.diary, is_heard: false)
+  begin(tab, gesture)
+  agree_if_asked(tab, gesture)
+  expect_left_alone(tab, elsewhere)
+}
+
+test "an answer counts only for the game that the question was about" {
+  set_time_limit(2m)
+  gesture = each(Gesture.close_up, Gesture.end_week, Gesture.start_over)
+  elsewhere = each(Elsewhere.all)
+  tab = open_tab("/")
+  prepare(tab, gesture)
+  begin(tab, gesture)
+  tab.store(:local, "diary", elsewhere.diary)
+  agree_if_asked(tab, gesture)
+  expect_left_alone(tab, elsewhere)
+}
