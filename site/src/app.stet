@@ -13,10 +13,10 @@ import ./views/shelves { Shelves }
 import ./views/toolbar { Toolbar }
 import ./views/week_end { WeekEnd }
 
-// No handler goes around the diary's methods. The page saves only for a move, Undo, a new week or a
-// score, and only starting a week makes a blank diary.
-claim never uses Storage.set except [game.play, game.undo, game.start_week, game.keep_score]
-claim never uses Diary.new except [game.start_week]
+// No handler goes around the check that the saved game is the one in sight, and only starting a
+// week makes a blank diary.
+claim never uses Storage.set except [game.save, game.keep_score]
+claim never uses Diary.new except [game.replace_week]
 
 view Page() {
   <div class="page" on.keydown={keys.press(event)}>

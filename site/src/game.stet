@@ -4,7 +4,7 @@ import storage
 import widgets/dialog
 import widgets/toasts
 import ./rules/accounts
-import ./rules/depot { Depot }
+import ./rules/depot { Depot, Refusal }
 import ./rules/diary { Diary, Move, WeekNumber }
 import ./rules/outlook
 import ./rules/room { Shutter, Spot }
@@ -45,15 +45,26 @@ pub live best_earnings = @scores.value.best.get(@week_number)
 pub live can_undo = @saved.value.can_undo()
 pub live held: Int? = if @hand is :bunch(id) { id } else { none }
 
-// Returns false if the depot refuses the move, and tells the player why.
-fn play(move: Move) -> ignorable Bool {
-  if @is_night { return false }
-  @saved.change(it => it.record(move)) catch refusal {
-    toasts.show(words.refusal(refusal), kind: :warning)
+type MovedOn {}
+
+// Another tab may have saved while a question was open, or while this one was asleep. So a change
+// is made only to the game that the player has `seen`. If it's refused, the player is told why.
+fn save(seen: Diary, change: pure fn(edit Diary) fails Refusal) -> ignorable Bool {
+  @saved.change(it => if it == seen { change(edit it) } else { fail MovedOn {} }) catch failure {
+    reason = match failure {
+      MovedOn(_) => "The game has moved on in another tab, so nothing was done here."
+      Refusal(refusal) => words.refusal(refusal)
+    }
+
+    toasts.show(reason, kind: :warning)
     return false
   }
 
   true
+}
+
+fn play(move: Move) -> ignorable Bool {
+  not @is_night and save(@saved.value, it => it.record(move))
 }
 
 pub fn let_go() { @hand = :empty }
@@ -86,7 +97,7 @@ pub fn toggle_shutter(shutter: Shutter) { play(:toggle_shutter(shutter)) }
 
 pub fn undo() {
   let_go()
-  @saved.change(it => it.undo())
+  save(@saved.value, it => it.undo())
 }
 
 // Sells the bunch that's in hand, or else the ripest that the shop would take.
@@ -99,12 +110,9 @@ pub action close_up() {
   skip if running
 
   let_go()
-  evening = @depot
+  (seen, evening) = (@saved.value, @depot)
   if not await is_sure_to_close() { return }
-
-  // Another tab may have moved on while the question was open.
-  if @depot != evening { return }
-  if not play(:close_up) { return }
+  if not save(seen, it => it.record(:close_up)) { return }
   if @week.is_over { return keep_score() }
   for now in diary.night_of(evening) {
     @night = Night { evening, now }
@@ -130,7 +138,27 @@ fn keep_score() {
   @scores.change(it => it.best[number] = max(earnings, it.best.get(number) else earnings))
 }
 
+pub action start_over() {
+  skip if running
+
+  seen = @saved.value
+  is_sure = await dialog.confirm(
+    "Start week {seen.number} over?",
+    detail: "The same cyclists and orders will come again, from Monday.",
+    accept: "Start over",
+    is_destructive: true,
+  )
+
+  if is_sure { replace_week(seen, seen.number) }
+}
+
+// Only `start_over`, which asks first, may throw away a week that's still being played.
 pub fn start_week(number: WeekNumber) {
+  if not @week.is_over { panic("the week isn't over") }
+  replace_week(@saved.value, number)
+}
+
+fn replace_week(seen: Diary, number: WeekNumber) {
   let_go()
-  @saved.set(Diary(number))
+  save(seen, it => it = Diary(number))
 }

@@ -11,18 +11,9 @@ import ../rules/room { cover_count }
 pub view Help() {
   var is_open = false
 
-  action start_over() {
-    skip if running
-
+  fn start_over() {
     @is_open = false
-    is_sure = await dialog.confirm(
-      "Start week {game.week_number} over?",
-      detail: "The same cyclists and orders will come again, from Monday.",
-      accept: "Start over",
-      is_destructive: true,
-    )
-
-    if is_sure { game.start_week(game.week_number) }
+    game.start_over()
   }
 
   <button class="opener" on.click={@is_open = true}>
