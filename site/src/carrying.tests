@@ -1,5 +1,5 @@
 import test_tabs { BrowserTab, css, open_tab, wait }
-import ./steps { cash, offer, spot, was_told }
+import ./steps { cash, offer, skip_to, spot, was_told }
 
 with test_tabs
 
@@ -62,4 +62,20 @@ test "a finger can drag a bunch, or tap it and then its new spot" {
   tab.tap(spot(0))
   tab.tap(spot(8))
   expect tab.texts(css("#spot-0 b, #spot-8 b")) == ["Green", "Yellow"] and is_hand_empty(tab)
+}
+
+test "a press doesn't lift a bunch from a week that has since been left" {
+  set_time_limit(2m)
+  tab = open_tab("/")
+  skip_to(tab, 4)
+  wait(2s)
+
+  // Week 2 has no bunch with this number.
+  tab.point_at(offer(43), 20.0, 20.0)
+  tab.pointer_down()
+  skip_to(tab, 0, week: 2)
+  tab.point_at(spot(0), 40.0, 40.0)
+  expect is_hand_empty(tab)
+  tab.pointer_up()
+  expect tab.is_disabled("Undo")
 }

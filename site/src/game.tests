@@ -1,5 +1,7 @@
 import test_tabs { css, open_tab, wait }
-import ./steps { advice, buy, cash, move, offer, pass_night, lift, spot, tag, today, toggle_covers }
+import ./steps {
+  advice, buy, cash, move, offer, pass_night, lift, skip_to, spot, tag, today, toggle_covers,
+}
 
 with test_tabs
 
@@ -87,6 +89,16 @@ test "Undo in one tab can't take back a sale once another has closed up" {
   expect today(first) == "Tue"
     and cash(first) == "30,500 RWF"
     and tag(first, 7).starts_with("Spotted")
+}
+
+test "a tab that's still in Saturday night shows the earnings that another ended the week with" {
+  (first, second) = (open_tab("/"), open_tab("/"))
+  skip_to(first, 5)
+  first.click("Close up")
+  first.click("Close anyway")
+  second.click("Sell to Kiyovu Juice Bar")
+  second.click("End the week")
+  expect first.texts(css("#earnings")) == ["5,500 RWF earned"]
 }
 
 test "nobody rides at the weekend" {
