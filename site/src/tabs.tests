@@ -1,6 +1,6 @@
 // Several tabs share one saved game, and a tab may be showing a game that's no longer that one.
 import test_tabs { BrowserTab, css, open_tab, wait }
-import ./steps { buy, move, skip_to, spot, today, toggle_covers, was_told }
+import ./steps { buy, lift, move, offer, skip_to, spot, today, toggle_covers, was_told }
 
 with test_tabs
 
@@ -102,4 +102,37 @@ test "an answer counts only for the game that the question was about" {
   tab.store(:local, "diary", elsewhere.diary)
   agree_if_asked(tab, gesture)
   expect_left_alone(tab, elsewhere)
+}
+
+// What a tab may be in the middle of.
+type Activity = night | holding_a_bunch | holding_the_covers | pressing | dragging
+
+test "whatever a tab was in the middle of, it shows another's save as a reload would" {
+  set_time_limit(3m)
+  (activity, elsewhere) = (each(Activity.all), each(Elsewhere.all))
+  tab = open_tab("/")
+  match activity {
+    :night => {
+      begin(tab, :close_up)
+      agree_if_asked(tab, :close_up)
+    }
+    :holding_a_bunch => lift(tab, offer(4))
+    :holding_the_covers => tab.press("c")
+    :pressing | :dragging => {
+      tab.point_at(spot(7), 40.0, 40.0)
+      tab.pointer_down()
+      if activity == :dragging { tab.point_at(spot(1), 40.0, 40.0) }
+    }
+  }
+
+  tab.store(:local, "diary", elsewhere.diary)
+  if activity is :pressing | :dragging {
+    tab.point_at(spot(0), 40.0, 40.0)
+    tab.pointer_up()
+  }
+
+  expect tab.stored(:local, "diary") == elsewhere.diary
+  shown = tab.screen()
+  tab.reload()
+  expect shown == tab.screen()
 }
