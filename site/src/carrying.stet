@@ -3,14 +3,23 @@ import page
 import extra/sortable/dragging
 import ./art/fruit { BunchIcon }
 import ./game
+import ./rules/depot { Depot }
 import ./rules/room { spot_count }
 
-live drag =
-  dragging.drag<Int>(on.lift: game.pick_up(value), on.drop: drop(), on.cancel: game.let_go())
+// A bunch's id means something only in the depot where it was pressed.
+data Press { id: Int, depot: Depot }
+
+live drag = dragging.drag<Press>(on.lift: lift(value), on.drop: drop(), on.cancel: game.let_go())
 
 // Call this when the pointer goes down on a bunch.
 pub fn press(id: Int, event: PointerEvent) {
-  if game.hand != :covers { @drag.begin(id, event.handle, on_handle: true) }
+  if game.hand != :covers {
+    @drag.begin(Press { id, depot: game.depot }, event.handle, on_handle: true)
+  }
+}
+
+fn lift(pressed: Press) {
+  if pressed.depot == game.depot { game.pick_up(pressed.id) }
 }
 
 fn drop() {

@@ -25,8 +25,16 @@ const time_for_an_hour = 110ms
 
 const first_diary = Diary(1)
 
-// Another tab may have sold the bunch that this one holds.
-live saved = storage.slot("diary", first_diary, on.outside_change: let_go())
+live saved = storage.slot("diary", first_diary, on.outside_change: catch_up())
+
+// Once another tab has saved, what's in hand and the night that's showing belong to an older game.
+fn catch_up() {
+  let_go()
+  if @is_night {
+    close_up.stop()
+    @night = none
+  }
+}
 
 // The best earnings so far, by the week's number.
 data Scores is Json { best: Map<Int, Int> = Map() }

@@ -66,6 +66,7 @@ fn expect_left_alone(tab: BrowserTab, elsewhere: Elsewhere) {
   expect was_told(tab, "The game has moved on in another tab")
   expect tab.is_visible("Week {elsewhere.week} at a depot outside Kigali")
   expect today(tab) == elsewhere.day and tab.name_of(spot(5)).contains("Covered")
+  expect tab.count(css(".lifted, .load [aria-pressed=true]")) == 0
   wait(3s)
   expect tab.stored(:local, "diary") == elsewhere.diary and tab.stored(:local, "scores") is none
 }
