@@ -1,4 +1,4 @@
-import test_tabs { css, open_tab, wait }
+import test_tabs { BrowserTab, css, open_tab, wait }
 import ./steps { advice, end_the_week, spot, today }
 
 with test_tabs
@@ -34,4 +34,33 @@ test "the keys do nothing once the week is over" {
   end_the_week(tab)
   for key in ["ctrl+z", "n", "c"] { tab.press(key) }
   expect tab.count(css("#earnings")) == 1 and tab.count(css(".toast, dialog")) == 0
+}
+
+// It's Wednesday and the shelves are bare, so closing up asks no question.
+fn open_sold_out() -> BrowserTab {
+  tab = open_tab("/")
+  tab.store(
+    :local,
+    "diary",
+    `{"moves":[{"sell":[3,0]},"close_up",{"sell":[1,1]},{"sell":[2,1]},"close_up",{"sell":[0,4]}]}`,
+  )
+  tab
+}
+
+// The key repeats once a second.
+fn hold(tab: BrowserTab, key: Str, repeats: Int) {
+  tab.key_down(key)
+  for _ in 0..repeats {
+    wait(1s)
+    tab.key_repeat(key)
+  }
+
+  tab.key_up(key)
+  wait(3s)
+}
+
+test "N that's held through the night doesn't close up the next morning too" {
+  tab = open_sold_out()
+  hold(tab, "n", 3)
+  expect today(tab) == "Thu"
 }
