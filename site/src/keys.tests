@@ -37,8 +37,8 @@ test "the keys do nothing once the week is over" {
 }
 
 // It's Wednesday and the shelves are bare, so closing up asks no question.
-fn open_sold_out() -> BrowserTab {
-  tab = open_tab("/")
+fn open_sold_out(browser: Str = "tab") -> BrowserTab {
+  tab = open_tab("/", browser: browser)
   tab.store(
     :local,
     "diary",
@@ -63,4 +63,15 @@ test "N that's held through the night doesn't close up the next morning too" {
   tab = open_sold_out()
   hold(tab, "n", 3)
   expect today(tab) == "Thu"
+}
+
+test "holding a key does what one press does, unless it's Undo" {
+  set_time_limit(2m)
+  shortcuts = commands.filter(command => command.id != :undo).map(command => Text(command.keys))
+  (key, repeats) = (each(shortcuts + ["enter", "space"]), each(1, 7))
+  (pressed, held) = (open_sold_out(), open_sold_out(browser: "another"))
+  for tab in [pressed, held] { tab.focus("Close up") }
+  hold(pressed, key, 0)
+  hold(held, key, repeats)
+  expect held.screen() == pressed.screen()
 }
