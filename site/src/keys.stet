@@ -15,7 +15,9 @@ var listener = shortcuts.Listener()
 
 pub fn press(event: KeyEvent) {
   if game.week.is_over { return }
-  match @listener.press(event, commands) else return {
+  shortcut = @listener.press(event, commands) else return
+  if event.repeat and shortcut != :undo { return }
+  match shortcut {
     :covers => game.toggle_hand(:covers)
     :put_back => game.let_go()
     :undo => game.undo()
