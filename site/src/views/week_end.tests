@@ -1,5 +1,5 @@
 import test_tabs { BrowserTab, css, open_tab }
-import ../steps { buy, cash, end_the_week, pass_night, lift, spot, today }
+import ../steps { buy, cash, end_the_week, pass_night, lift, skip_to, spot, today }
 
 with test_tabs
 
@@ -57,4 +57,10 @@ test "a week can be tried again, and its best is remembered" {
   expect tab.is_visible("Week 2 at a depot outside Kigali")
   end_the_week(tab)
   expect tab.count(css("#best")) == 0
+}
+
+test "the last week that can be numbered has its earnings, and no week after it" {
+  tab = open_tab("/")
+  skip_to(tab, 7, week: Int.max_value())
+  expect tab.texts(css("#earnings, .earnings button")) == ["0 RWF earned", "Try this week again"]
 }
