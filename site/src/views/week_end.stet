@@ -46,9 +46,9 @@ view Earnings() {
       <p id="best">"Your best at this week is {words.francs(best)}."</p>
     }
     <div class="row">
-      <button class="primary" on.click={game.start_week(game.week_number + 1)}>
-        "Start week {game.week_number + 1}"
-      </button>
+      if Int(game.week_number).checked_add(1) is some(next) {
+        <button class="primary" on.click={game.start_week(next)}>"Start week {next}"</button>
+      }
       <button on.click={game.start_week(game.week_number)}>"Try this week again"</button>
     </div>
   </section>
