@@ -64,3 +64,11 @@ test "the last week that can be numbered has its earnings, and no week after it"
   skip_to(tab, 7, week: Int.max_value())
   expect tab.texts(css("#earnings, .earnings button")) == ["0 RWF earned", "Try this week again"]
 }
+
+test "the table of orders has room for its money on a tablet" {
+  set_time_limit(2m)
+  tab = open_tab("/")
+  tab.resize(1024, 768)
+  skip_to(tab, 7)
+  expect not tab.overflows_horizontally(css(".outcomes"))
+}
