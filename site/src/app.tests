@@ -58,6 +58,31 @@ test "the page fits a phone, from Monday to the end of the week" {
   expect not tab.overflows_horizontally(css("html"))
 }
 
+// It's Tuesday, and a shop has paid five figures.
+const after_a_good_sale = `{"buy":[9,6]},"close_up",{"sell":[1,1]},{"sell":[2,1]},{"sell":[9,1]}`
+
+const parts_with_words = "html, header, hgroup, main, .road, .bicycle p, .toolbar, article,"
+  + " .earnings, .outcomes, .controls, dialog, .stages"
+
+type Screen = morning | help | week_end
+
+test "no words are cut off or run into others, on any screen at any width" {
+  set_time_limit(5m)
+  screen = each(Screen.all)
+  tab = open_tab("/")
+  nights = if screen == :week_end { 6 } else { 0 }
+  tab.store(:local, "diary", `{"moves":[` + after_a_good_sale + `,"close_up"`.repeat(nights) + "]}")
+  wait(2s)
+  if screen == :help { tab.click("How to play") }
+  var cramped = List<Int>()
+  for width in 320..=1300 by 20 {
+    tab.resize(width, 800)
+    if tab.overflows_horizontally(css(parts_with_words)) { cramped.push(width) }
+  }
+
+  expect cramped == []
+}
+
 test "pressing things at random breaks nothing" {
   set_time_limit(3m)
   open_tab("/").run_random_steps(60)
