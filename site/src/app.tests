@@ -61,7 +61,7 @@ test "the page fits a phone, from Monday to the end of the week" {
 // It's Tuesday, and a shop has paid five figures.
 const after_a_good_sale = `{"buy":[9,6]},"close_up",{"sell":[1,1]},{"sell":[2,1]},{"sell":[9,1]}`
 
-const parts_with_words = "html, header, hgroup, main, .road, .bicycle p, .toolbar, article,"
+const parts_with_words = "html, header, hgroup, dl, main, .road, .bicycle p, .toolbar, article,"
   + " .earnings, .outcomes, .controls, dialog, .stages"
 
 type Screen = morning | help | week_end

@@ -1,5 +1,5 @@
 header { display: flex; flex-wrap: wrap; align-items: center; gap: 8px 24px; padding: 10px 0; }
-hgroup { flex: 1; display: block; }
+hgroup { flex: 1; display: block; min-width: min-content; }
 hgroup > * { white-space: nowrap; }
 h1 { margin: 0; font-size: 1.7rem; line-height: 1.1; color: var(--primary-text); }
 hgroup p, dt { margin: 0; font-size: 0.8rem; color: var(--muted-foreground); }
@@ -22,10 +22,14 @@ dd { margin: 0; font-size: 1.05rem; font-weight: 700; font-variant-numeric: tabu
   .days li { width: 35px; }
 }
 
+/* One row would wrap by itself as the figures grew, and move the shelves under the pointer. */
+@media (width < 1020px) {
+  .days { order: 1; width: 100%; justify-content: space-between; }
+  .days li { width: 44px; }
+}
+
 @media (width < 900px) {
   header { padding: 10px 12px; gap: 6px 12px; }
   h1 { font-size: 1.45rem; }
-  .days { order: 1; width: 100%; justify-content: space-between; }
-  .days li { width: 44px; }
-  dl { order: 2; width: 100%; justify-content: space-between; }
+  dl { order: 2; flex-wrap: wrap; width: 100%; justify-content: space-between; }
 }

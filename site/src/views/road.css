@@ -55,5 +55,6 @@
 @media (width < 620px) {
   .road { display: flex; flex-wrap: wrap; justify-content: center; gap: 2px 3%; aspect-ratio: auto; min-height: 110px; padding: 10px 3% 4px; background: #dd9f6c; }
   .bicycle { width: 47%; }
+  .bicycle p { white-space: normal; }
   .quiet { margin: 0; font-size: 1rem; }
 }

@@ -13,7 +13,8 @@ p b { font: 700 2.2rem / 1.2 var(--font-heading); color: var(--primary-text); }
 .won :global(svg) { fill: #ffd21f; stroke: #c48a00; }
 
 .outcomes { --row-background: var(--card); margin: 0; padding: 0; border-radius: 16px; background: var(--card); font-size: 0.84rem; }
-.outcomes :global(:is(td, th)) { height: auto; padding: 4px 10px; }
+.outcomes :global(:is(td, th)) { height: auto; padding: 4px 6px; }
+.outcomes :global(td:nth-child(2)) { white-space: normal; }
 .short { color: light-dark(#9a4a12, #f0b27a); }
 
 @media (width < 900px) {
