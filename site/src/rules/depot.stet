@@ -174,9 +174,12 @@ pub fn Depot.sell(edit self, id: Int, order: Int) {
     fail Refusal.wrong_stage(wanted.shop, bunch.stage())
   }
 
-  @cash += wanted.price
+  @cash = Francs.of(Int(@cash) + wanted.price) else cash_overflows()
   @bunches[id].fate = :sold(order, wanted.price)
 }
+
+// This is the one panic that a move is allowed, and it takes prices that the planner never sets.
+pub fn cash_overflows() -> never { panic("the cash has overflowed") }
 
 pub fn Depot.toggle_cover(edit self, spot: Spot) {
   claim succeeds == laws.can_toggle_cover(old self, spot)

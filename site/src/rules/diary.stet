@@ -1,7 +1,7 @@
 // A game is saved as its week's number and the player's moves. The depot is always rebuilt from
 // those by its own methods, so nothing that's been saved can break its rules.
 import json { Json }
-import ./depot { Depot, Refusal, hours_a_day, last_hour }
+import ./depot { Depot, Refusal, cash_overflows, hours_a_day, last_hour }
 import ./diary_laws { replayed }
 import ./laws
 import ./planner
@@ -29,6 +29,14 @@ pub type Diary { pub readonly number: WeekNumber = 1, pub readonly moves: List<M
           and diary_laws.keeps_the_past(before.depot, after.depot)
       }
   }
+  // Once the depot has closed, nothing is added to that day or taken from it, even on Sunday.
+  claim every method {
+    every closing, move in old @moves {
+      if move == :close_up {
+        closing < @moves.size and @moves[..closing + 1] == (old @moves)[..closing + 1]
+      }
+    }
+  }
 
 pub Diary is Json
 
@@ -50,9 +58,7 @@ pub type Week {
 pub fn Week.play(edit self, move: Move) {
   claim succeeds == diary_laws.is_allowed(old self, move)
   claim if fails { identical(self, old self) } else { diary_laws.has_played(old self, self, move) }
-
-  // A sale could overflow the cash, though only at prices that the planner never sets.
-  claim never panics except [Depot.sell]
+  claim never panics except [cash_overflows]
 
   if @is_over { fail Refusal.week_over }
   match move {
