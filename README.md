@@ -31,6 +31,9 @@ Where SPEC.md is silent, these were decided:
 - A bunch that spoils leaves its shelf at once. One that's left on Sunday earns nothing.
 - Undo takes back this morning's moves, purchases and sales too, as if they hadn't been made. It
   never takes back a night.
+- Tabs share one game. A move or an answer counts only for the game that was in sight. If another
+  tab has changed that since, this one says so and catches up.
+- A shortcut that's held down acts once, apart from Undo.
 
 ## The rules that it keeps
 
@@ -43,8 +46,8 @@ Of the depot, for any plan and any moves:
   More gas or more warmth never slows it, and two more degrees always speed it up.
 - **Each hour, the gas drifts, and each bunch adds its own at its spot.** Only turning, yellow and
   spotted fruit gives any off. Drifting never makes gas, and never carries it upwind. In still air
-  or a tent, more than a trace of it does reach a clean spot that's next on the shelf. A night is
-  just such hours, one after another.
+  or a tent, if a spot has more than a trace, some does reach a clean spot that's next on the shelf.
+  A night is just such hours, one after another.
 - **Covers are airtight.** While they stay put, the gas and the fruit under them make no difference
   to the gas and the fruit outside, nor the other way round. No more are in use than the depot has.
   A draft runs from an open shutter along its shelf, as far as the first cover.
@@ -74,10 +77,11 @@ Of the game that's played, saved, undone and reloaded, even if its moves were ed
   that's rebuilt from it differs by just that move. After that, every move is refused.
 - **Undo takes back the morning's last move, and the past stays as it was.** The clock never goes
   back, no fruit gets greener or unspoils, and what was bought or sold on an earlier day stays so.
-  Any method that's added to the diary has to keep this too.
+  A day that has closed is never rewritten or reopened, even Sunday. Any method that's added to the
+  diary has to keep the past in these ways too.
 - A diary reads back from its JSON as it was written, so it rebuilds the same game.
-- The page saves only for a move, Undo, a new week or a score. Only starting a week makes a blank
-  diary, apart from the one that stands in when no save can be read.
+- The page saves through just two functions, one for the game and one for the scores. Only starting
+  a week makes a blank diary, apart from the one that stands in when no save can be read.
 - The outlook's mornings are the ones that will come if nothing is touched. The time-lapse has a
   frame for each hour, never runs a bunch's life backward, and ends as the week did.
 
@@ -86,9 +90,11 @@ Of the game that's played, saved, undone and reloaded, even if its moves were ed
 - They're about calls that return. A night is proved never to panic, and so is a move, unless a
   sale overflows the cash. That the planner's prices can't, and that its weeks open, is only tested.
 - They take the browser's storage and its JSON parser on trust. If two tabs save within a few
-  milliseconds, one's move may be lost. A save that's edited by hand can be any legal game.
-- They don't cover what the four functions in game.stet that may save pass to the diary, or which
-  depot the page draws.
+  milliseconds, one's move may be lost, and a browser that's killed may lose its last minute. A save
+  that's edited by hand can be any legal game, and one that can't be read gives way to week 1.
+- They don't cover what game.stet passes to the diary or saves in its place, or which depot the page
+  draws.
+- They don't say that the time-lapse's earlier frames are the hours that were really played.
 
 ### Only tested
 
@@ -98,9 +104,10 @@ Of the game that's played, saved, undone and reloaded, even if its moves were ed
 - The planning of weeks, and that weeks 1 to 20 keep the plans that saved games rely on. A simple
   automatic player wins three stars in weeks 1 and 2, and one that ignores the room wins one at
   most. Nothing shows that every week has three stars to win.
-- The stars, the best scores and the morning's news.
+- The stars, the best scores, the morning's news, and each figure in the accounts but the earnings.
+- That a tab changes only the game that it shows.
 - All that the page draws, including the slips, the tags and the time-lapse, and all that it does
-  with a pointer or the keys.
+  with a pointer or the keys. Its words are checked to fit windows from 320 to 1300 pixels wide.
 
 ## The code
 
