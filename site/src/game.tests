@@ -118,3 +118,19 @@ test "the fruit is seen to ripen under the moon, before the morning comes" {
   expect tab.count(css(".moon")) == 1 and tab.count(css(".shelved[data-stage=turning]")) == 0
   expect today(tab) == "Mon"
 }
+
+test "the game goes on while the storage is full, and is saved once there's room" {
+  set_time_limit(2m)
+  tab = open_tab("/")
+  skip_to(tab, 7)
+  tab.set_storage_full(true)
+  tab.click("Try this week again")
+  buy(tab, 4, 0)
+  pass_night(tab)
+  expect tab.is_visible("Your changes couldn't be saved on this device.")
+
+  tab.set_storage_full(false)
+  move(tab, 0, 1)
+  tab.reload()
+  expect today(tab) == "Tue" and cash(tab) == "20,800 RWF" and tab.count(css("#spot-1 b")) == 1
+}
