@@ -1,9 +1,9 @@
 # Bananas by Bicycle
 
-A game about one week at a banana depot outside Kigali. Cyclists bring green bunches, shops order
-fruit at a given stage for a given morning, and ripe bunches give off a gas that hurries their
-neighbors along. It's a page of HTML and SVG, written in Stet. Stet's pages are experimental, and
-this one has been tried only in Chromium.
+A game about a season of four weeks at a banana depot outside Kigali. Cyclists bring green bunches,
+shops order fruit at a given stage for a given morning, and ripe bunches give off a gas that hurries
+their neighbors along. It's a page of HTML and SVG, written in Stet. Stet's pages are experimental,
+and this one has been tried only in Chromium.
 
     stet run --watch    # serves it at http://127.0.0.1:8080 (needs Node 22.15 or later)
     stet test           # runs the tests, some of them in Chromium
@@ -22,15 +22,40 @@ Sunday ends with your earnings, up to three stars, and a time-lapse of the shelv
 number gives it its own weather, cyclists and orders. The game is saved in the browser after every
 move, and "How to play" lists the keys.
 
-Where SPEC.md is silent, these were decided:
+### Seasons
+
+- **Carrying on.** A season opens with 25,000 RWF and four free bunches, one of them yellow.
+  Starting its next week passes Sunday night, in Sunday's weather. Cash, shelved bunches, gas,
+  covers and shutters carry on, and nothing more is given.
+- **Orders.** The wedding and the lodge each want one more bunch for each week of the season that
+  has passed. From Friday, "Next week" shows that week's weather, and the orders that its Monday
+  would bring. Tags and orders' counts look across Sunday night, but never past the season's end.
+- **Earnings** are a week's sales, less the cost of the bunches that were sold or spoiled in it.
+  Sunday night belongs to the new week. Shelved fruit is stock, valued at what it cost, and what's
+  left when the fourth Sunday closes is charged to that week.
+- **The fourth Sunday** also shows each week's earnings and stars, their totals, and the best total
+  in this browser. A new season begins with the next week's number. There's no choosing of weeks.
+- **Starting a week over,** or trying it again, returns to its Monday and leaves earlier weeks alone.
+  Starting the season over asks first, and returns to its first Monday.
+- **Saves.** A game that was saved before there were seasons is the first week of one. If a save
+  can't be read, the page says so and opens week 1.
+
+### Decisions
+
+Where SPEC.md and the tickets are silent, these were decided:
 
 - A shop calls on one morning, and pays for each bunch that it takes. A missed order costs nothing.
-- "Next week" is a lodge that collects green fruit on Sunday. No cyclists come at the weekend, so
-  that fruit has to be kept green.
-- Every week opens with 25,000 RWF and four free bunches, one of them yellow. Nothing carries over.
-- A bunch that spoils leaves its shelf at once. One that's left on Sunday earns nothing.
+- A lodge collects green fruit on Sunday, for next week. No cyclists come at the weekend, so that
+  fruit has to be kept green.
+- A bunch that spoils leaves its shelf at once. If that's on Sunday night, it's among the bunches
+  that the new week opened with, and counts as spoiled there.
+- Sunday night passes at once, and Monday's news says what it did. A time-lapse runs from Monday
+  morning to Sunday morning.
+- A week's best score goes by its number, wherever it fell in a season. The best season is the one
+  that earned most. Starting over takes neither back.
+- The highest week that can be numbered ends its season, however early.
 - Undo takes back this morning's moves, purchases and sales too, as if they hadn't been made. It
-  never takes back a night.
+  never takes back a night, even Sunday's.
 - Tabs share one game. A move or an answer counts only for the game that was in sight. If another
   tab has changed that since, this one says so and catches up.
 - A shortcut that's held down acts once, apart from Undo.
