@@ -3,7 +3,15 @@ import icons { Icon }
 import ../game
 import ../rules/market { Day, Order, asks_for, last_day }
 import ../rules/outlook
+import ../rules/ripening { Stage }
 import ../words
+
+// The stage of the bunch in hand, unless that's still on its bicycle.
+live stage_to_sell: Stage? = if game.held is some(id) and game.depot.bunches[id].fate != :unbought {
+  game.depot.bunches[id].stage()
+} else {
+  none
+}
 
 fn orders_due(day: Day) -> List<Int> {
   var found = List<Int>()
@@ -41,7 +49,7 @@ view Slip(index: Int, order: Order) {
   live wanted = order.quantity - game.depot.sold_to(index)
   live ready = outlook.fitting(game.mornings[@days_away], order.shop).size
   live is_open = @days_away == 0 and @wanted > 0
-  live takes_held = game.held is some(id) and asks_for(order.shop, game.depot.bunches[id].stage())
+  live takes_held = @stage_to_sell is some(stage) and asks_for(order.shop, stage)
 
   <article id="order-{index}" class.keen={@is_open and @takes_held}>
     <div>
@@ -62,10 +70,10 @@ view Slip(index: Int, order: Order) {
       <button
         class="sell"
         aria-label="Sell to {order.shop.label}"
-        disabled={@ready == 0 and game.held is none}
+        disabled={@ready == 0 and @stage_to_sell is none}
         on.click={game.sell_to(index)}
       >
-        if game.held is none { "Sell one" } else { "Sell this" }
+        if @stage_to_sell is none { "Sell one" } else { "Sell this" }
       </button>
     } else if @wanted == 0 {
       <span class="stamp"><Icon name={icons.check}/>"Filled"</span>

@@ -1,5 +1,5 @@
 import test_tabs { css, open_tab }
-import ../steps { buy, cash, offer, skip_to, spot, toggle_covers, was_told }
+import ../steps { buy, cash, lift, offer, skip_to, spot, toggle_covers, was_told }
 
 with test_tabs
 
@@ -42,6 +42,20 @@ test "a buyer turns down the wrong stage, and a bunch that's still on its bicycl
   tab.click(offer(4))
   tab.click(sell)
   expect was_told(tab, "Put the bunch on a shelf first.") and cash(tab) == "25,000 RWF"
+}
+
+test "no order lights up for a bunch until it's off its bicycle" {
+  tab = open_tab("/")
+  lift(tab, offer(4))
+  expect tab.count(css(".keen")) == 0 and tab.texts(css(".sell")) == ["Sell one"]
+  tab.press_in(spot(0), "enter")
+  lift(tab, spot(0))
+  expect tab.count(css(".keen")) == 1 and tab.texts(css(".sell")) == ["Sell this"]
+
+  // On Wednesday there's nothing for the kiosk.
+  skip_to(tab, 2)
+  lift(tab, offer(20))
+  expect tab.is_disabled("Sell to Nyamirambo Kiosk")
 }
 
 test "an order counts the bunches that will be at its stage on its day" {
