@@ -11,6 +11,7 @@
 html, body { background: light-dark(#f7efdc, #0f0d0b); }
 
 .page { max-width: 1500px; margin: 0 auto; padding: 0 20px 20px; }
+.unreadable { margin: 0 0 10px; }
 
 /* The yard is as wide as it can be while all of it stays in the window. */
 .spread {

@@ -21,6 +21,11 @@ claim never uses Diary.new except [game.replace_week]
 view Page() {
   <div class="page" on.keydown={keys.press(event)}>
     <Masthead/>
+    if game.is_save_unreadable {
+      <p class="alert warning unreadable" role="alert">
+        "Your saved game couldn't be read, so this is a new one, from week 1."
+      </p>
+    }
     if game.week.is_over { <WeekEnd/> } else { <Morning/> }
     <dialog.ConfirmDialog/>
     <toasts.ToastList/>

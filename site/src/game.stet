@@ -41,6 +41,7 @@ data Scores is Json { best: Map<Int, Int> = Map() }
 
 live scores = storage.slot("scores", Scores {})
 
+pub live is_save_unreadable = @saved.is_unreadable
 pub live week_number = @saved.value.number
 pub live week = @saved.value.replay()
 pub live depot = @night?.evening else @week.depot

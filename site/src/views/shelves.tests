@@ -94,12 +94,15 @@ test "two tabs play one game, and a move in one empties the other's hand" {
   expect first.texts(css(".tag b")) == ["Yellow", "Green", "Turning", "Green"]
 }
 
-test "a saved game that can't be read gives way to a new one" {
+test "a saved game that can't be read gives way to a new one, and the page says so" {
+  notice = "Your saved game couldn't be read, so this is a new one, from week 1."
   tab = open_tab("/")
+  expect not tab.is_visible(notice)
   tab.store(:local, "diary", `{"number":1,"moves":[{"toggle_cover":99}]}`)
   tab.reload()
+  expect tab.is_visible(notice)
   move(tab, 7, 0)
-  expect tab.texts(css("#spot-0 b")) == ["Yellow"]
+  expect tab.texts(css("#spot-0 b")) == ["Yellow"] and not tab.is_visible(notice)
 }
 
 test "a bunch and its cover are drawn at their own spot" {
