@@ -8,6 +8,11 @@ pub const last_day = day_count - 1
 // Monday is day 0.
 pub type Day = Int where 0 <= it <= last_day
 
+pub const weeks_a_season = 4
+
+// How many of a season's weeks come before a given one, or after it.
+pub type OtherWeeks = Int where 0 <= it < weeks_a_season
+
 pub type Francs = Size
 
 pub table Rider | label: Str | village: Str {
@@ -19,7 +24,7 @@ pub table Rider | label: Str | village: Str {
   uwase         | "Uwase"    | "Kamonyi"
 }
 
-// A week opens with a few bunches left from the last, since a batch needs a ripe one to start it.
+// Even a season's first week has some from `last_week`, since a batch needs a ripe one to start it.
 pub type Source = last_week(Spot) | bicycle(Rider)
 
 // A bunch that can be bought, on one morning only.

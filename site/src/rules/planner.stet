@@ -1,7 +1,7 @@
-// Makes up a week from its number. Saved games are replayed against these plans, so a change here
-// changes the weeks that people are in the middle of.
+// Makes up a week from its number and its place in the season. Saved games are replayed against
+// these plans, so a change here changes the seasons that people are in the middle of.
 import random { Rng }
-import ./market { Day, Offer, Order, Plan, Rider, Shop, day_count }
+import ./market { Day, Offer, Order, OtherWeeks, Plan, Rider, Shop, day_count }
 import ./room { Weather }
 
 // Nobody rides on Saturday, which is umuganda, the morning of community work, or on Sunday.
@@ -29,20 +29,21 @@ const outlines: List<Outline> = [
   Outline { posted: 6, due: 6, least: 3, shops: [:brewer] },
 ]
 
-const left_from_last_week: List<Offer> = [
+const free_bunches: List<Offer> = [
   Offer { day: 0, source: :last_week(7), cost: 0, ripeness: 2100 },
   Offer { day: 0, source: :last_week(8), cost: 0, ripeness: 600 },
   Offer { day: 0, source: :last_week(4), cost: 0, ripeness: 1300 },
   Offer { day: 0, source: :last_week(17), cost: 0, ripeness: 300 },
 ]
 
-pub fn plan_week(number: Int) -> Plan {
+pub fn plan_week(number: Int, weeks_before: OtherWeeks = 0) -> Plan {
   var rng = random.new(number)
-  var plan = Plan { weather: [:sunny; day_count], offers: left_from_last_week, orders: [] }
+  var plan = Plan { weather: [:sunny; day_count], offers: [], orders: [] }
+  if weeks_before == 0 { plan.offers = free_bunches }
 
   // Monday is always sunny.
   for day in 1..day_count { plan.weather[day] = Weather.all[rng.below(Weather.all.size)] }
-  for outline in outlines { plan.orders.push(fill_in(outline, edit rng)) }
+  for outline in outlines { plan.orders.push(fill_in(outline, weeks_before, edit rng)) }
   for day in 0..riding_days {
     for rider in rng.sample(Rider.all, riders_a_day) {
       plan.offers.append(load_bicycle(rider, day, edit rng))
@@ -52,13 +53,14 @@ pub fn plan_week(number: Int) -> Plan {
   plan
 }
 
-fn fill_in(outline: Outline, edit rng: Rng) -> Order {
+fn fill_in(outline: Outline, weeks_before: OtherWeeks, edit rng: Rng) -> Order {
   shop = outline.shops[rng.below(outline.shops.size)]
+  extra = if shop is :wedding | :lodge { weeks_before } else { 0 }
   Order {
     shop,
     posted: outline.posted,
     due: outline.due,
-    quantity: outline.least + rng.below(2),
+    quantity: outline.least + rng.below(2) + extra,
     price: shop.price + 500 * rng.between(-1, 1),
   }
 }

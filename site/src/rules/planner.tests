@@ -29,6 +29,26 @@ test "no shop has two orders for one day" (week: Int) {
   expect Set.of(orders.map(order => (order.shop, order.due))).size == orders.size
 }
 
+fn wanted_by(shop: Shop, plan: Plan) -> Int {
+  plan.orders.filter(order => order.shop == shop).sum(order => order.quantity)
+}
+
+test "the wedding and the lodge want more as the season goes on" {
+  plans = List.filled_by(5, index => plan_week(index + 1, weeks_before: index % 4))
+  expect plans.map(plan => wanted_by(:wedding, plan)) == [5, 5, 7, 8, 4]
+  expect plans.map(plan => wanted_by(:lodge, plan)) == [3, 4, 5, 6, 3]
+}
+
+test "a later week differs only in those two orders, and in having no free bunches" (week: Int) {
+  weeks_before = each(1..=3)
+  (first, later) = (plan_week(week), plan_week(week, weeks_before: weeks_before))
+  expect later.weather == first.weather and later.offers == first.offers[4..]
+  expect later.orders == first.orders.map(order => match order.shop {
+    :wedding | :lodge => Order { ..order, quantity: order.quantity + weeks_before }
+    else => order
+  })
+}
+
 // A saved game is replayed against its week's plan, so a new plan changes what was bought and sold.
 test "the first twenty weeks are planned as they were when people saved them" {
   var text = ""
