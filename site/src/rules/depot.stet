@@ -1,18 +1,21 @@
 // The depot during one week. Every change to a bunch or to the cash goes through a method here.
 import ./air { Air }
 import ./laws
-import ./market { Day, Francs, Offer, Order, Plan, asks_for, last_day }
+import ./market { Day, Francs, Offer, Order, OtherWeeks, Plan, asks_for, last_day }
 import ./ripening { Ripeness, Stage, Warmth, fully_spoiled, stage_at }
 import ./room { Room, Shutter, Spot, Weather, has_cover_toggled, has_shutter_toggled, spot_count }
 
 pub const opening_cash = 25_000
 pub const hours_a_day = 24
 
-// Hours are counted from opening time on Monday to opening time on Sunday.
+// Hours are counted from opening time on Monday. A week's last moves are made at `last_hour`, on
+// Sunday, and the hours after that are Sunday night's.
 pub const opening_time = 8
 pub const last_hour = last_day * hours_a_day
-pub type Hour = Int where 0 <= it <= last_hour
+pub const hours_a_week = last_hour + hours_a_day
+pub type Hour = Int where 0 <= it <= hours_a_week
 
+const hours_a_season = market.weeks_a_season * hours_a_week
 const most_gas_an_hour = spot_count * Stage.yellow.gas
 
 // `order` is a position in the week's orders.
@@ -48,7 +51,8 @@ pub type Refusal =
   | no_spare_cover
   | week_over
 
-// A bunch is known by its position in `bunches`, which holds all that are offered in the week.
+// A bunch is known by its position in `bunches`, which holds those that the week opened with, and
+// then all that its cyclists offer.
 pub type Depot {
   pub readonly weather: [Weather; market.day_count],
   pub readonly orders: List<Order>,
@@ -57,7 +61,12 @@ pub type Depot {
   pub readonly air: Air,
   pub readonly hour: Hour,
   pub readonly cash: Francs,
+  // The cash and the cost of the stock that this week took over.
+  pub readonly opening_worth: Int,
+  pub readonly weeks_left: OtherWeeks,
 }
+  // No night follows a season's last Sunday.
+  claim if @weeks_left == 0 { @hour <= last_hour }
   // A bunch's life runs one way, whatever is done to the depot.
   claim every method {
     @bunches.size == (old @bunches).size
@@ -70,6 +79,9 @@ pub type Depot {
         and every id in 0..@bunches.size { @bunches[id].ripeness == (old @bunches)[id].ripeness }
   }
   claim every method { @orders == old @orders and @weather == old @weather }
+  claim every method {
+    @opening_worth == old @opening_worth and @weeks_left == old @weeks_left
+  }
   // Nothing that the player does by day moves the clock or the gas.
   claim every method except [pass_hour, pass_day] { @hour == old @hour and @air == old @air }
   // Only the player moves a cover or a shutter.
@@ -90,9 +102,9 @@ pub type Depot {
     @bunches.count(bunch => bunch.is_sold_to(order)) <= @orders[order].quantity
   }
   // Each bunch is paid for once at most, and brings in money once at most.
-  claim @cash == opening_cash + @bunches.sum(bunch => bunch.fetched() - bunch.paid())
+  claim @cash == @opening_worth + @bunches.sum(bunch => bunch.fetched() - bunch.paid())
   // There's never more gas than a room full of yellow bunches would have given off.
-  claim @air.sum() <= @hour * most_gas_an_hour
+  claim @air.sum() <= (hours_a_season - (@weeks_left + 1) * hours_a_week + @hour) * most_gas_an_hour
   // Two bunches never share a spot.
   claim every later in 0..@bunches.size {
     every earlier in 0..later {
@@ -100,17 +112,19 @@ pub type Depot {
     }
   }
 
-pub fn Depot.new(plan: Plan) -> Depot {
-  claim laws.is_opening(result, plan)
+pub fn Depot.new(plan: Plan, weeks_left: OtherWeeks = 0) -> Depot {
+  claim laws.is_opening(result, plan) and result.weeks_left == weeks_left
 
   var depot = Depot {
     weather: plan.weather,
     orders: plan.orders,
-    bunches: plan.offers.map(offer => Bunch { offer, ripeness: offer.ripeness, fate: :unbought }),
+    bunches: plan.offers.map(unbought),
     room: Room(),
     air: air.clean,
     hour: 0,
     cash: opening_cash,
+    opening_worth: opening_cash,
+    weeks_left,
   }
 
   for id, offer in plan.offers {
@@ -122,9 +136,49 @@ pub fn Depot.new(plan: Plan) -> Depot {
   depot
 }
 
-pub fn Depot.day(self) -> Day { @hour / hours_a_day }
+fn unbought(offer: Offer) -> Bunch { Bunch { offer, ripeness: offer.ripeness, fate: :unbought } }
+
+// The Monday after this Sunday. The night between belongs to the new week, so that takes over every
+// bunch that's shelved now, even one that spoils before morning.
+pub fn Depot.next_week(self, plan: Plan) -> Depot {
+  require @hour == last_hour and @weeks_left > 0
+  claim laws.is_next_monday(self, result, plan)
+  claim laws.keeps_the_shelves(self, result)
+
+  var dawn = copy self, kept = List<Bunch>()
+  dawn.pass_day()
+  for id, bunch in dawn.bunches {
+    if @bunches[id].fate is :shelved(spot) {
+      kept.push(Bunch { ..bunch, offer: Offer { ..bunch.offer, day: 0, source: :last_week(spot) } })
+    }
+  }
+
+  Depot {
+    ..dawn,
+    weather: plan.weather,
+    orders: plan.orders,
+    bunches: kept + plan.offers.map(unbought),
+    hour: 0,
+    opening_worth: @cash + @stock(),
+    weeks_left: @weeks_left - 1,
+  }
+}
+
+// This is 7 once Sunday night has passed.
+pub fn Depot.day(self) -> Int { @hour / hours_a_day }
+
+// How long it is until next Monday, or until the season ends if that's sooner.
+pub fn Depot.hours_left(self) -> Int {
+  (if @weeks_left == 0 { last_hour } else { hours_a_week }) - @hour
+}
+
+// What the fruit on the shelves cost.
+pub fn Depot.stock(self) -> Francs {
+  @bunches.sum(bunch => if bunch.fate is :shelved(_) { bunch.offer.cost } else { 0 })
+}
 
 pub fn Depot.warmth_at(self, spot: Spot) -> Warmth {
+  require @hour < hours_a_week
   claim result == laws.warmth_at(self, spot)
 
   @room.warmth_at(spot, @weather[@day()])
@@ -197,7 +251,7 @@ pub fn Depot.toggle_shutter(edit self, shutter: Shutter) {
 }
 
 pub fn Depot.pass_hour(edit self) {
-  require @hour < last_hour
+  require @hours_left() > 0
   claim never panics
   claim laws.is_an_hour_later(old self, self)
 
@@ -209,7 +263,7 @@ pub fn Depot.pass_hour(edit self) {
 
 fn next_air(before: Air, room: Room, bunches: [Bunch]) -> Air {
   // These bounds keep the gas far from overflowing.
-  proved require before.sum() <= last_hour * most_gas_an_hour
+  proved require before.sum() <= hours_a_season * most_gas_an_hour
   proved require every spot in 0..spot_count { laws.given_off(bunches, spot) <= Stage.yellow.gas }
   claim never panics
   claim result.sum() <= before.sum() + most_gas_an_hour
@@ -252,7 +306,7 @@ fn ripened(bunch: Bunch, gas: Air, room: Room, weather: Weather) -> Bunch {
 }
 
 pub fn Depot.pass_day(edit self) {
-  require @hour + hours_a_day <= last_hour
+  require @hours_left() >= hours_a_day
   claim never panics
   claim laws.hours_later(old self, hours_a_day) == self
 
@@ -265,9 +319,9 @@ pub fn Depot.pass_day(edit self) {
 
 // A claim can't call a method that edits, so the laws call this in its place.
 pub fn Depot.an_hour_later(self) -> Depot? {
-  claim if result is some(later) { laws.is_an_hour_later(self, later) } else { @hour == last_hour }
+  claim if result is some(later) { laws.is_an_hour_later(self, later) } else { @hours_left() == 0 }
 
-  if @hour == last_hour { return none }
+  if @hours_left() == 0 { return none }
   var later = copy self
   later.pass_hour()
   later

@@ -150,3 +150,23 @@ test "each night has its own day's weather" {
   depot.pass_day()
   expect depot.bunches[0].ripeness == 24 * 13 + 24 * 9
 }
+
+test "Monday has Sunday's cash, room and shelves, and only the new week's offers and orders" {
+  order = Order { shop: :school, posted: 6, due: 6, quantity: 1, price: 5000 }
+  overripe = Offer { ..on_a_bicycle(400, day: 6), ripeness: 3990 }
+  offers = [100, 200, 300].map(cost => on_a_bicycle(cost, day: 6)) + [overripe, shelved(5, 3990)]
+  var sunday = depot_with(offers, orders: [order], weeks_left: 1)
+  for _ in 0..6 { sunday.pass_day() }
+  for id in 1..=3 { sunday.buy(id, 11 + id) }
+  sunday.sell(1, 0)
+  sunday.toggle_cover(13)
+
+  monday =
+    sunday.next_week(Plan { weather: [:sunny; 7], offers: [on_a_bicycle(500)], orders: [order] })
+  expect monday.cash == 29_100 and monday.stock() == 300 and monday.opening_worth == 29_800
+  expect monday.room == sunday.room and monday.sold_to(0) == 0 and monday.hours_left() == 144
+
+  // Under its cover it gains 9 points an hour in Sunday's cloud.
+  expect monday.bunches.map(bunch => (bunch.offer.cost, bunch.ripeness, bunch.fate))
+    == [(300, 416, :shelved(13)), (400, 4000, :spoiled), (500, 200, :unbought)]
+}

@@ -1,14 +1,15 @@
 // What may happen to the depot, stated apart from the code that does it. The methods in depot.stet
 // claim to keep these laws, and none of this is built into the page.
 import ./air { drifted }
-import ./depot { Bunch, Depot, Fate, hours_a_day }
-import ./market { Plan, asks_for }
+import ./depot { Bunch, Depot, Fate, hours_a_day, opening_cash }
+import ./market { Offer, Plan, asks_for }
 import ./ripening { Gas, Warmth, fully_spoiled, speed, stage_at }
 import ./room { Spot, cover_count, spot_count }
 
-// The week opens in clean air, and only last week's bunches are on the shelves.
+// A season opens in clean air, and only last week's bunches are on the shelves.
 pub spec fn is_opening(depot: Depot, plan: Plan) -> Bool {
   depot.hour == 0
+    and depot.opening_worth == opening_cash
     and depot.weather == plan.weather
     and depot.orders == plan.orders
     and depot.room.is_bare_and_shut()
@@ -23,6 +24,54 @@ pub spec fn is_opening(depot: Depot, plan: Plan) -> Bool {
     }
 }
 
+// Monday's depot is Sunday's, one night later, with the new week's weather, orders and cyclists.
+pub spec fn is_next_monday(sunday: Depot, monday: Depot, plan: Plan) -> Bool {
+  hours_later(sunday, hours_a_day) is some(dawn)
+    and monday.cash == sunday.cash
+    and monday.room == sunday.room
+    and monday.air == dawn.air
+    and monday.bunches
+      == carried_over(sunday.bunches, dawn.bunches, sunday.bunches.size)
+        + plan.offers.map(offer => Bunch { offer, ripeness: offer.ripeness, fate: :unbought })
+    and monday.hour == 0
+    and monday.weather == plan.weather
+    and monday.orders == plan.orders
+    and monday.opening_worth == sunday.cash + stock(sunday)
+    and monday.weeks_left == sunday.weeks_left - 1
+}
+
+// Of the bunches before `end`, those that were shelved on Sunday, as they are at dawn.
+pub spec fn carried_over(sunday: [Bunch], dawn: [Bunch], end: Int) -> [Bunch] {
+  if end <= 0 or end > sunday.size or end > dawn.size { return [] }
+  (others, bunch) = (carried_over(sunday, dawn, end - 1), dawn[end - 1])
+  :shelved(spot) = sunday[end - 1].fate else return others
+  others + [Bunch { ..bunch, offer: Offer { ..bunch.offer, day: 0, source: :last_week(spot) } }]
+}
+
+// Between two weeks no bunch appears, vanishes unspoiled, gets greener or is paid for again.
+pub spec fn keeps_the_shelves(sunday: Depot, monday: Depot) -> Bool {
+  monday.cash == sunday.cash
+    and monday.bunches.count(bunch => bunch.fate != :unbought)
+      == sunday.bunches.count(bunch => bunch.fate is :shelved(_))
+    and every bunch in sunday.bunches {
+      if bunch.fate is :shelved(_) {
+        any later in monday.bunches { is_kept_as(bunch, later) }
+      }
+    }
+}
+
+pub spec fn is_kept_as(bunch: Bunch, later: Bunch) -> Bool {
+  bunch.fate is :shelved(spot)
+    and later.offer.source == :last_week(spot)
+    and later.offer.cost == bunch.offer.cost
+    and later.ripeness >= bunch.ripeness
+    and (later.fate == bunch.fate or later.fate == :spoiled)
+}
+
+pub spec fn stock(depot: Depot) -> Int {
+  depot.bunches.sum(bunch => if bunch.fate is :shelved(_) { bunch.offer.cost } else { 0 })
+}
+
 // What one move or one night may do to a bunch.
 pub spec fn may_become(before: Bunch, after: Bunch) -> Bool {
   after.offer == before.offer and after.ripeness >= before.ripeness and match before.fate {
@@ -35,7 +84,7 @@ pub spec fn may_become(before: Bunch, after: Bunch) -> Bool {
 // Over any number of moves and hours, neither time nor a bunch's life runs backward.
 pub spec fn may_follow(before: Depot, after: Depot) -> Bool {
   after.hour >= before.hour
-    and after.orders == before.orders
+    and is_same_week(before, after)
     and after.bunches.size == before.bunches.size
     and every id, bunch in before.bunches {
       later = after.bunches[id]
@@ -109,8 +158,7 @@ pub spec fn differs_only_in_room(before: Depot, after: Depot) -> Bool {
 // First the gas drifts, and each bunch adds its own. Then each ripens in the new air.
 pub spec fn is_an_hour_later(before: Depot, after: Depot) -> Bool {
   after.hour == before.hour + 1
-    and after.weather == before.weather
-    and after.orders == before.orders
+    and is_same_week(before, after)
     and after.room == before.room
     and after.cash == before.cash
     and (every spot in 0..spot_count {
@@ -165,10 +213,14 @@ spec fn has_one_new_fate(before: Depot, after: Depot, id: Int, fate: Fate) -> Bo
 
 // These are the parts of a depot that no move by day can change.
 spec fn has_same_setting(before: Depot, after: Depot) -> Bool {
+  is_same_week(before, after) and after.air == before.air and after.hour == before.hour
+}
+
+spec fn is_same_week(before: Depot, after: Depot) -> Bool {
   after.weather == before.weather
     and after.orders == before.orders
-    and after.air == before.air
-    and after.hour == before.hour
+    and after.opening_worth == before.opening_worth
+    and after.weeks_left == before.weeks_left
 }
 
 // Covers are airtight in the depot itself. If two depots are alike on one side of the covers, under

@@ -1,9 +1,8 @@
 // Checks a night against a slow, plain model. The proofs leave the amounts of gas and warmth open,
 // so the model has its own copy of every number, and shares no code with the rules.
 import ./depot { Depot }
-import ./market { Plan }
+import ./market { Offer, Plan }
 import ./room { Shutter, Spot, Weather }
-import ./samples { shelved }
 
 data Cell { is_covered: Bool = false, gas: Int = 0, ripeness: Int? = none }
 
@@ -94,18 +93,22 @@ type Points = Int where 0 <= it < 1000
 data Evening { weather: Weather, covers: List<Spot>, shutters: List<Shutter> }
 
 test "two nights go as they do in a plain model" (placings: List<Placing>, evenings: [Evening; 2]) {
+  // From Saturday or Sunday, one of them leads into the next week.
+  first_day = each(0, 5, 6)
   var racks = [Rack {}; 3], plan = Plan { weather: [:sunny; 7], offers: [], orders: [] }
   var spots = List<Spot>()
   for placing in placings {
     if spots.has(placing.spot) { continue }
     ripeness = 1000 * placing.stage + placing.points
     spots.push(placing.spot)
-    plan.offers.push(shelved(placing.spot, ripeness))
+    plan.offers.push(Offer { day: first_day, source: :bicycle(:eric), cost: 0, ripeness })
     racks[placing.spot / 6].cells[placing.spot % 6].ripeness = ripeness
   }
 
-  for day, evening in evenings { plan.weather[day] = evening.weather }
-  var depot = Depot(plan)
+  for night, evening in evenings { plan.weather[(first_day + night) % 7] = evening.weather }
+  var depot = Depot(plan, weeks_left: 1)
+  for _ in 0..first_day { depot.pass_day() }
+  for id, spot in spots { depot.buy(id, spot) }
   for evening in evenings {
     for spot in evening.covers {
       depot.toggle_cover(spot) catch :no_spare_cover { continue }
@@ -120,11 +123,18 @@ test "two nights go as they do in a plain model" (placings: List<Placing>, eveni
       is_open = not is_open
     }
 
-    depot.pass_day()
+    if depot.day() == 6 {
+      depot = depot.next_week(Plan { ..plan, offers: [] })
+    } else {
+      depot.pass_day()
+    }
+
     for _ in 0..24 { pass_hour(edit racks, evening.weather) }
     for spot, gas in depot.air { expect gas == racks[spot / 6].cells[spot % 6].gas }
-    for id, spot in spots {
-      expect racks[spot / 6].cells[spot % 6].ripeness == depot.bunches[id].ripeness
+    for spot in spots {
+      // The model leaves a spoiled bunch where it lay.
+      ripeness = if depot.id_at(spot) is some(id) { depot.bunches[id].ripeness } else { 4000 }
+      expect racks[spot / 6].cells[spot % 6].ripeness == ripeness
     }
   }
 }

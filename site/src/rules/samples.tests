@@ -1,6 +1,6 @@
 // Small depots for tests, made by hand.
 import ./depot { Depot }
-import ./market { Offer, Order, Plan }
+import ./market { Offer, Order, OtherWeeks, Plan }
 import ./ripening { Ripeness }
 import ./room { Spot }
 
@@ -9,6 +9,10 @@ pub fn shelved(spot: Spot, ripeness: Ripeness) -> Offer {
 }
 
 // The week is cloudy throughout, so the shelves are at 25, 22 and 19 degrees.
-pub fn depot_with(offers: List<Offer>, orders: List<Order> = []) -> Depot {
-  Depot(Plan { weather: [:cloudy; 7], offers, orders })
+pub fn depot_with(
+  offers: List<Offer>,
+  orders: List<Order> = [],
+  weeks_left: OtherWeeks = 0,
+) -> Depot {
+  Depot(Plan { weather: [:cloudy; 7], offers, orders }, weeks_left: weeks_left)
 }
