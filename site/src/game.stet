@@ -45,6 +45,8 @@ pub live is_save_unreadable = @saved.is_unreadable
 pub live week_number = @saved.value.number
 pub live week = @saved.value.replay()
 pub live depot = @night?.evening else @week.depot
+pub live figures = accounts.of(@depot, is_over: @week.is_over)
+pub live stars = accounts.stars(@depot.orders, @figures.earnings())
 pub live night_scene = @night?.now
 pub live is_night = @night is not none
 pub live mornings = outlook.mornings(@depot)
@@ -143,7 +145,7 @@ fn is_sure_to_close() -> Bool {
 }
 
 fn keep_score() {
-  (number, earnings) = (@week_number, accounts.of(@depot).earnings())
+  (number, earnings) = (@week_number, @figures.earnings())
   @scores.change(it => it.best[number] = max(earnings, it.best.get(number) else earnings))
 }
 

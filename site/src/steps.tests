@@ -34,6 +34,12 @@ pub fn buy(tab: BrowserTab, id: Int, to: Int) {
 
 pub fn cash(tab: BrowserTab) -> Text { tab.texts(css("#cash")).join("") }
 
+// The masthead's figures, such as "cash 21,800, stock 3,200, earned 0".
+pub fn money(tab: BrowserTab) -> Text {
+  figures = ["cash", "stock", "earned"].map(name => "{name} {tab.texts(css("#{name}")).join("")}")
+  figures.join(", ").replace(" RWF", "")
+}
+
 pub fn advice(tab: BrowserTab) -> Text { tab.texts(css("#advice")).join("") }
 
 pub fn today(tab: BrowserTab) -> Text { tab.texts(css(".days [aria-current]")).join("") }

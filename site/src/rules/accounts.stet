@@ -1,26 +1,49 @@
 // The figures that a week closes with.
-import ./depot { Depot, opening_cash }
+import ./depot { Depot }
+import ./laws
 import ./market { Francs, Order }
 
 pub data Accounts {
   sales: Francs,
-  purchases: Francs,
-  bought: Size,
+  cost_of_sold: Francs,
+  cost_of_spoiled: Francs,
+  // What the shelved fruit cost is stock until the season ends, and is then written off.
+  stock: Francs,
+  written_off: Francs,
+  // The bunches that the week opened with or bought.
+  handled: Size,
   sold: Size,
   spoiled: Size,
   shelved: Size,
 }
 
-pub fn Accounts.earnings(self) -> Int { @sales - @purchases }
+pub fn Accounts.earnings(self) -> Int { @sales - @cost_of_sold - @cost_of_spoiled - @written_off }
 
-pub fn of(depot: Depot) -> Accounts {
-  claim result.bought == result.sold + result.spoiled + result.shelved
-  claim result.earnings() == depot.cash - opening_cash
+// `is_over` says whether the depot has closed on Sunday.
+pub fn of(depot: Depot, is_over: Bool = false) -> Accounts {
+  claim result.handled == result.sold + result.spoiled + result.shelved
+  claim result.stock == if is_over and depot.weeks_left == 0 { 0 } else { laws.stock(depot) }
+  claim depot.cash + result.stock == depot.opening_worth + result.earnings()
 
+  // Buying ahead costs nothing until the season ends.
+  claim result.earnings() == result.stock - laws.stock(depot) + depot.bunches.sum(laws.margin)
+
+  written_off = if is_over and depot.weeks_left == 0 { depot.stock() } else { 0 }
   Accounts {
     sales: depot.bunches.sum(bunch => bunch.fetched()),
-    purchases: depot.bunches.sum(bunch => bunch.paid()),
-    bought: depot.bunches.count(bunch => bunch.fate != :unbought),
+    cost_of_sold: depot.bunches.sum(bunch => if bunch.fate is :sold(_, _) {
+      bunch.paid()
+    } else {
+      0
+    }),
+    cost_of_spoiled: depot.bunches.sum(bunch => if bunch.fate == :spoiled {
+      bunch.paid()
+    } else {
+      0
+    }),
+    stock: depot.stock() - written_off,
+    written_off,
+    handled: depot.bunches.count(bunch => bunch.fate != :unbought),
     sold: depot.bunches.count(bunch => bunch.fate is :sold(_, _)),
     spoiled: depot.bunches.count(bunch => bunch.fate == :spoiled),
     shelved: depot.bunches.count(bunch => bunch.fate is :shelved(_)),
@@ -36,6 +59,6 @@ pub fn star_targets(orders: [Order]) -> List<Int> {
   [40, 75, 90].map(percent => possible * percent / 100 / 1000 * 1000)
 }
 
-pub fn stars(depot: Depot) -> Size {
-  star_targets(depot.orders).count(target => of(depot).earnings() >= target)
+pub fn stars(orders: [Order], earnings: Int) -> Size {
+  star_targets(orders).count(target => earnings >= target)
 }

@@ -77,10 +77,15 @@ fn play_without_care(week: Int) -> Depot {
   }
 }
 
+// Each week is played alone, so what's left on its Sunday is charged to it.
+fn stars(sunday: Depot) -> Int {
+  accounts.stars(sunday.orders, accounts.of(sunday, is_over: true).earnings())
+}
+
 test "arranging the room wins three stars, and ignoring it wins one at most" {
   set_time_limit(3m)
   for week in 1..=2 {
-    expect accounts.stars(play_with_care(week, 400)) == 3
-    expect accounts.stars(play_without_care(week)) <= 1
+    expect stars(play_with_care(week, 400)) == 3
+    expect stars(play_without_care(week)) <= 1
   }
 }

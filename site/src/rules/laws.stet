@@ -72,6 +72,15 @@ pub spec fn stock(depot: Depot) -> Int {
   depot.bunches.sum(bunch => if bunch.fate is :shelved(_) { bunch.offer.cost } else { 0 })
 }
 
+// What a bunch has earned. Its cost counts only once it has been sold or has spoiled.
+pub spec fn margin(bunch: Bunch) -> Int {
+  match bunch.fate {
+    :sold(_, price) => price - bunch.offer.cost
+    :spoiled => -bunch.offer.cost
+    :unbought | :shelved(_) => 0
+  }
+}
+
 // What one move or one night may do to a bunch.
 pub spec fn may_become(before: Bunch, after: Bunch) -> Bool {
   after.offer == before.offer and after.ripeness >= before.ripeness and match before.fate {

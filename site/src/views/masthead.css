@@ -17,13 +17,13 @@ dl { display: flex; gap: 22px; margin: 0; }
 dl > div { display: block; }
 dd { margin: 0; font-size: 1.05rem; font-weight: 700; font-variant-numeric: tabular-nums; white-space: nowrap; }
 
-@media (width < 1100px) {
+@media (width < 1360px) {
   header, dl { column-gap: 12px; }
   .days li { width: 35px; }
 }
 
 /* One row would wrap by itself as the figures grew, and move the shelves under the pointer. */
-@media (width < 1020px) {
+@media (width < 1200px) {
   .days { order: 1; width: 100%; justify-content: space-between; }
   .days li { width: 44px; }
 }
@@ -31,5 +31,9 @@ dd { margin: 0; font-size: 1.05rem; font-weight: 700; font-variant-numeric: tabu
 @media (width < 900px) {
   header { padding: 10px 12px; gap: 6px 12px; }
   h1 { font-size: 1.45rem; }
-  dl { order: 2; flex-wrap: wrap; width: 100%; justify-content: space-between; }
+  dl { order: 2; width: 100%; justify-content: space-between; }
+}
+
+@media (width < 520px) {
+  dl { display: grid; grid-template-columns: 1fr 1fr; row-gap: 2px; }
 }

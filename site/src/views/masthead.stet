@@ -7,8 +7,7 @@ import ../words
 import ./help { Help }
 
 pub view Masthead() {
-  live earnings = accounts.of(game.depot).earnings()
-  live next_target = accounts.star_targets(game.depot.orders).get(accounts.stars(game.depot))
+  live next_target = accounts.star_targets(game.depot.orders).get(game.stars)
 
   <header>
     <hgroup>
@@ -28,7 +27,8 @@ pub view Masthead() {
     </ol>
     <dl>
       <div><dt>"Cash"</dt><dd id="cash">{words.francs(game.depot.cash)}</dd></div>
-      <div><dt>"Earned"</dt><dd id="earned">{words.francs(@earnings)}</dd></div>
+      <div><dt>"Stock"</dt><dd id="stock">{words.francs(game.figures.stock)}</dd></div>
+      <div><dt>"Earned"</dt><dd id="earned">{words.francs(game.figures.earnings())}</dd></div>
       if @next_target is some(target) {
         <div><dt>"Next star at"</dt><dd id="next-star">{words.francs(target)}</dd></div>
       }

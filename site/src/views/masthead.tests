@@ -1,5 +1,5 @@
 import test_tabs { css, open_tab }
-import ../steps { buy }
+import ../steps { buy, lift, money, spot }
 
 with test_tabs
 
@@ -9,7 +9,17 @@ test "the masthead has the week's weather, and what has been earned so far" {
   expect tab.name_of(css(".days li:nth-child(2) .weather")) == "Rainy"
   buy(tab, 4, 0)
   tab.click("Sell to Mama Keza's Kitchen")
-  expect tab.texts(css("#cash, #earned, #next-star")) == ["26,300 RWF", "1,300 RWF", "41,000 RWF"]
+  expect tab.texts(css("#cash, #stock, #earned, #next-star"))
+    == ["26,300 RWF", "4,200 RWF", "5,500 RWF", "41,000 RWF"]
+}
+
+test "a bunch is stock until it's sold" {
+  tab = open_tab("/")
+  buy(tab, 9, 0)
+  expect money(tab) == "cash 21,800, stock 3,200, earned 0"
+  lift(tab, spot(0))
+  tab.click("Sell to Mama Keza's Kitchen")
+  expect money(tab) == "cash 27,300, stock 0, earned 2,300"
 }
 
 test "the title stays clear of the days in a narrow window" {

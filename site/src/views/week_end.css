@@ -7,6 +7,10 @@ p { margin: 0; font-size: 0.86rem; color: var(--muted-foreground); }
 p b { font: 700 2.2rem / 1.2 var(--font-heading); color: var(--primary-text); }
 .row { margin-top: 12px; }
 
+dl { display: block; margin: 0 0 6px; font-size: 0.86rem; }
+dl > div { display: flex; justify-content: space-between; gap: 8px; }
+dd { margin: 0; font-variant-numeric: tabular-nums; white-space: nowrap; }
+
 .stars { display: flex; gap: 16px; margin: 4px 0 8px; padding: 0; list-style: none; font-size: 0.82rem; }
 .stars li { display: flex; align-items: center; gap: 4px; margin: 0; color: var(--muted-foreground); }
 .stars :global(svg) { width: 26px; height: 26px; stroke-width: 1.5; }

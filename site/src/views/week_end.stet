@@ -3,7 +3,7 @@ import fields
 import icons { Icon }
 import extra/data_table
 import ../game
-import ../rules/accounts
+import ../rules/accounts { Accounts }
 import ../rules/depot { Depot }
 import ../rules/market { Day }
 import ../words
@@ -25,8 +25,8 @@ pub view WeekEnd() {
 }
 
 view Earnings() {
-  live figures = accounts.of(game.depot)
-  live stars = accounts.stars(game.depot)
+  live figures = game.figures
+  live stars = game.stars
 
   <section class="earnings">
     <h2 tabindex="-1" autofocus>{verdict(@stars)}</h2>
@@ -36,11 +36,10 @@ view Earnings() {
         <li class.won={index < @stars}><Icon name={icons.star}/>{target.with_commas()}</li>
       }
     </ul>
-    <p id="money">
-      "{words.francs(@figures.sales)} from shops, {words.francs(@figures.purchases)} to cyclists."
-    </p>
+    <Ledger figures={@figures}/>
     <p id="fates">
-      "Of {@figures.bought} bunches: {@figures.sold} sold, {@figures.spoiled} spoiled, {@figures.shelved} still shelved."
+      "Of {@figures.handled.with_noun("bunch", "bunches")}: "
+      "{@figures.sold} sold, {@figures.spoiled} spoiled, {@figures.shelved} still shelved."
     </p>
     if game.best_earnings is some(best) and best > @figures.earnings() {
       <p id="best">"Your best at this week is {words.francs(best)}."</p>
@@ -52,6 +51,21 @@ view Earnings() {
       <button on.click={game.start_week(game.week_number)}>"Try this week again"</button>
     </div>
   </section>
+}
+
+view Ledger(figures: Accounts) {
+  <dl id="money">
+    <Entry label="Sales" amount={figures.sales}/>
+    <Entry label="Cost of bunches sold" amount={-figures.cost_of_sold}/>
+    <Entry label="Cost of bunches spoiled" amount={-figures.cost_of_spoiled}/>
+    if figures.written_off > 0 {
+      <Entry label="Stock left at the season's end" amount={-figures.written_off}/>
+    }
+  </dl>
+}
+
+view Entry(label: Str, amount: Int) {
+  <div><dt>{label}</dt><dd>{words.francs(amount)}</dd></div>
 }
 
 pub data Outcome { shop: Text, day: Day, sold: Int, ordered: Int, paid: Int }

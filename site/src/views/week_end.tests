@@ -18,9 +18,12 @@ test "the week closes with its earnings, and the fate of every bunch" {
   tab = open_tab("/")
   trade_a_little(tab)
   end_the_week(tab)
-  expect tab.texts(css("#earnings, #money, #fates")) == [
+  expect tab.texts(css("#earnings, #money > div, #fates")) == [
     "17,100 RWF earned",
-    "23,500 RWF from shops, 6,400 RWF to cyclists.",
+    "Sales 23,500 RWF",
+    "Cost of bunches sold −3,200 RWF",
+    "Cost of bunches spoiled 0 RWF",
+    "Stock left at the season's end −3,200 RWF",
     "Of 6 bunches: 4 sold, 1 spoiled, 1 still shelved.",
   ]
   expect tab.texts(css(".stars li")) == ["41,000", "78,000", "94,000"]
