@@ -21,7 +21,8 @@ fn about(bunch: Bunch) -> Text {
 
 fn next_step() -> Text {
   if not game.can_undo {
-    return if game.depot.day() == 0 { welcome } else { news(game.week.overnight) }
+    is_first_morning = game.depot.day() == 0 and game.season.earlier.is_empty()
+    return if is_first_morning { welcome } else { news(game.week.overnight) }
   }
 
   if outlook.shop_to_serve(game.depot) is some(shop) {

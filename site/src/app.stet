@@ -14,9 +14,10 @@ import ./views/toolbar { Toolbar }
 import ./views/week_end { WeekEnd }
 
 // No handler goes around the check that the saved game is the one in sight, and only starting a
-// week makes a blank diary.
+// season or a week afresh throws moves away.
 claim never uses Storage.set except [game.save, game.keep_score]
-claim never uses Diary.new except [game.replace_week]
+claim never uses Diary.new except [game.replace_season]
+claim never uses Diary.start_week_over except [game.return_to_monday]
 
 view Page() {
   <div class="page" on.keydown={keys.press(event)}>

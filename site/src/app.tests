@@ -35,10 +35,11 @@ test "a busy week wins a star, and its cash agrees with its table of orders" {
     pass_night(tab)
   }
 
-  // The cyclists were paid 22,000, 17,800, 16,200 and 6,400.
-  earnings = tab.texts(css("tbody tr")).sum(row => last_figure(row)) - 62_400
+  // The cyclists were paid 22,000, 17,800, 16,200 and 6,400. Two bunches at 3,100 are still in
+  // stock.
+  earnings = tab.texts(css("tbody tr")).sum(row => last_figure(row)) - 62_400 + 6200
   expect tab.texts(css("#earnings b")) == ["{earnings.with_commas()} RWF"]
-  expect cash(tab) == "{(25_000 + earnings).with_commas()} RWF"
+  expect cash(tab) == "{(25_000 + earnings - 6200).with_commas()} RWF"
   expect 41_000 <= earnings < 78_000 and tab.count(css(".won")) == 1
   expect tab.is_visible("The depot pays its way") and tab.texts(css("#next-star")) == ["78,000 RWF"]
 }

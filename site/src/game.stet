@@ -8,6 +8,7 @@ import ./rules/depot { Depot, Refusal }
 import ./rules/diary { Diary, Move, WeekNumber }
 import ./rules/outlook
 import ./rules/room { Shutter, Spot }
+import ./rules/season { Season }
 import ./words
 
 // What the player has picked up. It decides what choosing a spot does.
@@ -43,7 +44,13 @@ live scores = storage.slot("scores", Scores {})
 
 pub live is_save_unreadable = @saved.is_unreadable
 pub live week_number = @saved.value.number
-pub live week = @saved.value.replay()
+
+// A move leaves these two as they were, and so doesn't play the earlier weeks again.
+live first_week = @saved.value.first_week()
+live earlier = @saved.value.earlier
+
+pub live season = Season(@first_week, @earlier)
+pub live week = @saved.value.replay(@season)
 pub live depot = @night?.evening else @week.depot
 pub live figures = accounts.of(@depot, is_over: @week.is_over)
 pub live stars = accounts.stars(@depot.orders, @figures.earnings())
@@ -51,7 +58,7 @@ pub live night_scene = @night?.now
 pub live is_night = @night is not none
 pub live mornings = outlook.mornings(@depot)
 pub live tonight = outlook.tonight(@depot)
-pub live film = @saved.value.film()
+pub live film = @saved.value.film(@season)
 pub live best_earnings = @scores.value.best.get(@week_number)
 pub live can_undo = @saved.value.can_undo()
 pub live held: Int? = if @hand is :bunch(id) { id } else { none }
@@ -75,7 +82,8 @@ fn save(seen: Diary, change: pure fn(edit Diary) fails Refusal) -> ignorable Boo
 }
 
 fn play(move: Move) -> ignorable Bool {
-  not @is_night and save(@saved.value, it => it.record(move))
+  so_far = @season
+  not @is_night and save(@saved.value, it => it.record(move, so_far))
 }
 
 pub fn let_go() { @hand = :empty }
@@ -121,9 +129,9 @@ pub action close_up() {
   skip if running
 
   let_go()
-  (seen, evening) = (@saved.value, @depot)
+  (seen, so_far, evening) = (@saved.value, @season, @depot)
   if not await is_sure_to_close() { return }
-  if not save(seen, it => it.record(:close_up)) { return }
+  if not save(seen, it => it.record(:close_up, so_far)) { return }
   if @week.is_over { return keep_score() }
   for now in diary.night_of(evening) {
     @night = Night { evening, now }
@@ -160,16 +168,28 @@ pub action start_over() {
     is_destructive: true,
   )
 
-  if is_sure { replace_week(seen, seen.number) }
+  if is_sure { return_to_monday(seen) }
 }
 
 // Only `start_over`, which asks first, may throw away a week that's still being played.
-pub fn start_week(number: WeekNumber) {
+pub fn try_again() {
   if not @week.is_over { panic("the week isn't over") }
-  replace_week(@saved.value, number)
+  return_to_monday(@saved.value)
 }
 
-fn replace_week(seen: Diary, number: WeekNumber) {
+// After a season's last week, the next begins a new one.
+pub fn start_next_week() {
+  if not @week.is_over { panic("the week isn't over") }
+  if @depot.weeks_left == 0 { return replace_season(@saved.value, @week_number + 1) }
+  save(@saved.value, it => it.start_next_week())
+}
+
+fn return_to_monday(seen: Diary) {
+  let_go()
+  save(seen, it => it.start_week_over())
+}
+
+fn replace_season(seen: Diary, number: WeekNumber) {
   let_go()
   save(seen, it => it = Diary(number))
 }

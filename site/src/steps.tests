@@ -1,4 +1,5 @@
 // What the page tests do and read most often.
+import json
 import test_tabs { BrowserTab, css, wait }
 
 pub fn spot(number: Int) -> Text { css("#spot-{number}") }
@@ -59,4 +60,15 @@ pub fn end_the_week(tab: BrowserTab) {
 pub fn skip_to(tab: BrowserTab, day: Int, week: Int = 1) {
   moves = List.filled(day, `"close_up"`).join(",")
   tab.store(:local, "diary", `{"number":` + "{week}" + `,"moves":[` + moves + "]}")
+}
+
+// Jumps to a morning of the first season, in which nothing was done.
+pub fn skip_in_season(tab: BrowserTab, week: Int, day: Int) {
+  moves = json.encode(List.filled(day, "close_up"))
+  earlier = json.encode(List.filled(week - 1, List.filled(7, "close_up")))
+  tab.store(
+    :local,
+    "diary",
+    `{"number":` + "{week}" + `,"moves":` + moves + `,"earlier":` + earlier + "}",
+  )
 }

@@ -1,12 +1,14 @@
-// A game is saved as its week's number and the player's moves. The depot is always rebuilt from
-// those by its own methods, so nothing that's been saved can break its rules.
+// A game is saved as its week's number and the player's moves this season. The depot is always
+// rebuilt from those by its own methods, so nothing that's been saved can break its rules.
 import json { Json }
 import ./depot { Depot, Refusal, cash_overflows, hours_a_day, last_hour }
-import ./diary_laws { replayed }
+import ./diary_laws { rebuilt, replayed }
 import ./laws
+import ./market { OtherWeeks, Plan, day_count, weeks_a_season }
 import ./planner
 import ./ripening { Stage }
 import ./room { Shutter, Spot }
+import ./season { Season }
 
 pub type Move =
   | buy(bunch: Int, spot: Spot)
@@ -20,17 +22,25 @@ pub Move is Json
 
 pub type WeekNumber = Int where 1 <= it
 
-pub type Diary { pub readonly number: WeekNumber = 1, pub readonly moves: List<Move> = [] }
-  // Whatever is done to a diary, the game that's rebuilt from it has the same past.
-  claim every method {
+// `moves` are those of week `number`, and `earlier` has those of each week before it in its season.
+pub type Diary {
+  pub readonly number: WeekNumber = 1,
+  pub readonly moves: List<Move> = [],
+  pub readonly earlier: List<List<Move>> = [],
+}
+  claim @earlier.size < weeks_a_season and @earlier.size < @number
+  claim every moves in @earlier { is_a_whole_week(moves) }
+  // Once the next week has begun, nothing changes a week's moves.
+  claim every method { diary_laws.keeps_earlier_weeks(old self, self) }
+  // Whatever else is done to a diary, the game that's rebuilt from it has the same past.
+  claim every method except [start_next_week, start_week_over] {
     @number == old @number
-      and if replayed(@number, old @moves) is some(before) {
-        replayed(@number, @moves) is some(after)
-          and diary_laws.keeps_the_past(before.depot, after.depot)
+      and if rebuilt(old self) is some(before) {
+        rebuilt(self) is some(after) and diary_laws.keeps_the_past(before.depot, after.depot)
       }
   }
   // Once the depot has closed, nothing is added to that day or taken from it, even on Sunday.
-  claim every method {
+  claim every method except [start_next_week, start_week_over] {
     every closing, move in old @moves {
       if move == :close_up {
         closing < @moves.size and @moves[..closing + 1] == (old @moves)[..closing + 1]
@@ -51,7 +61,7 @@ pub type Week {
   pub readonly overnight: List<Stage> = [],
 }
   // Moves are made at opening time.
-  claim @depot.hour % hours_a_day == 0
+  claim @depot.hour % hours_a_day == 0 and @depot.hour <= last_hour
   claim if @is_over { @depot.hour == last_hour }
   claim every method { laws.may_follow(old @depot, @depot) }
 
@@ -76,27 +86,57 @@ fn Week.pass_night(edit self) {
 
   before = @depot.bunches.map(bunch => bunch.stage())
   @depot.pass_day()
-  @overnight.clear()
-  for id, bunch in @depot.bunches {
-    if bunch.stage() != before[id] { @overnight.push(bunch.stage()) }
-  }
+  @overnight = new_stages(before, @depot)
 }
 
+// `before` has last evening's stage of each of the depot's first bunches.
+fn new_stages(before: [Stage], depot: Depot) -> List<Stage> {
+  require before.size <= depot.bunches.size
+
+  var stages = List<Stage>()
+  for id, stage in before {
+    if depot.bunches[id].stage() != stage { stages.push(depot.bunches[id].stage()) }
+  }
+
+  stages
+}
+
+// Passes Sunday night.
+pub fn Week.next(self, plan: Plan) -> Week {
+  require @is_over and @depot.weeks_left > 0
+  claim laws.is_next_monday(@depot, result.depot, plan) and not result.is_over
+  claim laws.keeps_the_shelves(@depot, result.depot)
+
+  shelved = @depot.bunches.filter(bunch => bunch.fate is :shelved(_))
+  monday = @depot.next_week(plan)
+  Week { depot: monday, overnight: new_stages(shelved.map(bunch => bunch.stage()), monday) }
+}
+
+// Begins a season.
 pub fn Diary.new(number: WeekNumber) -> Diary {
-  claim result.number == number and result.moves.is_empty()
+  claim result.number == number and result.moves.is_empty() and result.earlier.is_empty()
 
   Diary { number }
 }
 
-fn opening(number: WeekNumber) -> Week {
-  claim laws.is_opening(result.depot, planner.plan_week(number)) and not result.is_over
+pub fn Diary.first_week(self) -> WeekNumber { @number - @earlier.size }
 
-  Week { depot: Depot(planner.plan_week(number)) }
+// A season's first Monday. The season is cut short if its weeks can't all be numbered.
+pub fn opening(number: WeekNumber) -> Week {
+  claim laws.is_opening(result.depot, planner.plan_week(number)) and not result.is_over
+  claim result.depot.weeks_left == min(3, Int.max_value() - number)
+
+  weeks_left = min(weeks_a_season - 1, Int.max_value() - number)
+  Week { depot: Depot(planner.plan_week(number), weeks_left: weeks_left) }
 }
 
-// Only the laws call this and `Week.after`. Each result is optional because a proof reads it as
-// none if the call doesn't return.
+// Only the laws call this, `Week.followed_by` and `Week.after`. Each result is optional because a
+// proof reads it as none if the call doesn't return.
 pub fn opened(number: WeekNumber) -> Week? { opening(number) }
+
+pub fn Week.followed_by(self, first: WeekNumber, weeks_before: OtherWeeks) -> Week? {
+  @next(planner.plan_week(first + weeks_before, weeks_before: weeks_before))
+}
 
 // The week after a move, which is passed over if it's refused.
 pub fn Week.after(self, move: Move) -> Week? {
@@ -115,12 +155,12 @@ pub fn Week.after(self, move: Move) -> Week? {
 }
 
 // Only a diary that was edited by hand has a move that's refused, and that move is passed over.
-pub fn Diary.replay(self) -> Week {
-  claim replayed(@number, @moves) == result
+pub fn Week.after_all(self, moves: [Move]) -> Week {
+  claim replayed(self, moves) == result
 
-  var week = opening(@number)
-  for done, move in @moves {
-    invariant replayed(@number, @moves[..done]) == week
+  var week = copy self
+  for done, move in moves {
+    invariant replayed(self, moves[..done]) == week
 
     week.play(move) catch _ { continue }
   }
@@ -128,17 +168,25 @@ pub fn Diary.replay(self) -> Week {
   week
 }
 
+pub fn Diary.replay(self, season: Season) -> Week {
+  require season.leads_up_to(self)
+  claim rebuilt(self) == result
+
+  season.monday.after_all(@moves)
+}
+
 // Writes a move down, unless the depot refuses it.
-pub fn Diary.record(edit self, move: Move) {
-  claim replayed(@number, old @moves) is some(before)
+pub fn Diary.record(edit self, move: Move, season: Season) {
+  require season.leads_up_to(self)
+  claim rebuilt(old self) is some(before)
     and succeeds == diary_laws.is_allowed(before, move)
     and if succeeds {
-      replayed(@number, @moves) is some(after) and diary_laws.has_played(before, after, move)
+      rebuilt(self) is some(after) and diary_laws.has_played(before, after, move)
     }
 
   claim if fails { identical(self, old self) } else { @moves == old @moves + [move] }
 
-  var week = @replay()
+  var week = @replay(season)
   week.play(move)
   @moves.push(move)
 }
@@ -160,15 +208,33 @@ pub fn Diary.undo(edit self) {
   if @can_undo() { _ = @moves.pop() }
 }
 
+// Closing up is never refused until the week is over.
+fn is_a_whole_week(moves: [Move]) -> Bool { moves.count(move => move == :close_up) >= day_count }
+
+pub fn Diary.start_next_week(edit self) {
+  require is_a_whole_week(@moves) and @earlier.size + 1 < weeks_a_season
+  claim @number == old @number + 1 and @earlier == old @earlier + [old @moves] and @moves.is_empty()
+
+  @earlier.push(replace(edit @moves, []))
+  @number += 1
+}
+
+pub fn Diary.start_week_over(edit self) {
+  claim @number == old @number and @earlier == old @earlier and @moves.is_empty()
+
+  @moves.clear()
+}
+
 // The depot at each hour up to its latest closing. A morning is shown as the player left it.
-pub fn Diary.film(self) -> List<Depot> {
+pub fn Diary.film(self, season: Season) -> List<Depot> {
+  require season.leads_up_to(self)
   claim every hour, frame in result { frame.hour == hour }
   claim every hour in 1..result.size { laws.may_follow(result[hour - 1], result[hour]) }
-  claim if replayed(@number, @moves) is some(week) and week.is_over { result.last() == week.depot }
+  claim if rebuilt(self) is some(week) and week.is_over { result.last() == week.depot }
 
-  var week = opening(@number), frames = List<Depot>()
+  var week = copy season.monday, frames = List<Depot>()
   for done, move in @moves {
-    invariant replayed(@number, @moves[..done]) == week
+    invariant replayed(season.monday, @moves[..done]) == week
     invariant frames.size == week.depot.hour + if week.is_over { 1 } else { 0 }
     invariant every hour, frame in frames { frame.hour == hour }
     invariant every hour in 1..frames.size { laws.may_follow(frames[hour - 1], frames[hour]) }
@@ -185,6 +251,7 @@ pub fn Diary.film(self) -> List<Depot> {
 
 // The depot at each hour from now until just before the next morning.
 pub fn night_of(depot: Depot) -> List<Depot> {
+  require depot.hour <= last_hour
   claim result.size == min(hours_a_day, last_hour - depot.hour + 1)
   claim every hours, frame in result { laws.hours_later(depot, hours) == frame }
 

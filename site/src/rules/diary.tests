@@ -1,9 +1,13 @@
 import json
 
+fn season_of(diary: Diary) -> Season { Season(diary.first_week(), diary.earlier) }
+
+fn Diary.game(self) -> Week { @replay(season_of(self)) }
+
 fn diary_of(moves: [Move]) -> Diary {
   var diary = Diary {}
   for move in moves {
-    diary.record(move) catch _ { continue }
+    diary.record(move, season_of(diary)) catch _ { continue }
   }
 
   diary
@@ -11,7 +15,7 @@ fn diary_of(moves: [Move]) -> Diary {
 
 test "a move that's refused isn't written down" {
   var diary = diary_of([:buy(4, 0)])
-  expect diary.record(:buy(4, 1)) fails Refusal.not_on_offer
+  expect diary.record(:buy(4, 1), season_of(diary)) fails Refusal.not_on_offer
   expect diary.moves == [:buy(4, 0)]
 }
 
@@ -23,15 +27,15 @@ test "Undo goes back to the start of the morning, and no further" {
 
 test "the week is over when the depot has closed seven times" {
   var diary = diary_of([Move.close_up; 6])
-  expect diary.replay().depot.day() == 6 and not diary.replay().is_over
-  diary.record(:close_up)
-  expect diary.replay().is_over
-  expect diary.record(:toggle_cover(0)) fails Refusal.week_over
+  expect diary.game().depot.day() == 6 and not diary.game().is_over
+  diary.record(:close_up, season_of(diary))
+  expect diary.game().is_over
+  expect diary.record(:toggle_cover(0), season_of(diary)) fails Refusal.week_over
 }
 
 test "a diary that was edited by hand can't buy a bunch twice" {
   forged = Diary { moves: [:buy(4, 0), :buy(4, 1), :sell(-1, 99)] }
-  expect forged.replay() == diary_of([:buy(4, 0)]).replay()
+  expect forged.game() == diary_of([:buy(4, 0)]).game()
 }
 
 test "a diary reads back from JSON" (diary: Diary) {
@@ -57,17 +61,17 @@ test "a game that an earlier version saved still opens" {
 
 test "Undo takes back this morning's sale, but not yesterday's" {
   var diary = diary_of([:sell(1, 0), :close_up])
-  morning = diary.replay()
-  diary.record(:sell(2, 1))
+  morning = diary.game()
+  diary.record(:sell(2, 1), season_of(diary))
   for _ in 0..3 { diary.undo() }
-  expect diary.replay() == morning and morning.depot.bunches[1].fate == :sold(0, 5500)
+  expect diary.game() == morning and morning.depot.bunches[1].fate == :sold(0, 5500)
 }
 
 test "the film has each hour of the week, and ends as the week did" (moves: List<Move>) {
   diary = Diary { moves: moves + [Move.close_up; 7] }
-  film = diary.film()
+  film = diary.film(season_of(diary))
   expect film.map(frame => frame.hour) == List.filled_by(145, hour => hour)
-  expect film.last() == diary.replay().depot
+  expect film.last() == diary.game().depot
   for hour in 1..film.size {
     for id, bunch in film[hour].bunches {
       expect bunch.ripeness >= film[hour - 1].bunches[id].ripeness
@@ -79,7 +83,7 @@ test "any week opens with four free bunches, and can be played to its end" (
   number: WeekNumber,
   moves: List<Move>,
 ) {
-  monday = Diary(number).replay().depot
+  monday = Diary(number).game().depot
   expect monday.cash == 25_000
   expect monday.bunches
       .filter(bunch => bunch.fate != :unbought)
@@ -88,5 +92,27 @@ test "any week opens with four free bunches, and can be played to its end" (
       (:shelved(7), :yellow), (:shelved(8), :green), (:shelved(4), :turning),
       (:shelved(17), :green),
     ]
-  expect Diary { number, moves: moves + [Move.close_up; 7] }.replay().is_over
+  expect Diary { number, moves: moves + [Move.close_up; 7] }.game().is_over
+}
+
+test "a season is saved as each week's moves" {
+  var diary = diary_of([Move.close_up; 7])
+  diary.start_next_week()
+  diary.undo()
+  diary.record(:toggle_cover(3), season_of(diary))
+  week = List.filled(7, `"close_up"`).join(",")
+  expect json.encode(diary)
+    == `{"number":2,"moves":[{"toggle_cover":3}],"earlier":[[` + week + "]]}"
+}
+
+fn is_readable(number: Int, closings: [Int]) -> Bool {
+  weeks = closings.map(count => List.filled(count, Move.close_up))
+  json.try_decode<Diary>("\{\"number\":{number},\"earlier\":{json.encode(weeks)}}") is not none
+}
+
+test "a save can't have a fifth week, a week before the first, or an unfinished one behind it" {
+  expect is_readable(4, [7, 7, 7])
+  expect not is_readable(5, [7, 7, 7, 7])
+  expect not is_readable(3, [7, 7, 7])
+  expect not is_readable(4, [7, 6, 7])
 }

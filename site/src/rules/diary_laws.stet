@@ -1,8 +1,9 @@
 // What may happen to the game that's played, saved, undone and reloaded. The methods in diary.stet
 // claim to keep these laws, and none of this is built into the page.
 import ./depot { Depot, hours_a_day, last_hour }
-import ./diary { Move, Week, WeekNumber }
+import ./diary { Diary, Move, Week, WeekNumber }
 import ./laws
+import ./market { weeks_a_season }
 import ./room { has_cover_toggled, has_shutter_toggled }
 
 pub spec fn is_allowed(week: Week, move: Move) -> Bool {
@@ -30,9 +31,30 @@ pub spec fn has_played(before: Week, after: Week, move: Move) -> Bool {
 }
 
 // The game after these moves, played in order from the week's opening.
-pub spec fn replayed(number: WeekNumber, moves: [Move]) -> Week? {
-  last = moves.last() else return diary.opened(number)
-  (try replayed(number, moves[..moves.size - 1])).after(last)
+pub spec fn replayed(monday: Week, moves: [Move]) -> Week? {
+  claim if result is some(week) { laws.may_follow(monday.depot, week.depot) }
+
+  last = moves.last() else return monday
+  (try replayed(monday, moves[..moves.size - 1])).after(last)
+}
+
+// The Monday that comes after these weeks' moves, in the season that began with week `first`.
+pub spec fn monday_after(first: WeekNumber, weeks: [List<Move>]) -> Week? {
+  if weeks.size >= weeks_a_season { return none }
+  last = weeks.last() else return diary.opened(first)
+  sunday = try replayed(try monday_after(first, weeks[..weeks.size - 1]), last)
+  sunday.followed_by(first, weeks.size)
+}
+
+// The game that a diary stands for.
+pub spec fn rebuilt(diary: Diary) -> Week? {
+  replayed(try monday_after(diary.first_week(), diary.earlier), diary.moves)
+}
+
+pub spec fn keeps_earlier_weeks(before: Diary, after: Diary) -> Bool {
+  after.first_week() == before.first_week()
+    and before.earlier.size <= after.earlier.size
+    and after.earlier[..before.earlier.size] == before.earlier
 }
 
 // This holds even across Undo, which can take back this morning's trade. No fruit gets greener or

@@ -46,9 +46,11 @@ view Earnings() {
     }
     <div class="row">
       if Int(game.week_number).checked_add(1) is some(next) {
-        <button class="primary" on.click={game.start_week(next)}>"Start week {next}"</button>
+        <button class="primary" on.click={game.start_next_week()}>
+          if game.depot.weeks_left > 0 { "Start week {next}" } else { "Start a new season" }
+        </button>
       }
-      <button on.click={game.start_week(game.week_number)}>"Try this week again"</button>
+      <button on.click={game.try_again()}>"Try this week again"</button>
     </div>
   </section>
 }

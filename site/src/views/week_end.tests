@@ -19,11 +19,10 @@ test "the week closes with its earnings, and the fate of every bunch" {
   trade_a_little(tab)
   end_the_week(tab)
   expect tab.texts(css("#earnings, #money > div, #fates")) == [
-    "17,100 RWF earned",
+    "20,300 RWF earned",
     "Sales 23,500 RWF",
     "Cost of bunches sold −3,200 RWF",
     "Cost of bunches spoiled 0 RWF",
-    "Stock left at the season's end −3,200 RWF",
     "Of 6 bunches: 4 sold, 1 spoiled, 1 still shelved.",
   ]
   expect tab.texts(css(".stars li")) == ["41,000", "78,000", "94,000"]
@@ -54,7 +53,7 @@ test "a week can be tried again, and its best is remembered" {
   tab.click("Try this week again")
   expect today(tab) == "Mon" and cash(tab) == "25,000 RWF"
   end_the_week(tab)
-  expect tab.is_visible("Your best at this week is 17,100 RWF.")
+  expect tab.is_visible("Your best at this week is 20,300 RWF.")
 
   tab.click("Start week 2")
   expect tab.is_visible("Week 2 at a depot outside Kigali")

@@ -1,0 +1,49 @@
+// A season up to this week's Monday. Nothing in it changes during the week, so it's worked out
+// once, and a move replays only its own week.
+import ./accounts
+import ./depot { opening_cash }
+import ./diary { Diary, Move, Week, WeekNumber }
+import ./diary_laws { monday_after }
+import ./market { weeks_a_season }
+import ./planner
+
+// What a week has won.
+pub data Score { earnings: Int, stars: Size }
+
+pub fn score_of(week: Week) -> Score {
+  earnings = accounts.of(week.depot, is_over: week.is_over).earnings()
+  Score { earnings, stars: accounts.stars(week.depot.orders, earnings) }
+}
+
+pub type Season {
+  pub readonly first_week: WeekNumber,
+  // The moves and the score of each week before this one.
+  pub readonly earlier: List<List<Move>>,
+  pub readonly scores: List<Score>,
+  pub readonly monday: Week,
+}
+  claim monday_after(@first_week, @earlier) == @monday
+  claim @monday.depot.hour == 0 and @scores.size == @earlier.size
+  claim @monday.depot.opening_worth == opening_cash + @scores.sum(score => score.earnings)
+
+pub fn Season.new(first_week: WeekNumber, earlier: [List<Move>]) -> Season {
+  require earlier.size < weeks_a_season
+  claim result.first_week == first_week and result.earlier == earlier
+
+  var season = Season { first_week, earlier: [], scores: [], monday: diary.opening(first_week) }
+  for moves in earlier { season.pass_week(moves) }
+  season
+}
+
+fn Season.pass_week(edit self, moves: List<Move>) {
+  require @earlier.size + 1 < weeks_a_season
+
+  sunday = @monday.after_all(moves)
+  @earlier.push(moves)
+  @scores.push(score_of(sunday))
+  @monday = sunday.next(planner.plan_week(@first_week + @earlier.size, weeks_before: @earlier.size))
+}
+
+pub fn Season.leads_up_to(self, diary: Diary) -> Bool {
+  @first_week == diary.first_week() and @earlier == diary.earlier
+}

@@ -1,0 +1,100 @@
+// Plays from one week into the next.
+import test_tabs { BrowserTab, css, open_tab }
+import ./steps {
+  advice, buy, end_the_week, lift, money, pass_night, skip_in_season, skip_to, spot, tag, today,
+  toggle_covers,
+}
+
+with test_tabs
+
+fn buy_from(tab: BrowserTab, label: Str, to: Int) {
+  lift(tab, label)
+  tab.press_in(spot(to), "enter")
+}
+
+// It's the first Friday, and two bunches have been bought for next week.
+fn open_stocked_up() -> BrowserTab {
+  tab = open_tab("/")
+  skip_to(tab, 4)
+  buy_from(tab, "Eric's green bunch 1, 3,100 RWF", 12)
+  buy_from(tab, "Mugisha's green bunch 3, 4,000 RWF", 5)
+  toggle_covers(tab, [5])
+  for side in ["left", "right"] { tab.click("Bottom {side} shutter") }
+  tab
+}
+
+fn expect_second_monday(tab: BrowserTab) {
+  expect tab.is_visible("Week 2 at a depot outside Kigali") and today(tab) == "Mon"
+  expect money(tab) == "cash 17,900, stock 7,100, earned 0" and tab.is_disabled("Undo")
+  expect tab.count(css(".shelved")) == 3 and tab.count(css(".bicycle")) == 3
+  expect tab.texts(css("#spot-5 b, #spot-12 b, #spot-17 b")) == ["Spotted", "Green", "Turning"]
+  expect tab.name_of(spot(5)).contains("Covered") and tab.is_visible("Covers (3)")
+  expect tab.name_of(spot(12)).contains("Through draft") and tab.count(css(".flap.open")) == 2
+}
+
+test "the depot carries on through a season, and the next season starts afresh" {
+  set_time_limit(5m)
+  tab = open_stocked_up()
+  end_the_week(tab)
+  expect money(tab) == "cash 17,900, stock 7,100, earned 0"
+  tab.click("Start week 2")
+  expect_second_monday(tab)
+  expect advice(tab) == "Mwaramutse! Overnight, 1 bunch got spots."
+  tab.press_in(spot(0), "ctrl+z")
+  expect_second_monday(tab)
+
+  pass_night(tab)
+  expect tag(tab, 5) == "" and money(tab) == "cash 17,900, stock 3,100, earned −4,000"
+  shown = tab.screen()
+  tab.reload()
+  expect tab.screen() == shown
+
+  tab.click("How to play")
+  tab.click("Start this week over")
+  tab.click("Start over")
+  expect_second_monday(tab)
+  end_the_week(tab)
+  tab.click("Try this week again")
+  expect_second_monday(tab)
+
+  for next in [3, 4] {
+    end_the_week(tab)
+    tab.click("Start week {next}")
+  }
+
+  end_the_week(tab)
+  expect money(tab) == "cash 17,900, stock 0, earned −3,100"
+  tab.click("Start a new season")
+  expect tab.is_visible("Week 5 at a depot outside Kigali")
+  expect money(tab) == "cash 25,000, stock 0, earned 0" and tab.count(css(".shelved")) == 4
+  expect tab.count(css(".tent, .flap.open")) == 0
+}
+
+test "a bunch that spoils on Sunday night is charged to the new week" {
+  set_time_limit(2m)
+  tab = open_tab("/")
+  buy(tab, 9, 12)
+  end_the_week(tab)
+  expect money(tab) == "cash 21,800, stock 3,200, earned 0"
+  tab.click("Start week 2")
+  expect money(tab) == "cash 21,800, stock 0, earned −3,200"
+  expect advice(tab).contains("1 bunch spoiled")
+  end_the_week(tab)
+  expect tab.texts(css("#money dd, #fates"))
+    == ["0 RWF", "0 RWF", "−3,200 RWF", "Of 2 bunches: 0 sold, 2 spoiled, 0 still shelved."]
+}
+
+test "what's shelved when the season ends is charged to its last week" {
+  tab = open_tab("/")
+  skip_in_season(tab, 4, 4)
+  buy_from(tab, "Uwase's green bunch 1, 3,100 RWF", 12)
+  for _ in 0..2 { pass_night(tab) }
+  expect money(tab) == "cash 21,900, stock 3,100, earned 0" and tag(tab, 12) == "Green"
+  end_the_week(tab)
+  expect money(tab) == "cash 21,900, stock 0, earned −3,100"
+  expect tab.texts(css("#earnings, #money > :last-child, #fates")) == [
+    "−3,100 RWF earned",
+    "Stock left at the season's end −3,100 RWF",
+    "Of 1 bunch: 0 sold, 0 spoiled, 1 still shelved.",
+  ]
+}
