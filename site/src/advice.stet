@@ -6,6 +6,8 @@ import ./rules/outlook
 import ./rules/ripening { Stage }
 import ./words
 
+live is_night_ahead = game.depot.hours_left() > 0
+
 pub live line: Text = match game.hand {
   :covers => "Choose spots to cover or uncover. Covers side by side make one airtight tent."
   :bunch(id) => about(game.depot.bunches[id])
@@ -15,7 +17,8 @@ pub live line: Text = match game.hand {
 fn about(bunch: Bunch) -> Text {
   spot = bunch.spot()
     else return "Choose an empty spot to buy this bunch for {words.francs(bunch.offer.cost)}."
-  "This bunch is at {game.depot.warmth_at(spot)}°, with {words.gas(game.tonight.air[spot])} tonight."
+  gas = if @is_night_ahead { ", with {words.gas(game.tonight.air[spot])} tonight" } else { "" }
+  "This bunch is at {game.depot.warmth_at(spot)}°{gas}."
     + " Choose a spot to move it, or an order to sell it."
 }
 
@@ -29,8 +32,12 @@ fn next_step() -> Text {
     return "{shop.label} is waiting, and you have fruit that they'd take."
   }
 
-  if game.depot.day() == last_day {
+  if not @is_night_ahead {
     return "There's nothing more to sell. End the week, and see how it went."
+  }
+
+  if game.depot.day() == last_day {
+    return "There's nothing more to sell. Arrange the room for tonight, and then end the week."
   }
 
   "Each tag shows a bunch now, then on the next three mornings. Close up when you like what you see."

@@ -6,6 +6,7 @@ import widgets/toasts
 import ./rules/accounts
 import ./rules/depot { Depot, Refusal }
 import ./rules/diary { Diary, Move, WeekNumber }
+import ./rules/market { Plan, preview_day }
 import ./rules/outlook
 import ./rules/room { Shutter, Spot }
 import ./rules/season { Season }
@@ -56,12 +57,19 @@ pub live figures = accounts.of(@depot, is_over: @week.is_over)
 pub live stars = accounts.stars(@depot.orders, @figures.earnings())
 pub live night_scene = @night?.now
 pub live is_night = @night is not none
-pub live mornings = outlook.mornings(@depot)
 pub live tonight = outlook.tonight(@depot)
 pub live film = @saved.value.film(@season)
 pub live best_earnings = @scores.value.best.get(@week_number)
 pub live can_undo = @saved.value.can_undo()
 pub live held: Int? = if @hand is :bunch(id) { id } else { none }
+
+live is_next_week_known = @depot.weeks_left > 0 and @depot.day() >= preview_day
+
+pub live next_week: Plan? = if @is_next_week_known { @season.plan_next_week() } else { none }
+pub live mornings = match @next_week {
+  some(plan) => outlook.mornings_into(@depot, plan)
+  none => outlook.mornings(@depot)
+}
 
 type MovedOn {}
 

@@ -35,6 +35,7 @@ fn expect_second_monday(tab: BrowserTab) {
 test "the depot carries on through a season, and the next season starts afresh" {
   set_time_limit(5m)
   tab = open_stocked_up()
+  expect tag(tab, 5) == "Green G T S"
   end_the_week(tab)
   expect money(tab) == "cash 17,900, stock 7,100, earned 0"
   tab.click("Start week 2")
@@ -97,4 +98,24 @@ test "what's shelved when the season ends is charged to its last week" {
     "Stock left at the season's end −3,100 RWF",
     "Of 1 bunch: 0 sold, 0 spoiled, 1 still shelved.",
   ]
+}
+
+test "Sunday's advice speaks of tonight, unless the season ends first" {
+  tab = open_tab("/")
+  skip_to(tab, 6)
+  lift(tab, spot(17))
+  tab.press_in(spot(0), "enter")
+  lift(tab, spot(0))
+  expect advice(tab).starts_with("This bunch is at 28°, with thick gas tonight.")
+  skip_in_season(tab, 3, 6)
+  tab.click("Top left shutter")
+  expect advice(tab).ends_with("Arrange the room for tonight, and then end the week.")
+
+  skip_in_season(tab, 4, 4)
+  buy_from(tab, "Uwase's green bunch 1, 3,100 RWF", 12)
+  for _ in 0..2 { pass_night(tab) }
+  lift(tab, spot(12))
+  expect advice(tab).ends_with("°. Choose a spot to move it, or an order to sell it.")
+  tab.click("Sell to Lake Kivu Lodge")
+  expect advice(tab) == "There's nothing more to sell. End the week, and see how it went."
 }

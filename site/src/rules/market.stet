@@ -8,6 +8,9 @@ pub const last_day = day_count - 1
 // Monday is day 0.
 pub type Day = Int where 0 <= it <= last_day
 
+// Next week's weather, and the orders that its Monday would bring, are known from Friday.
+pub const preview_day = 4
+
 pub const weeks_a_season = 4
 
 // How many of a season's weeks come before a given one, or after it.

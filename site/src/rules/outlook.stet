@@ -1,10 +1,11 @@
 // What the mornings ahead will bring, if the room is left as it is.
 import ./depot { Depot, hours_a_day, last_hour }
 import ./laws
-import ./market { Shop, asks_for }
+import ./market { Plan, Shop, asks_for, day_count }
 
 // The depot now, and then on each morning that's left in the week.
 pub fn mornings(today: Depot) -> List<Depot> {
+  require today.hour <= last_hour
   claim result.size == (last_hour - today.hour) / hours_a_day + 1
   claim result[0] == today
   claim every day in 1..result.size {
@@ -23,15 +24,29 @@ pub fn mornings(today: Depot) -> List<Depot> {
   found
 }
 
+// The same, and then each morning of next week. A bunch has a new id there, but keeps its spot.
+pub fn mornings_into(today: Depot, next_week: Plan) -> List<Depot> {
+  require today.hour <= last_hour and today.hour % hours_a_day == 0 and today.weeks_left > 0
+  spec monday = day_count - today.day()
+  claim result.size == monday + day_count and result[0] == today
+  claim laws.is_next_monday(result[monday - 1], result[monday], next_week)
+  claim every day in 1..result.size {
+    day == monday or laws.hours_later(result[day - 1], hours_a_day) == result[day]
+  }
+
+  this_week = mornings(today)
+  this_week + mornings(this_week[this_week.size - 1].next_week(next_week))
+}
+
 // The depot halfway through the coming night, when the gas has found its level.
 pub fn tonight(today: Depot) -> Depot {
-  claim laws.hours_later(today, min(hours_a_day / 2, last_hour - today.hour)) == result
+  claim laws.hours_later(today, min(hours_a_day / 2, today.hours_left())) == result
 
   var later = copy today
   for passed in 0..hours_a_day / 2 {
-    invariant laws.hours_later(today, min(passed, last_hour - today.hour)) == later
+    invariant laws.hours_later(today, min(passed, today.hours_left())) == later
 
-    if later.hour < last_hour { later.pass_hour() }
+    if later.hours_left() > 0 { later.pass_hour() }
   }
 
   later

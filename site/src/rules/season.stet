@@ -4,7 +4,7 @@ import ./accounts
 import ./depot { opening_cash }
 import ./diary { Diary, Move, Week, WeekNumber }
 import ./diary_laws { monday_after }
-import ./market { weeks_a_season }
+import ./market { Plan, weeks_a_season }
 import ./planner
 
 // What a week has won.
@@ -39,9 +39,16 @@ fn Season.pass_week(edit self, moves: List<Move>) {
   require @earlier.size + 1 < weeks_a_season
 
   sunday = @monday.after_all(moves)
+  @monday = sunday.next(@plan_next_week())
   @earlier.push(moves)
   @scores.push(score_of(sunday))
-  @monday = sunday.next(planner.plan_week(@first_week + @earlier.size, weeks_before: @earlier.size))
+}
+
+pub fn Season.plan_next_week(self) -> Plan {
+  require @earlier.size + 1 < weeks_a_season
+
+  weeks_before = @earlier.size + 1
+  planner.plan_week(@first_week + weeks_before, weeks_before: weeks_before)
 }
 
 pub fn Season.leads_up_to(self, diary: Diary) -> Bool {

@@ -71,7 +71,7 @@ view SpotButton(spot: Spot) {
     on.click={game.choose_spot(spot)}
   >
     <span class="warmth">"{game.depot.warmth_at(spot)}°"</span>
-    if @id is some(id) { <Tag stages={stages_ahead(id)}/> }
+    if @id is not none { <Tag stages={stages_ahead(spot)}/> }
   </Overlay>
 }
 
@@ -88,12 +88,14 @@ fn step_with_arrows(from: Spot, event: KeyEvent) {
   if Spot.of(from + step) is some(to) { Window.focus("spot-{to}") }
 }
 
-// A bunch's stage now and on the next few mornings, or until it spoils.
-fn stages_ahead(id: Int) -> List<Stage> {
+// The stage of a spot's bunch now and on the next few mornings, or until it spoils.
+fn stages_ahead(spot: Spot) -> List<Stage> {
   var stages = List<Stage>()
   for morning in game.mornings {
     if stages.size > mornings_on_a_tag or stages.last() == :spoiled { break }
-    stages.push(morning.bunches[id].stage())
+    stages.push(
+      if morning.id_at(spot) is some(id) { morning.bunches[id].stage() } else { :spoiled }
+    )
   }
 
   stages
@@ -112,8 +114,8 @@ view Tag(stages: [Stage]) {
 }
 
 fn describe(spot: Spot) -> Text {
-  contents = if game.depot.id_at(spot) is some(id) {
-    stages_ahead(id).map(stage => stage.name).join(", then ")
+  contents = if game.depot.id_at(spot) is not none {
+    stages_ahead(spot).map(stage => stage.name).join(", then ")
   } else {
     "empty"
   }

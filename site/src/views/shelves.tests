@@ -1,6 +1,6 @@
 // Every week opens on a sunny day, with bunches at spot 4 (turning), 7 (yellow), 8 and 17 (green).
 import test_tabs { css, open_tab, wait }
-import ../steps { move, skip_to, spot, tag, toggle_covers, was_told }
+import ../steps { move, skip_in_season, skip_to, spot, tag, toggle_covers, was_told }
 
 with test_tabs
 
@@ -23,14 +23,24 @@ test "a tag forecasts the next mornings, and follows the room" {
     == "Bottom shelf, spot 1: green, then green, then green, then turning. Draft to the right, 18 degrees."
 }
 
-test "a tag forecasts as far as Sunday, and no further" {
+test "a tag forecasts across Sunday night" {
   tab = open_tab("/")
   skip_to(tab, 4)
-  expect tag(tab, 17) == "Turning T Y"
+  expect tag(tab, 17) == "Turning T Y Y"
   skip_to(tab, 5)
-  expect tag(tab, 17) == "Turning Y"
+  expect tag(tab, 17) == "Turning Y Y S"
   skip_to(tab, 6)
-  expect tag(tab, 17) == "Yellow"
+  expect tag(tab, 17) == "Yellow Y S ×"
+  skip_in_season(tab, 2, 0)
+  expect tag(tab, 17) == "Yellow S ×"
+}
+
+test "a tag forecasts as far as the season's last Sunday, and no further" {
+  tab = open_tab("/")
+  skip_in_season(tab, 4, 4)
+  tab.press_in("Uwase's green bunch 1, 3,100 RWF", "enter")
+  tab.press_in(spot(12), "enter")
+  expect tag(tab, 12) == "Green G G"
 }
 
 test "the warmth that's shown follows the day's weather" {
