@@ -1,6 +1,7 @@
 // Dragging a bunch. A drag does just what picking the bunch up and choosing its target would.
 import page
 import extra/sortable/dragging
+import widgets/toasts
 import ./art/fruit { BunchIcon }
 import ./game
 import ./rules/depot { Depot }
@@ -30,6 +31,10 @@ fn drop() {
 
   for order in 0..game.depot.orders.size {
     if is_under_pointer("#order-{order}") { game.sell_to(order) }
+  }
+
+  if is_under_pointer("#next-week") {
+    toasts.show("That order is collected next week.", kind: :warning)
   }
 
   game.let_go()

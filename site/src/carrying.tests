@@ -79,3 +79,13 @@ test "a press doesn't lift a bunch from a week that has since been left" {
   tab.pointer_up()
   expect tab.is_disabled("Undo")
 }
+
+test "a bunch that's dropped on next week's orders stays on its shelf" {
+  set_time_limit(2m)
+  tab = open_tab("/")
+  tab.resize(1280, 1400)
+  skip_to(tab, 6)
+  tab.drag(spot(17), css("#next-week"))
+  expect was_told(tab, "That order is collected next week.")
+  expect tab.texts(css("#spot-17 b")) == ["Yellow"]
+}

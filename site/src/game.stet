@@ -66,6 +66,7 @@ pub live held: Int? = if @hand is :bunch(id) { id } else { none }
 live is_next_week_known = @depot.weeks_left > 0 and @depot.day() >= preview_day
 
 pub live next_week: Plan? = if @is_next_week_known { @season.plan_next_week() } else { none }
+
 pub live mornings = match @next_week {
   some(plan) => outlook.mornings_into(@depot, plan)
   none => outlook.mornings(@depot)

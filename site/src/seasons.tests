@@ -36,6 +36,7 @@ test "the depot carries on through a season, and the next season starts afresh" 
   set_time_limit(5m)
   tab = open_stocked_up()
   expect tag(tab, 5) == "Green G T S"
+  expect tab.texts(css("#next-week .progress"))[0] == "1 on course to be ready"
   end_the_week(tab)
   expect money(tab) == "cash 17,900, stock 7,100, earned 0"
   tab.click("Start week 2")

@@ -1,9 +1,8 @@
 // The top of the page, with the week's weather and the cash in hand.
-import icons { Icon }
 import ../game
 import ../rules/accounts
-import ../rules/room { Weather }
 import ../words
+import ./forecast { Forecast }
 import ./help { Help }
 
 pub view Masthead() {
@@ -14,17 +13,13 @@ pub view Masthead() {
       <h1>"Bananas by Bicycle"</h1>
       <p>"Week {game.week_number} at a depot outside Kigali"</p>
     </hgroup>
-    <ol class="days" aria-label="This week's weather">
-      for day, weather in game.depot.weather key day {
-        <li
-          class.past={day < game.depot.day()}
-          aria-current={if day == game.depot.day() { "date" } else { none }}
-        >
-          {words.short_day(day)}
-          <WeatherIcon weather={weather}/>
-        </li>
-      }
-    </ol>
+    <div class="days">
+      <Forecast
+        days={game.depot.weather}
+        today={game.depot.day()}
+        aria-label="This week's weather"
+      />
+    </div>
     <dl>
       <div><dt>"Cash"</dt><dd id="cash">{words.francs(game.depot.cash)}</dd></div>
       <div><dt>"Stock"</dt><dd id="stock">{words.francs(game.figures.stock)}</dd></div>
@@ -35,14 +30,4 @@ pub view Masthead() {
     </dl>
     <Help/>
   </header>
-}
-
-view WeatherIcon(weather: Weather) {
-  <span class="weather {weather.name}" role="img" aria-label={weather.label}>
-    match weather {
-      :sunny => <Icon name={icons.sun}/>
-      :cloudy => <Icon name={icons.cloud}/>
-      :rainy => <Icon name={icons.cloud_rain}/>
-    }
-  </span>
 }

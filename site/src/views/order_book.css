@@ -1,4 +1,5 @@
-aside { display: grid; gap: 6px; }
+aside, section { display: grid; grid-template-columns: minmax(0, 1fr); gap: 6px; }
+section { margin-top: 8px; padding-top: 10px; border-top: 2px dashed var(--border); }
 h2 { margin: 6px 2px 0; font-size: 1.1rem; line-height: 1.2; }
 h2:first-child { margin-top: 0; }
 h2 small { margin-left: 4px; font: 400 0.8rem var(--font-sans); color: var(--muted-foreground); }
@@ -20,6 +21,7 @@ article.keen { border-color: var(--primary); }
 h3 { margin: 0; font: 700 0.92rem / 1.3 var(--font-sans); }
 h3 small { font: italic 400 0.85rem var(--font-heading); color: var(--muted-foreground); }
 p { margin: 0; }
+.day { margin: 2px 2px 0; font: 600 0.95rem / 1.2 var(--font-heading); }
 .wish { margin: 2px 0; }
 .progress { font-size: 0.78rem; color: light-dark(#9a4a12, #f0b27a); }
 .progress.enough { color: var(--primary-text); }

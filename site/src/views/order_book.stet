@@ -1,10 +1,11 @@
 // The orders that have come in and haven't yet been collected, by the day that they're due.
 import icons { Icon }
 import ../game
-import ../rules/market { Day, Order, asks_for, last_day }
+import ../rules/market { Day, Order, Plan, asks_for, day_count, last_day }
 import ../rules/outlook
 import ../rules/ripening { Stage }
 import ../words
+import ./forecast { Forecast }
 
 // The stage of the bunch in hand, unless that's still on its bicycle.
 live stage_to_sell: Stage? = if game.held is some(id) and game.depot.bunches[id].fate != :unbought {
@@ -41,36 +42,45 @@ pub view OrderBook() {
       </h2>
       for index in due { <Slip index={index} order={game.depot.orders[index]}/> }
     }
+    if game.next_week is some(plan) { <NextWeek plan={plan}/> }
   </aside>
+}
+
+// Next week's weather, and the orders that its Monday would bring.
+view NextWeek(plan: Plan) {
+  <section id="next-week">
+    <h2>"Next week"</h2>
+    <Forecast days={plan.weather} aria-label="Next week's weather"/>
+    for day in 0..day_count {
+      due = plan.orders.filter(order => order.posted == 0 and order.due == day)
+      if due.is_empty() { continue }
+      <p class="day">{words.day(day)}</p>
+      for order in due key order.shop {
+        <article>
+          <Terms
+            order={order}
+            wanted={order.quantity}
+            days_away={day_count + day - game.depot.day()}
+          />
+        </article>
+      }
+    }
+  </section>
 }
 
 view Slip(index: Int, order: Order) {
   live days_away = order.due - game.depot.day()
   live wanted = order.quantity - game.depot.sold_to(index)
-  live ready = outlook.fitting(game.mornings[@days_away], order.shop).size
   live is_open = @days_away == 0 and @wanted > 0
   live takes_held = @stage_to_sell is some(stage) and asks_for(order.shop, stage)
 
   <article id="order-{index}" class.keen={@is_open and @takes_held}>
-    <div>
-      <h3>{order.shop.label}<small>" {order.shop.purpose}"</small></h3>
-      <p class="wish">
-        <b>"{order.quantity} "</b>
-        for position, stage in words.stages_for(order.shop) key stage {
-          if position > 0 { " or " }
-          <span class="stage {stage.name}">{stage.name}</span>
-        }
-        " at {words.francs(order.price)}"
-      </p>
-      <p class="progress" class.enough={@ready >= @wanted}>
-        {progress(order.quantity, @wanted, @ready, @days_away)}
-      </p>
-    </div>
+    <Terms order={order} wanted={@wanted} days_away={@days_away}/>
     if @is_open {
       <button
         class="sell"
         aria-label="Sell to {order.shop.label}"
-        disabled={@ready == 0 and @stage_to_sell is none}
+        disabled={outlook.fitting(game.depot, order.shop).is_empty() and @stage_to_sell is none}
         on.click={game.sell_to(index)}
       >
         if @stage_to_sell is none { "Sell one" } else { "Sell this" }
@@ -79,6 +89,25 @@ view Slip(index: Int, order: Order) {
       <span class="stamp"><Icon name={icons.check}/>"Filled"</span>
     }
   </article>
+}
+
+view Terms(order: Order, wanted: Int, days_away: Int) {
+  live ready = outlook.fitting(game.mornings[days_away], order.shop).size
+
+  <div>
+    <h3>{order.shop.label}<small>" {order.shop.purpose}"</small></h3>
+    <p class="wish">
+      <b>"{order.quantity} "</b>
+      for position, stage in words.stages_for(order.shop) key stage {
+        if position > 0 { " or " }
+        <span class="stage {stage.name}">{stage.name}</span>
+      }
+      " at {words.francs(order.price)}"
+    </p>
+    <p class="progress" class.enough={@ready >= wanted}>
+      {progress(order.quantity, wanted, @ready, days_away)}
+    </p>
+  </div>
 }
 
 fn progress(quantity: Int, wanted: Int, ready: Int, days_away: Int) -> Text {

@@ -1,5 +1,5 @@
-import test_tabs { css, open_tab }
-import ../steps { buy, cash, lift, offer, skip_to, spot, toggle_covers, was_told }
+import test_tabs { BrowserTab, css, open_tab }
+import ../steps { buy, cash, lift, offer, skip_in_season, skip_to, spot, toggle_covers, was_told }
 
 with test_tabs
 
@@ -71,6 +71,41 @@ test "an order counts the bunches that will be at its stage on its day" {
   expect tab.texts(css("#order-1 .progress.enough")) == ["3 on course to be ready"]
   toggle_covers(tab, [7])
   expect tab.texts(css("#order-1 .progress")) == ["1 on course to be ready"]
+}
+
+test "next week's first orders and its weather show from Friday, unless the season ends first" {
+  tab = open_tab("/")
+  skip_to(tab, 3)
+  expect not tab.is_visible("Next week")
+  wishes: List<Text> = [
+    "1 green at 5,000 RWF",
+    "3 turning or yellow at 5,500 RWF",
+    "3 yellow at 9,000 RWF",
+    "2 spotted at 9,500 RWF",
+  ]
+  for day in 4..=6 {
+    skip_to(tab, day)
+    expect tab.is_visible("Next week") and tab.count(css("#next-week button")) == 0
+    expect tab.texts(css("#next-week .day")) == ["Monday", "Tuesday", "Wednesday", "Thursday"]
+    expect tab.texts(css("#next-week .wish")) == wishes
+  }
+
+  for slip, shop in ["School", "Market", "Kiosk", "Bakery"] {
+    expect tab.texts(css("#next-week h3"))[slip].contains(shop)
+  }
+
+  foretold = weather_in(tab, "#next-week")
+  expect foretold != weather_in(tab, ".days")
+  skip_in_season(tab, 2, 0)
+  expect tab.texts(css(".wish")) == wishes and weather_in(tab, ".days") == foretold
+  for week in 2..=4 {
+    skip_in_season(tab, week, 4)
+    expect tab.is_visible("Next week") == (week < 4)
+  }
+}
+
+fn weather_in(tab: BrowserTab, part: Str) -> List<Text> {
+  List.filled_by(7, day => tab.name_of(css("{part} li:nth-child({day + 1}) .weather")))
 }
 
 const stages_by_shop: List<(Text, Text)> = [
