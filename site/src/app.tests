@@ -42,6 +42,19 @@ test "a busy week wins a star, and its cash agrees with its table of orders" {
   expect cash(tab) == "{(25_000 + earnings - 6200).with_commas()} RWF"
   expect 41_000 <= earnings < 78_000 and tab.count(css(".won")) == 1
   expect tab.is_visible("The depot pays its way") and tab.texts(css("#next-star")) == ["78,000 RWF"]
+
+  // The week keeps its earnings and its star, though its stock goes on to spoil.
+  for next in 2..=4 {
+    tab.click("Start week {next}")
+    end_the_week(tab)
+    if next == 2 {
+      expect tab.texts(css(".stars li")) == ["49,000", "92,000", "110,000"]
+    }
+  }
+
+  expect tab.texts(css("#season tbody tr:first-child, #season tbody tr:last-child"))
+    == ["Week 1 72,300 RWF 1", "Total 66,100 RWF 1"]
+  expect cash(tab) == "91,100 RWF"
 }
 
 test "the page fits a phone, from Monday to the end of the week" {

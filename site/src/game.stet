@@ -38,8 +38,8 @@ fn catch_up() {
   }
 }
 
-// The best earnings so far, by the week's number.
-data Scores is Json { best: Map<Int, Int> = Map() }
+// The best earnings so far, by the week's number, and for a whole season.
+data Scores is Json { best: Map<Int, Int> = Map(), best_season: Int? = none }
 
 live scores = storage.slot("scores", Scores {})
 
@@ -62,6 +62,11 @@ pub live film = @saved.value.film(@season)
 pub live best_earnings = @scores.value.best.get(@week_number)
 pub live can_undo = @saved.value.can_undo()
 pub live held: Int? = if @hand is :bunch(id) { id } else { none }
+
+pub live is_season_over = @week.is_over and @depot.weeks_left == 0
+pub live season_scores = @season.scores_through(@week)
+pub live season_earnings = @season_scores.sum(score => score.earnings)
+pub live best_season = better(@season_earnings, @scores.value.best_season)
 
 live is_next_week_known = @depot.weeks_left > 0 and @depot.day() >= preview_day
 
@@ -163,8 +168,14 @@ fn is_sure_to_close() -> Bool {
 
 fn keep_score() {
   (number, earnings) = (@week_number, @figures.earnings())
-  @scores.change(it => it.best[number] = max(earnings, it.best.get(number) else earnings))
+  @scores.change(it => it.best[number] = better(earnings, it.best.get(number)))
+  if @is_season_over {
+    total = @season_earnings
+    @scores.change(it => it.best_season = better(total, it.best_season))
+  }
 }
+
+fn better(earnings: Int, best: Int?) -> Int { max(earnings, best else earnings) }
 
 pub action start_over() {
   skip if running

@@ -1,16 +1,11 @@
 // Plays from one week into the next.
 import test_tabs { BrowserTab, css, open_tab }
 import ./steps {
-  advice, buy, end_the_week, lift, money, pass_night, skip_in_season, skip_to, spot, tag, today,
-  toggle_covers,
+  advice, buy, buy_from, end_the_week, lift, money, pass_night, skip_in_season, skip_to, spot, tag,
+  today, toggle_covers,
 }
 
 with test_tabs
-
-fn buy_from(tab: BrowserTab, label: Str, to: Int) {
-  lift(tab, label)
-  tab.press_in(spot(to), "enter")
-}
 
 // It's the first Friday, and two bunches have been bought for next week.
 fn open_stocked_up() -> BrowserTab {
@@ -61,11 +56,20 @@ test "the depot carries on through a season, and the next season starts afresh" 
 
   for next in [3, 4] {
     end_the_week(tab)
+    expect tab.count(css("#season")) == 0
     tab.click("Start week {next}")
   }
 
   end_the_week(tab)
   expect money(tab) == "cash 17,900, stock 0, earned −3,100"
+  expect tab.texts(css("#season tbody tr, #best-season")) == [
+    "Week 1 0 RWF 0",
+    "Week 2 −4,000 RWF 0",
+    "Week 3 0 RWF 0",
+    "Week 4 −3,100 RWF 0",
+    "Total −7,100 RWF 0",
+    "Your best season earned −7,100 RWF.",
+  ]
   tab.click("Start a new season")
   expect tab.is_visible("Week 5 at a depot outside Kigali")
   expect money(tab) == "cash 25,000, stock 0, earned 0" and tab.count(css(".shelved")) == 4
@@ -119,4 +123,39 @@ test "Sunday's advice speaks of tonight, unless the season ends first" {
   expect advice(tab).ends_with("°. Choose a spot to move it, or an order to sell it.")
   tab.click("Sell to Lake Kivu Lodge")
   expect advice(tab) == "There's nothing more to sell. End the week, and see how it went."
+}
+
+test "a game from before there were seasons is the first week of one, and best scores stay" {
+  set_time_limit(3m)
+  tab = open_tab("/")
+  tab.store(:local, "scores", `{"best":[[7,50000]]}`)
+  tab.store(
+    :local,
+    "diary",
+    `{"number":7,"moves":[{"buy":[4,12]},{"sell":[1,0]},"close_up","close_up"]}`,
+  )
+  tab.reload()
+  expect today(tab) == "Wed" and money(tab) == "cash 26,000, stock 4,000, earned 5,000"
+  expect tab.texts(css(".tag b")) == ["Spotted", "Spotted", "Green", "Green"]
+  expect wedding_slip(tab).contains("4 yellow")
+  end_the_week(tab)
+  expect tab.is_visible("Your best at this week is 50,000 RWF.")
+
+  tab.click("Start week 8")
+  for _ in 0..2 { pass_night(tab) }
+  expect wedding_slip(tab).contains("5 yellow")
+  for next in [9, 10] {
+    end_the_week(tab)
+    tab.click("Start week {next}")
+  }
+
+  end_the_week(tab)
+  expect tab.texts(css("#season tbody tr > :first-child"))
+    == ["Week 7", "Week 8", "Week 9", "Week 10", "Total"]
+  tab.click("Start a new season")
+  expect tab.is_visible("Week 11 at a depot outside Kigali")
+}
+
+fn wedding_slip(tab: BrowserTab) -> Text {
+  tab.texts(css("article")).filter(slip => slip.contains("Wedding")).join("")
 }

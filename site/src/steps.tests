@@ -28,8 +28,10 @@ pub fn was_told(tab: BrowserTab, sentence: Str) -> Bool { tab.has_text(css(".toa
 // `id` counts the week's bunches, of which the first four are on the shelves from the start.
 pub fn offer(id: Int) -> Text { css("#offer-{id}") }
 
-pub fn buy(tab: BrowserTab, id: Int, to: Int) {
-  lift(tab, offer(id))
+pub fn buy(tab: BrowserTab, id: Int, to: Int) { buy_from(tab, offer(id), to) }
+
+pub fn buy_from(tab: BrowserTab, target: Str, to: Int) {
+  lift(tab, target)
   tab.press_in(spot(to), "enter")
 }
 

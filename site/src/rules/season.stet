@@ -54,3 +54,13 @@ pub fn Season.plan_next_week(self) -> Plan {
 pub fn Season.leads_up_to(self, diary: Diary) -> Bool {
   @first_week == diary.first_week() and @earlier == diary.earlier
 }
+
+// The score of each week so far, up to and including this one.
+pub fn Season.scores_through(self, week: Week) -> List<Score> {
+  require week.depot.opening_worth == @monday.depot.opening_worth
+  claim result == @scores + [score_of(week)]
+  claim week.depot.cash + accounts.of(week.depot, is_over: week.is_over).stock
+    == 25_000 + result.sum(score => score.earnings)
+
+  @scores + [score_of(week)]
+}

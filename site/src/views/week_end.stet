@@ -7,6 +7,7 @@ import ../rules/accounts { Accounts }
 import ../rules/depot { Depot }
 import ../rules/market { Day }
 import ../words
+import ./season_end { SeasonEnd }
 import ./time_lapse { TimeLapse }
 
 table verdict(stars: Size) -> Str {
@@ -44,6 +45,7 @@ view Earnings() {
     if game.best_earnings is some(best) and best > @figures.earnings() {
       <p id="best">"Your best at this week is {words.francs(best)}."</p>
     }
+    if game.is_season_over { <SeasonEnd/> }
     <div class="row">
       if Int(game.week_number).checked_add(1) is some(next) {
         <button class="primary" on.click={game.start_next_week()}>
