@@ -10,6 +10,7 @@ import ./views/masthead { Masthead }
 import ./views/order_book { OrderBook }
 import ./views/road { Road }
 import ./views/shelves { Shelves }
+import ./views/starting_over { StartingOver }
 import ./views/toolbar { Toolbar }
 import ./views/week_end { WeekEnd }
 
@@ -43,7 +44,10 @@ view Morning() {
       </div>
       <Legend/>
     </div>
-    <OrderBook/>
+    <div>
+      <OrderBook/>
+      <StartingOver/>
+    </div>
     <CarriedBunch/>
   </main>
 }

@@ -4,7 +4,7 @@ import storage
 import widgets/dialog
 import widgets/toasts
 import ./rules/accounts
-import ./rules/depot { Depot, Refusal }
+import ./rules/depot { Depot, Refusal, opening_cash }
 import ./rules/diary { Diary, Move, WeekNumber }
 import ./rules/market { Plan, preview_day }
 import ./rules/outlook
@@ -177,7 +177,7 @@ fn keep_score() {
 
 fn better(earnings: Int, best: Int?) -> Int { max(earnings, best else earnings) }
 
-pub action start_over() {
+pub action start_week_over() {
   skip if running
 
   seen = @saved.value
@@ -191,7 +191,22 @@ pub action start_over() {
   if is_sure { return_to_monday(seen) }
 }
 
-// Only `start_over`, which asks first, may throw away a week that's still being played.
+pub action start_season_over() {
+  skip if running
+
+  seen = @saved.value
+  is_sure = await dialog.confirm(
+    "Start this season over?",
+    detail: "All of its weeks will be wiped, and week {seen.first_week()} will open again"
+      + " with {words.francs(opening_cash)}.",
+    accept: "Start over",
+    is_destructive: true,
+  )
+
+  if is_sure { replace_season(seen, seen.first_week()) }
+}
+
+// Only starting over, which asks first, may throw away a week that's still being played.
 pub fn try_again() {
   if not @week.is_over { panic("the week isn't over") }
   return_to_monday(@saved.value)

@@ -46,7 +46,6 @@ test "the depot carries on through a season, and the next season starts afresh" 
   tab.reload()
   expect tab.screen() == shown
 
-  tab.click("How to play")
   tab.click("Start this week over")
   tab.click("Start over")
   expect_second_monday(tab)

@@ -1,6 +1,8 @@
 // Several tabs share one saved game, and a tab may be showing a game that's no longer that one.
 import test_tabs { BrowserTab, css, open_tab, wait }
-import ./steps { buy, lift, move, offer, skip_to, spot, today, toggle_covers, was_told }
+import ./steps {
+  buy, lift, move, offer, skip_in_season, skip_to, spot, today, toggle_covers, was_told,
+}
 
 with test_tabs
 
@@ -15,15 +17,18 @@ type Gesture =
   | close_up
   | end_week
   | start_over
+  | start_season_over
   | next_week
+  | next_season
   | try_again
 
 // Takes the tab to a game in which the gesture is allowed.
 fn prepare(tab: BrowserTab, gesture: Gesture) {
   match gesture {
-    :undo | :start_over => move(tab, 7, 0)
+    :undo | :start_over | :start_season_over => move(tab, 7, 0)
     :end_week => skip_to(tab, 6)
     :next_week | :try_again => skip_to(tab, 7)
+    :next_season => skip_in_season(tab, 4, 7)
     else => skip_to(tab, 0)
   }
 }
@@ -39,10 +44,9 @@ fn begin(tab: BrowserTab, gesture: Gesture) {
     :undo => tab.click("Undo")
     :close_up => tab.click("Close up")
     :end_week => tab.click("End the week")
-    :start_over => {
-      tab.click("How to play")
-      tab.click("Start this week over")
-    }
+    :start_over => tab.click("Start this week over")
+    :start_season_over => tab.click("Start this season over")
+    :next_season => tab.click("Start a new season")
     :next_week => tab.click("Start week 2")
     :try_again => tab.click("Try this week again")
   }
@@ -50,7 +54,9 @@ fn begin(tab: BrowserTab, gesture: Gesture) {
 
 fn agree_if_asked(tab: BrowserTab, gesture: Gesture) {
   if tab.count(css("dialog")) > 0 {
-    tab.click(if gesture == :start_over { "Start over" } else { "Close anyway" })
+    tab.click(
+      if gesture is :start_over | :start_season_over { "Start over" } else { "Close anyway" }
+    )
   }
 }
 
@@ -95,7 +101,7 @@ test "a tab that slept through another's saves catches up, and changes nothing" 
 
 test "an answer counts only for the game that the question was about" {
   set_time_limit(2m)
-  gesture = each(Gesture.close_up, Gesture.end_week, Gesture.start_over)
+  gesture = each(Gesture.close_up, Gesture.end_week, Gesture.start_over, Gesture.start_season_over)
   elsewhere = each(Elsewhere.all)
   tab = open_tab("/")
   prepare(tab, gesture)

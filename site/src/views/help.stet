@@ -13,7 +13,7 @@ pub view Help() {
 
   fn start_over() {
     @is_open = false
-    game.start_over()
+    game.start_week_over()
   }
 
   <button class="opener" on.click={@is_open = true}>

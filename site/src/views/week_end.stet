@@ -53,6 +53,7 @@ view Earnings() {
         </button>
       }
       <button on.click={game.try_again()}>"Try this week again"</button>
+      <button on.click={game.start_season_over()}>"Start this season over"</button>
     </div>
   </section>
 }

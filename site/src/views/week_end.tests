@@ -64,7 +64,16 @@ test "a week can be tried again, and its best is remembered" {
 test "the last week that can be numbered has its earnings, and no week after it" {
   tab = open_tab("/")
   skip_to(tab, 7, week: Int.max_value())
-  expect tab.texts(css("#earnings, .earnings button")) == ["0 RWF earned", "Try this week again"]
+  expect tab.texts(css("#earnings, .earnings button"))
+    == ["0 RWF earned", "Try this week again", "Start this season over"]
+}
+
+test "a season is cut short at the last week that can be numbered" {
+  tab = open_tab("/")
+  skip_to(tab, 7, week: Int.max_value() - 1)
+  tab.click("Start week {Int.max_value()}")
+  end_the_week(tab)
+  expect tab.count(css("#season tbody tr")) == 3 and tab.count(css(".earnings .primary")) == 0
 }
 
 test "the table of orders has room for its money on a tablet" {
