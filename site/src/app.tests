@@ -1,3 +1,4 @@
+import json
 import test_tabs { BrowserTab, css, open_tab, wait }
 import ./steps { buy, cash, end_the_week, pass_night, toggle_covers }
 
@@ -75,19 +76,34 @@ test "the page fits a phone, from Monday to the end of the week" {
 // It's Tuesday, and a shop has paid five figures.
 const after_a_good_sale = `{"buy":[9,6]},"close_up",{"sell":[1,1]},{"sell":[2,1]},{"sell":[9,1]}`
 
-const parts_with_words = "html, header, hgroup, dl, main, .road, .bicycle p, .toolbar, article,"
-  + " .earnings, .outcomes, .controls, dialog, .stages"
+// Nothing more was done after that sale.
+fn finished_season() -> Text {
+  first = "[" + after_a_good_sale + `,"close_up"`.repeat(6) + "]"
+  idle = json.encode(List.filled(7, "close_up"))
+  `{"number":4,"moves":` + idle + `,"earlier":[` + "{first},{idle},{idle}" + "]}"
+}
 
-type Screen = morning | help | week_end
+const parts_with_words = "html, header, hgroup, dl, main, .road, .bicycle p, .toolbar, article,"
+  + " .earnings, .outcomes, .controls, dialog, .stages, #next-week, .weeks, .unreadable"
+
+type Screen = morning | help | friday | week_end | season_end | question | unreadable
 
 test "no words are cut off or run into others, on any screen at any width" {
   set_time_limit(5m)
   screen = each(Screen.all)
   tab = open_tab("/")
-  nights = if screen == :week_end { 6 } else { 0 }
+  nights = match screen {
+    :friday => 3
+    :week_end => 6
+    else => 0
+  }
+
   tab.store(:local, "diary", `{"moves":[` + after_a_good_sale + `,"close_up"`.repeat(nights) + "]}")
+  if screen == :unreadable { tab.store(:local, "diary", "?") }
+  if screen == :season_end { tab.store(:local, "diary", finished_season()) }
   wait(2s)
   if screen == :help { tab.click("How to play") }
+  if screen == :question { tab.click("Start this season over") }
   var cramped = List<Int>()
   for width in 320..=1300 by 20 {
     tab.resize(width, 800)

@@ -76,8 +76,18 @@ view Lessons() {
       "An order's count looks ahead in the same way, so two orders may be counting on one bunch."
     </Lesson>
     <Lesson title="Buyers">
-      "A shop calls on one morning, and pays for each bunch that it takes. Nobody buys spoiled fruit, "
-      "and what's left on Sunday earns nothing. No cyclists come at the weekend."
+      "A shop calls on one morning, and pays for each bunch that it takes. Nobody buys spoiled fruit. "
+      "No cyclists come at the weekend."
+    </Lesson>
+    <Lesson title="Seasons">
+      "A season is four weeks in one depot. Cash, fruit, gas, covers and shutters carry on through "
+      "Sunday night, and the wedding and the lodge want more as the weeks pass. From Friday you can see "
+      "next week's weather and first orders. If you're stuck, start the week or the season over."
+    </Lesson>
+    <Lesson title="Earnings">
+      "A week earns its sales, less the cost of the bunches that were sold or spoiled in it. Sunday "
+      "night belongs to the new week. Shelved fruit is stock, so buying ahead costs no stars, but "
+      "what's left when the season ends is charged to its last week."
     </Lesson>
   </dl>
 }

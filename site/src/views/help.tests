@@ -12,6 +12,12 @@ test "the instructions show the stages in order, and keep the shortcuts quiet" {
   expect tab.count(css("dialog")) == 0
 }
 
+test "the instructions explain seasons" {
+  tab = open_tab("/")
+  tab.click("How to play")
+  expect tab.has_text(css(".lessons"), "A season is four weeks in one depot.")
+}
+
 test "starting a week over asks first" {
   tab = open_tab("/")
   buy(tab, 4, 0)

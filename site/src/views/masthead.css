@@ -2,6 +2,7 @@ header { display: flex; flex-wrap: wrap; align-items: center; gap: 8px 24px; pad
 hgroup { flex: 1; display: block; min-width: min-content; }
 hgroup > * { white-space: nowrap; }
 h1 { margin: 0; font-size: 1.7rem; line-height: 1.1; color: var(--primary-text); }
+hgroup p { line-height: 1.2; }
 hgroup p, dt { margin: 0; font-size: 0.8rem; color: var(--muted-foreground); }
 
 dl { display: flex; gap: 22px; margin: 0; }

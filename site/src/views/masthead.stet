@@ -12,6 +12,9 @@ pub view Masthead() {
     <hgroup>
       <h1>"Bananas by Bicycle"</h1>
       <p>"Week {game.week_number} at a depot outside Kigali"</p>
+      <p id="season-weeks">
+        "The season runs from week {game.season.first_week} to {game.week_number + game.depot.weeks_left}"
+      </p>
     </hgroup>
     <div class="days">
       <Forecast

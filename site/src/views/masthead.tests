@@ -1,5 +1,5 @@
 import test_tabs { css, open_tab }
-import ../steps { buy, lift, money, spot }
+import ../steps { buy, lift, money, skip_to, spot }
 
 with test_tabs
 
@@ -20,6 +20,13 @@ test "a bunch is stock until it's sold" {
   lift(tab, spot(0))
   tab.click("Sell to Mama Keza's Kitchen")
   expect money(tab) == "cash 27,300, stock 0, earned 2,300"
+}
+
+test "the masthead says which weeks make up the season" {
+  tab = open_tab("/")
+  skip_to(tab, 7, week: 7)
+  tab.click("Start week 8")
+  expect tab.texts(css("#season-weeks")) == ["The season runs from week 7 to 10"]
 }
 
 test "the title stays clear of the days in a narrow window" {

@@ -21,7 +21,7 @@ article.keen { border-color: var(--primary); }
 h3 { margin: 0; font: 700 0.92rem / 1.3 var(--font-sans); }
 h3 small { font: italic 400 0.85rem var(--font-heading); color: var(--muted-foreground); }
 p { margin: 0; }
-.day { margin: 2px 2px 0; font: 600 0.95rem / 1.2 var(--font-heading); }
+.day { margin: 2px 2px 0; font-size: 0.9rem; font-weight: 600; line-height: 1.2; }
 .wish { margin: 2px 0; }
 .progress { font-size: 0.78rem; color: light-dark(#9a4a12, #f0b27a); }
 .progress.enough { color: var(--primary-text); }
