@@ -145,23 +145,69 @@ pub fn Depot.next_week(self, plan: Plan) -> Depot {
   claim laws.is_next_monday(self, result, plan)
   claim laws.keeps_the_shelves(self, result)
 
-  var dawn = copy self, kept = List<Bunch>()
+  var dawn = copy self
   dawn.pass_day()
-  for id, bunch in dawn.bunches {
-    if @bunches[id].fate is :shelved(spot) {
-      kept.push(Bunch { ..bunch, offer: Offer { ..bunch.offer, day: 0, source: :last_week(spot) } })
-    }
-  }
-
   Depot {
     ..dawn,
     weather: plan.weather,
     orders: plan.orders,
-    bunches: kept + plan.offers.map(unbought),
+    bunches: carry_over(self, dawn) + plan.offers.map(unbought),
     hour: 0,
     opening_worth: @cash + @stock(),
     weeks_left: @weeks_left - 1,
   }
+}
+
+fn carry_over(sunday: Depot, dawn: Depot) -> List<Bunch> {
+  proved require laws.is_left_alone(sunday, dawn)
+  claim result == laws.carried_over(sunday.bunches, dawn.bunches, sunday.bunches.size)
+  claim result.size == sunday.bunches.count(bunch => bunch.fate is :shelved(_))
+  claim result.sum(bunch => bunch.fetched() - bunch.paid()) == -laws.stock(sunday)
+  claim every bunch in result {
+    bunch.fate is :shelved(_) or bunch.fate == :spoiled and bunch.stage() == :spoiled
+  }
+
+  claim every bunch in sunday.bunches {
+    if bunch.fate is :shelved(_) {
+      any later in result { laws.is_kept_as(bunch, later) }
+    }
+  }
+
+  claim every later in 0..result.size {
+    every earlier in 0..later {
+      result[later].spot() is none or result[later].spot() != result[earlier].spot()
+    }
+  }
+
+  var kept = List<Bunch>()
+  for id, bunch in dawn.bunches {
+    invariant kept == laws.carried_over(sunday.bunches, dawn.bunches, id)
+    invariant kept.size == sunday.bunches[..id].count(done => done.fate is :shelved(_))
+    invariant kept.sum(done => done.fetched() - done.paid())
+      == -sunday.bunches[..id].sum(done => if done.fate is :shelved(_) {
+        done.offer.cost
+      } else {
+        0
+      })
+
+    invariant every done in 0..id {
+      if sunday.bunches[done].fate is :shelved(_) {
+        any later in kept { laws.is_kept_as(sunday.bunches[done], later) }
+      }
+    }
+
+    invariant every done in kept {
+      every rest in id..dawn.bunches.size {
+        done.spot() is none or done.spot() != dawn.bunches[rest].spot()
+      }
+    }
+
+    if sunday.bunches[id].fate is :shelved(spot) {
+      kept.push(Bunch { ..bunch, offer: Offer { ..bunch.offer, day: 0, source: :last_week(spot) } })
+    }
+  }
+
+  kept
 }
 
 // This is 7 once Sunday night has passed.

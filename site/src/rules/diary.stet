@@ -135,6 +135,8 @@ pub fn opening(number: WeekNumber) -> Week {
 pub fn opened(number: WeekNumber) -> Week? { opening(number) }
 
 pub fn Week.followed_by(self, first: WeekNumber, weeks_before: OtherWeeks) -> Week? {
+  claim result is some(monday) and laws.keeps_the_shelves(@depot, monday.depot)
+
   @next(planner.plan_week(first + weeks_before, weeks_before: weeks_before))
 }
 
@@ -243,7 +245,13 @@ pub fn Diary.film(self, season: Season) -> List<Depot> {
     }
 
     if move == :close_up and not week.is_over { frames.append(night_of(week.depot)) }
+    spec evening = week.depot
     week.play(move) catch _ { continue }
+    prove if move == :close_up and not week.is_over {
+      laws.hours_later(evening, hours_a_day - 1) == frames.last()
+        and frames.last() is some(frame)
+        and frame.an_hour_later() == week.depot
+    }
   }
 
   frames

@@ -186,10 +186,25 @@ pub spec fn is_an_hour_later(before: Depot, after: Depot) -> Bool {
 // The depot when it has been left alone for some hours.
 pub spec fn hours_later(depot: Depot, hours: Int) -> Depot? {
   claim if result is some(later) {
-    later.hour == depot.hour + max(hours, 0) and may_follow(depot, later)
+    later.hour == depot.hour + max(hours, 0)
+      and may_follow(depot, later)
+      and is_left_alone(depot, later)
   }
 
   if hours <= 0 { depot } else { (try hours_later(depot, hours - 1)).an_hour_later() }
+}
+
+// Nothing has been bought, sold or moved, though fruit may have ripened or spoiled.
+pub spec fn is_left_alone(before: Depot, after: Depot) -> Bool {
+  after.cash == before.cash
+    and after.room == before.room
+    and after.bunches.size == before.bunches.size
+    and every id, bunch in before.bunches {
+      later = after.bunches[id]
+      later.offer == bunch.offer
+        and later.ripeness >= bunch.ripeness
+        and (later.fate == bunch.fate or bunch.fate is :shelved(_) and later.fate == :spoiled)
+    }
 }
 
 // Each night has the weather of the day that it began on.

@@ -3,7 +3,7 @@
 import ./accounts
 import ./depot { opening_cash }
 import ./diary { Diary, Move, Week, WeekNumber }
-import ./diary_laws { monday_after }
+import ./diary_laws { monday_after, replayed }
 import ./market { Plan, weeks_a_season }
 import ./planner
 
@@ -15,6 +15,13 @@ pub fn score_of(week: Week) -> Score {
   Score { earnings, stars: accounts.stars(week.depot.orders, earnings) }
 }
 
+// Only `final_score` calls this. A proof reads its result as none if the call doesn't return.
+fn known_score(week: Week) -> Score? { score_of(week) }
+
+spec fn final_score(first_week: WeekNumber, before: [List<Move>], moves: [Move]) -> Score? {
+  known_score(try replayed(try monday_after(first_week, before), moves))
+}
+
 pub type Season {
   pub readonly first_week: WeekNumber,
   // The moves and the score of each week before this one.
@@ -24,6 +31,10 @@ pub type Season {
 }
   claim monday_after(@first_week, @earlier) == @monday
   claim @monday.depot.hour == 0 and @scores.size == @earlier.size
+  // A week's score depends only on its own moves and those before it.
+  claim every week, score in @scores {
+    final_score(@first_week, @earlier[..week], @earlier[week]) == score
+  }
   claim @monday.depot.opening_worth == opening_cash + @scores.sum(score => score.earnings)
 
 pub fn Season.new(first_week: WeekNumber, earlier: [List<Move>]) -> Season {
@@ -58,7 +69,7 @@ pub fn Season.leads_up_to(self, diary: Diary) -> Bool {
 // The score of each week so far, up to and including this one.
 pub fn Season.scores_through(self, week: Week) -> List<Score> {
   require week.depot.opening_worth == @monday.depot.opening_worth
-  claim result == @scores + [score_of(week)]
+  claim result.size == @scores.size + 1 and result[..@scores.size] == @scores
   claim week.depot.cash + accounts.of(week.depot, is_over: week.is_over).stock
     == 25_000 + result.sum(score => score.earnings)
 
