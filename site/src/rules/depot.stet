@@ -158,6 +158,7 @@ pub fn Depot.next_week(self, plan: Plan) -> Depot {
   }
 }
 
+// The bunches that were shelved on Sunday, as they are at dawn.
 fn carry_over(sunday: Depot, dawn: Depot) -> List<Bunch> {
   proved require laws.is_left_alone(sunday, dawn)
   claim result == laws.carried_over(sunday.bunches, dawn.bunches, sunday.bunches.size)
@@ -181,20 +182,12 @@ fn carry_over(sunday: Depot, dawn: Depot) -> List<Bunch> {
 
   var kept = List<Bunch>()
   for id, bunch in dawn.bunches {
-    invariant kept == laws.carried_over(sunday.bunches, dawn.bunches, id)
-    invariant kept.size == sunday.bunches[..id].count(done => done.fate is :shelved(_))
     invariant kept.sum(done => done.fetched() - done.paid())
       == -sunday.bunches[..id].sum(done => if done.fate is :shelved(_) {
         done.offer.cost
       } else {
         0
       })
-
-    invariant every done in 0..id {
-      if sunday.bunches[done].fate is :shelved(_) {
-        any later in kept { laws.is_kept_as(sunday.bunches[done], later) }
-      }
-    }
 
     invariant every done in kept {
       every rest in id..dawn.bunches.size {

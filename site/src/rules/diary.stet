@@ -265,6 +265,9 @@ pub fn night_of(depot: Depot) -> List<Depot> {
 
   var frames: List<Depot> = [depot], later = copy depot
   while frames.size < hours_a_day and later.hour < last_hour {
+    // Without this, the proof takes a long search.
+    invariant frames.size > 0 and laws.hours_later(depot, frames.size - 1) == later
+
     later.pass_hour()
     frames.push(later)
   }
