@@ -143,3 +143,14 @@ test "whatever a tab was in the middle of, it shows another's save as a reload w
   tab.reload()
   expect shown == tab.screen()
 }
+
+test "a tab that's looking ahead to next week catches up with a season that has none" {
+  (is_in_the_night, day) = (each(false, true), each(0, 4, 7))
+  tab = open_tab("/")
+  skip_in_season(tab, 3, 4)
+  if is_in_the_night { tab.click("Close up") }
+  skip_in_season(tab, 4, day)
+  shown = tab.screen()
+  tab.reload()
+  expect shown == tab.screen()
+}
