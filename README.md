@@ -80,8 +80,12 @@ Of the depot, for any plan and any moves:
   pay their own price, take no more than they ordered, and never take spoiled fruit.
 - **Each bunch is bought once, and then is shelved, sold or spoiled.** Sold and spoiled are final,
   and no two bunches share a spot.
-- **The money adds up.** Cash is the opening cash, plus sales, less purchases, and the week's
-  earnings are its change.
+- **The money adds up.** Cash changes only by sales and purchases. A week's earnings are its sales,
+  less the cost of what was sold or spoiled, and of the stock too once the season has closed. Cash
+  plus stock is always 25,000 RWF plus the season's earnings so far.
+- **Within a season, each Monday is exactly Sunday, one night later,** with the same cash, covers
+  and shutters. No bunch appears, vanishes unspoiled, gets greener or is paid for again. No night
+  follows the season's last Sunday.
 - **A move goes through exactly when it should.** You can buy today's bunch if you can afford it and
   the spot is free. You can move any shelved bunch anywhere, and one that's there takes its place.
   You can sell a shelved bunch at a wanted stage, if the order is due today and has room. You can
@@ -102,34 +106,42 @@ Of the game that's played, saved, undone and reloaded, even if its moves were ed
   that's rebuilt from it differs by just that move. After that, every move is refused.
 - **Undo takes back the morning's last move, and the past stays as it was.** The clock never goes
   back, no fruit gets greener or unspoils, and what was bought or sold on an earlier day stays so.
-  A day that has closed is never rewritten or reopened, even Sunday. Any method that's added to the
-  diary has to keep the past in these ways too.
+  A day that has closed is never rewritten or reopened, even Sunday, short of starting over. Any
+  method that's added to the diary has to keep the past in these ways too.
+- **Once the next week has begun, a week's earnings and stars never change,** short of starting the
+  season over. They follow from its moves and those before it, which no method of the diary changes.
+  Starting a week over drops just that week's moves, and so returns to its Monday as it opened.
 - A diary reads back from its JSON as it was written, so it rebuilds the same game.
 - The page saves through just two functions, one for the game and one for the scores. Only starting
-  a week makes a blank diary, apart from the one that stands in when no save can be read.
-- The outlook's mornings are the ones that will come if nothing is touched. The time-lapse has a
-  frame for each hour, never runs a bunch's life backward, and ends as the week did.
+  a season makes a blank diary, apart from the one that stands in when no save can be read.
+- The outlook's mornings are the ones that will come if nothing is touched, across Sunday night too,
+  given next week's plan. The time-lapse has a frame for each hour, never runs a bunch's life
+  backward, and ends as the week did.
 
 ### Where the proofs stop
 
 - They're about calls that return. A night is proved never to panic, and so is a move, unless a
-  sale overflows the cash. That the planner's prices can't, and that its weeks open, is only tested.
+  sale overflows the cash. That the planner's prices can't, that its weeks open, and that each leads
+  into the next without a panic, is only tested.
 - They take the browser's storage and its JSON parser on trust. If two tabs save within a few
   milliseconds, one's move may be lost, and a browser that's killed may lose its last minute. A save
   that's edited by hand can be any legal game, and one that can't be read gives way to week 1.
-- They don't cover what game.stet passes to the diary or saves in its place, or which depot the page
-  draws.
+- They don't cover what game.stet passes to the diary or saves in its place, which plan it gives the
+  outlook, or which depot the page draws.
 - They don't say that the time-lapse's earlier frames are the hours that were really played.
 
 ### Only tested
 
 - The amounts: how much gas a stage gives off, how much drifts each way, how warm each spot is, and
   just how fast that ripens fruit. A plain model checks these on generated rooms.
-- That there are four covers, 24 hours to a night and 25,000 RWF to open with.
-- The planning of weeks, and that weeks 1 to 20 keep the plans that saved games rely on. A simple
-  automatic player wins three stars in weeks 1 and 2, and one that ignores the room wins one at
-  most. Nothing shows that every week has three stars to win.
-- The stars, the best scores, the morning's news, and each figure in the accounts but the earnings.
+- That there are four covers, and 24 hours to a night.
+- The planning of weeks, with their growing orders, and that weeks 1 to 20 keep the plans that saved
+  games rely on. Playing weeks 1 and 2 as first weeks, a simple automatic player wins three stars,
+  and one that ignores the room wins one at most. Nothing shows that every week has three stars to
+  win, or that any of a season's later weeks has.
+- The stars' targets, the best scores, the morning's news, and each figure in the accounts but the
+  earnings and the stock.
+- That a save from before there were seasons opens as it did.
 - That a tab changes only the game that it shows.
 - All that the page draws, including the slips, the tags and the time-lapse, and all that it does
   with a pointer or the keys. Its words are checked to fit windows from 320 to 1300 pixels wide.
@@ -140,15 +152,16 @@ Of the game that's played, saved, undone and reloaded, even if its moves were ed
 |-|-|
 | rules/ | The rules and their claims, with no page in them. Start at depot.stet. |
 | rules/laws.stet, rules/diary_laws.stet | What each move and each hour may do, for the claims. |
+| rules/season.stet | The weeks behind this one. They're replayed once, and not at each move. |
 | game.stet | The game in progress, and what the player's gestures do to it. |
 | carrying.stet, keys.stet | Dragging, and the shortcuts. |
 | advice.stet, words.stet | What the page says. |
 | art/ | The drawings. |
 | views/ | The parts of the page. |
 
-A saved game is a week's number and a list of moves. So a change to the planner or to the speed of
-ripening also changes the games that people have saved. planner.tests and night.tests fail if one
-is made by accident.
+A saved game is a week's number and a list of moves for each week of its season. So a change to the
+planner or to the speed of ripening also changes the games that people have saved, closed weeks
+included. planner.tests and night.tests fail if one is made by accident.
 
 It uses Stet's look, icons, dialogs, toasts, shortcuts and data table, and the drag of
 extra/sortable. It leaves these:
