@@ -16,11 +16,27 @@ and this one has been tried only in Chromium.
 - **Arrange** the room. The top shelf is the warmest. Your four covers hold gas in and keep it out,
   and side by side they make one tent. An open shutter blows gas along its shelf, and two sweep it
   outdoors. The tag under each bunch forecasts its next three mornings, and answers every move.
+- **Set a bunch aside** for an order that's due later this week, and the shop will collect it.
 - **Sell** to today's shops, and then **close up**. Time passes only then.
 
 Sunday ends with your earnings, up to three stars, and a time-lapse of the shelves. Each week's
 number gives it its own weather, cyclists and orders. The game is saved in the browser after every
 move, and "How to play" lists the keys.
+
+### Setting aside
+
+- **Drag a shelved bunch to a later order,** or pick it up and choose "Set aside" on the slip. It
+  stays shelved, ripens as usual, and wears a mark with the shop and the day wherever it's moved.
+  More than the order's quantity is refused, and so are next week's orders.
+- **As the order's morning opens,** the shop collects its bunches and pays its price. The news says
+  so, and Undo doesn't take that back. The rest of the order can be sold by hand. Forecasts allow
+  for collections, so a tag ends on the morning that its bunch leaves.
+- **A shop still takes only the stages that it asked for.** The ticket says that it collects what's
+  set aside, but SPEC.md's rule comes first. A bunch at any other stage that morning stays on its
+  shelf, unpaid for and no longer set aside, and the news says why.
+- **Other orders' counts, "Sell one" and the reminders** pass over a bunch that's set aside. Selling
+  it by hand, setting it aside for another order, or "Release" on its slip ends the arrangement.
+  Setting aside and releasing are saved and undone like other moves.
 
 ### Seasons
 
@@ -45,6 +61,11 @@ move, and "How to play" lists the keys.
 Where SPEC.md and the tickets are silent, these were decided:
 
 - A shop calls on one morning, and pays for each bunch that it takes. A missed order costs nothing.
+- A bunch at any stage can be set aside, since the room can still be rearranged. Its mark warns if
+  it isn't on course, and even then no other order counts it. If it spoils, its place in the order
+  is free again, and the news says so.
+- An order's count of what's on course includes its own bunches that it's going to collect.
+- Dropping a bunch on the order that it's already set aside for does nothing.
 - A lodge collects green fruit on Sunday, for next week. No cyclists come at the weekend, so that
   fruit has to be kept green.
 - A bunch that spoils leaves its shelf at once. If that's on Sunday night, it's among the bunches
