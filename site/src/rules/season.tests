@@ -41,3 +41,31 @@ test "through any season, the money adds up, Monday is as forecast, and closed w
     }
   }
 }
+
+// Plays a season of random moves, and boils down each morning's cash, gas, fruit and counts.
+fn fingerprint(seed: Int) -> u32 {
+  var rng = random.new(seed), earlier = List<List<Move>>(), print: u32 = 0
+  for _ in 0..4 {
+    var week = Season(seed, earlier).monday, moves = List<Move>()
+    while not week.is_over {
+      today = List.filled_by(60, _ => some_move(week.depot, edit rng)) + [Move.close_up]
+      week = week.after_all(today)
+      moves.append(today)
+      depot = week.depot
+      figures = [Int(depot.cash), depot.air.sum(), score_of(week).earnings, week.overnight.size]
+        + depot.bunches.flat_map(bunch => [Int(bunch.ripeness), bunch.spot() else -1])
+        + depot.orders.flat_map(order => outlook.fitting(depot, order.shop))
+      for figure in figures { print = print *% 31 +% u32.wrap(figure) }
+    }
+
+    earlier.push(moves)
+  }
+
+  print
+}
+
+// These come from the last version in which nothing could be set aside.
+test "a season with nothing set aside plays as it always has" {
+  expect [1, 2, 3, 40, 500].map(fingerprint)
+    == [3470086567, 2573792077, 2024925262, 65541824, 942708295]
+}
