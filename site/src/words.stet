@@ -52,6 +52,10 @@ pub fn refusal(refusal: Refusal) -> Text {
     :not_due(due) => "That order is collected on {day(due)}."
     :no_such_order => "There's no such order."
     :order_full => "That order is already filled."
+    :not_due_later => "A bunch can be set aside only for a later day."
+    :enough_set_aside(shop, quantity) =>
+      "{shop.label} wants only {quantity.with_noun("bunch", "bunches")}, and you've set that many aside."
+    :not_set_aside => "That bunch isn't set aside."
     :wrong_stage(shop, stage) =>
       "{shop.label} takes only {wishes(shop)} fruit, and that bunch is {stage.name}."
     :no_spare_cover => "All {cover_count} covers are in use. Take one off first."

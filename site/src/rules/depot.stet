@@ -21,7 +21,8 @@ const most_gas_an_hour = spot_count * Stage.yellow.gas
 // `order` is a position in the week's orders.
 pub type Fate = unbought | shelved(Spot) | sold(order: Int, price: Francs) | spoiled
 
-pub data Bunch { offer: Offer, ripeness: Ripeness, fate: Fate }
+// `set_aside_for` is the one order, if any, whose shop is to collect the bunch.
+pub data Bunch { offer: Offer, ripeness: Ripeness, fate: Fate, set_aside_for: Int? = none }
 
 pub fn Bunch.stage(self) -> Stage { stage_at(@ripeness) }
 
@@ -47,6 +48,9 @@ pub type Refusal =
   | not_due(day: Day)
   | no_such_order
   | order_full
+  | not_due_later
+  | enough_set_aside(shop: market.Shop, quantity: Size)
+  | not_set_aside
   | wrong_stage(shop: market.Shop, stage: Stage)
   | no_spare_cover
   | week_over
@@ -100,6 +104,16 @@ pub type Depot {
   }
   claim every order in 0..@orders.size {
     @bunches.count(bunch => bunch.is_sold_to(order)) <= @orders[order].quantity
+  }
+  // No order has more set aside than its quantity.
+  claim every order in 0..@orders.size {
+    @bunches.count(bunch => bunch.set_aside_for == order) <= @orders[order].quantity
+  }
+  // Only the player sets a bunch aside.
+  claim every method except [set_aside] {
+    every id, bunch in old @bunches {
+      @bunches[id].set_aside_for is none or @bunches[id].set_aside_for == bunch.set_aside_for
+    }
   }
   // Each bunch is paid for once at most, and brings in money once at most.
   claim @cash == @opening_worth + @bunches.sum(bunch => bunch.fetched() - bunch.paid())
@@ -232,6 +246,10 @@ pub fn Depot.id_at(self, spot: Spot) -> Int? {
 
 pub fn Depot.sold_to(self, order: Int) -> Size { @bunches.count(bunch => bunch.is_sold_to(order)) }
 
+pub fn Depot.count_set_aside(self, order: Int) -> Size {
+  @bunches.count(bunch => bunch.set_aside_for == order)
+}
+
 pub fn Depot.buy(edit self, id: Int, spot: Spot) {
   claim succeeds == laws.can_buy(old self, id, spot)
   claim if fails { identical(self, old self) } else { laws.has_bought(old self, self, id, spot) }
@@ -269,6 +287,34 @@ pub fn Depot.sell(edit self, id: Int, order: Int) {
 
   @cash = Francs.of(Int(@cash) + wanted.price) else cash_overflows()
   @bunches[id].fate = :sold(order, wanted.price)
+  @bunches[id].set_aside_for = none
+}
+
+// Any stage will do, since the bunch has yet to ripen.
+pub fn Depot.set_aside(edit self, id: Int, order: Int) {
+  claim succeeds == laws.can_set_aside(old self, id, order)
+  claim if fails { identical(self, old self) } else { laws.has_marked(old self, self, id, order) }
+  claim laws.has_same_money(old self, self)
+
+  wanted = @orders.get(order) else fail Refusal.no_such_order
+  bunch = @bunches.get(id) else fail Refusal.not_on_a_shelf
+  if bunch.spot() is none { fail Refusal.not_on_a_shelf }
+  if wanted.posted > @day() { fail Refusal.no_such_order }
+  if wanted.due <= @day() { fail Refusal.not_due_later }
+  if bunch.set_aside_for != order and @count_set_aside(order) >= wanted.quantity {
+    fail Refusal.enough_set_aside(wanted.shop, wanted.quantity)
+  }
+
+  @bunches[id].set_aside_for = order
+}
+
+pub fn Depot.release(edit self, id: Int) {
+  claim succeeds == laws.is_set_aside(old self, id)
+  claim if fails { identical(self, old self) } else { laws.has_marked(old self, self, id, none) }
+  claim laws.has_same_money(old self, self)
+
+  if @bunches.get(id)?.set_aside_for is none { fail Refusal.not_set_aside }
+  @bunches[id].set_aside_for = none
 }
 
 // This is the one panic that a move is allowed, and it takes prices that the planner never sets.

@@ -170,3 +170,42 @@ test "Monday has Sunday's cash, room and shelves, and only the new week's offers
   expect monday.bunches.map(bunch => (bunch.offer.cost, bunch.ripeness, bunch.fate))
     == [(300, 416, :shelved(13)), (400, 4000, :spoiled), (500, 200, :unbought)]
 }
+
+fn due_on(due: Day, shop: Shop, quantity: Size = 1) -> Order {
+  Order { shop, posted: 0, due, quantity, price: 6000 }
+}
+
+fn marks(depot: Depot) -> List<Int?> { depot.bunches.map(bunch => bunch.set_aside_for) }
+
+test "a shelved bunch is set aside for a later order that has come in, up to its quantity" {
+  unheard_of = Order { ..due_on(3, :hotel), posted: 1 }
+  var depot = depot_with(
+    [shelved(0, 0), shelved(1, 3500), shelved(2, 0), on_a_bicycle(3000)],
+    orders: [due_on(0, :school), due_on(2, :hotel, quantity: 2), unheard_of],
+  )
+  expect depot.set_aside(0, 0) fails Refusal.not_due_later
+  for order in [-1, 2, 3] { expect depot.set_aside(0, order) fails Refusal.no_such_order }
+  for id in [-1, 3, 4] { expect depot.set_aside(id, 1) fails Refusal.not_on_a_shelf }
+
+  for id in [0, 1, 1] { depot.set_aside(id, 1) }
+  expect depot.set_aside(2, 1) fails Refusal.enough_set_aside(:hotel, 2)
+  expect marks(depot) == [1, 1, none, none] and depot.cash == 25_000
+}
+
+test "an arrangement follows its bunch, until that's sold, released or set aside for another order" {
+  var depot = depot_with([shelved(0, 0), shelved(1, 0), shelved(2, 0)], orders: [
+    due_on(0, :school),
+    due_on(2, :hotel, quantity: 3),
+    due_on(3, :bakery),
+  ])
+  for id in 0..3 { depot.set_aside(id, 1) }
+  depot.set_aside(2, 2)
+  depot.move(2, 0)
+  expect depot.set_aside(1, 2) fails Refusal.enough_set_aside(:bakery, 1)
+  expect marks(depot) == [1, 1, 2]
+
+  depot.sell(0, 0)
+  depot.release(1)
+  expect marks(depot) == [none, none, 2] and depot.count_set_aside(1) == 0
+  for id in [-1, 0, 1, 3] { expect depot.release(id) fails Refusal.not_set_aside }
+}

@@ -14,6 +14,8 @@ pub type Move =
   | buy(bunch: Int, spot: Spot)
   | move(bunch: Int, spot: Spot)
   | sell(bunch: Int, order: Int)
+  | set_aside(bunch: Int, order: Int)
+  | release(bunch: Int)
   | toggle_cover(Spot)
   | toggle_shutter(Shutter)
   | close_up
@@ -75,6 +77,8 @@ pub fn Week.play(edit self, move: Move) {
     :buy(bunch, spot) => @depot.buy(bunch, spot)
     :move(bunch, spot) => @depot.move(bunch, spot)
     :sell(bunch, order) => @depot.sell(bunch, order)
+    :set_aside(bunch, order) => @depot.set_aside(bunch, order)
+    :release(bunch) => @depot.release(bunch)
     :toggle_cover(spot) => @depot.toggle_cover(spot)
     :toggle_shutter(shutter) => @depot.toggle_shutter(shutter)
     :close_up => if @depot.hour == last_hour { @is_over = true } else { @pass_night() }

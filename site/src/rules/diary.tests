@@ -116,3 +116,14 @@ test "a save can't have a fifth week, a week before the first, or an unfinished 
   expect not is_readable(3, [7, 7, 7])
   expect not is_readable(4, [7, 6, 7])
 }
+
+test "setting aside and releasing are saved, and undone one at a time" {
+  var diary = diary_of([:set_aside(1, 3), :release(1)])
+  expect json.encode(diary)
+    == `{"number":1,"moves":[{"set_aside":[1,3]},{"release":1}],"earlier":[]}`
+  expect diary.game() == diary_of([]).game()
+  diary.undo()
+  expect diary.game().depot.bunches[1].set_aside_for == 3
+  diary.undo()
+  expect diary.game() == diary_of([]).game()
+}

@@ -11,6 +11,8 @@ pub spec fn is_allowed(week: Week, move: Move) -> Bool {
     :buy(id, spot) => laws.can_buy(week.depot, id, spot)
     :move(id, _) => laws.is_shelved(week.depot, id)
     :sell(id, order) => laws.can_sell(week.depot, id, order)
+    :set_aside(id, order) => laws.can_set_aside(week.depot, id, order)
+    :release(id) => laws.is_set_aside(week.depot, id)
     :toggle_cover(spot) => laws.can_toggle_cover(week.depot, spot)
     :toggle_shutter(_) | :close_up => true
   }
@@ -22,6 +24,8 @@ pub spec fn has_played(before: Week, after: Week, move: Move) -> Bool {
     :buy(id, spot) => laws.has_bought(was, now, id, spot)
     :move(id, spot) => laws.has_moved(was, now, id, spot)
     :sell(id, order) => laws.has_sold(was, now, id, order)
+    :set_aside(id, order) => laws.has_marked(was, now, id, order)
+    :release(id) => laws.has_marked(was, now, id, none)
     :toggle_cover(spot) =>
       laws.differs_only_in_room(was, now) and has_cover_toggled(was.room, now.room, spot)
     :toggle_shutter(shutter) =>

@@ -156,6 +156,38 @@ pub spec fn has_sold(before: Depot, after: Depot, id: Int, order: Int) -> Bool {
     and after.cash == before.cash + before.orders[order].price
 }
 
+// The order has come in, is due on a later day, and wants more than the others set aside for it.
+pub spec fn can_set_aside(depot: Depot, id: Int, order: Int) -> Bool {
+  is_shelved(depot, id)
+    and 0 <= order < depot.orders.size
+    and depot.orders[order].posted <= depot.hour / hours_a_day < depot.orders[order].due
+    and (depot.bunches[id].set_aside_for == order
+      or depot.bunches.count(bunch => bunch.set_aside_for == order) < depot.orders[order].quantity)
+}
+
+pub spec fn is_set_aside(depot: Depot, id: Int) -> Bool {
+  0 <= id < depot.bunches.size and depot.bunches[id].set_aside_for is not none
+}
+
+// One bunch is now set aside for this order, or for none, and nothing else has changed.
+pub spec fn has_marked(before: Depot, after: Depot, id: Int, order: Int?) -> Bool {
+  0 <= id < before.bunches.size
+    and has_same_setting(before, after)
+    and after.room == before.room
+    and after.cash == before.cash
+    and after.bunches.size == before.bunches.size
+    and every other, bunch in before.bunches {
+      after.bunches[other] == if other == id { Bunch { ..bunch, set_aside_for: order } } else { bunch }
+    }
+}
+
+// The cash, the stock and the earnings are as they were.
+pub spec fn has_same_money(before: Depot, after: Depot) -> Bool {
+  after.cash == before.cash
+    and stock(after) == stock(before)
+    and after.bunches.sum(margin) == before.bunches.sum(margin)
+}
+
 pub spec fn can_toggle_cover(depot: Depot, spot: Spot) -> Bool {
   depot.room.is_covered(spot) or depot.room.covers_in_use() < cover_count
 }
@@ -224,14 +256,14 @@ spec fn has_ripened(before: Bunch, after: Bunch, gas: Gas, warmth: Warmth) -> Bo
     and after.fate == if stage_at(after.ripeness) == :spoiled { :spoiled } else { before.fate }
 }
 
-// One bunch has met this fate, and nothing else has changed but the cash.
+// One bunch has met this fate and isn't set aside, and nothing else has changed but the cash.
 spec fn has_one_new_fate(before: Depot, after: Depot, id: Int, fate: Fate) -> Bool {
   0 <= id < before.bunches.size
     and has_same_setting(before, after)
     and after.room == before.room
     and after.bunches.size == before.bunches.size
     and every other, bunch in before.bunches {
-      after.bunches[other] == if other == id { Bunch { ..bunch, fate } } else { bunch }
+      after.bunches[other] == if other == id { Bunch { ..bunch, fate, set_aside_for: none } } else { bunch }
     }
 }
 
