@@ -105,6 +105,18 @@ pub type Depot {
   claim every order in 0..@orders.size {
     @bunches.count(bunch => bunch.is_sold_to(order)) <= @orders[order].quantity
   }
+  // No bunch is sold before its order's morning. Only a shelved one is set aside, and only until
+  // then.
+  claim every bunch in @bunches {
+    if bunch.fate is :sold(order, _) { @orders[order].due * hours_a_day <= @hour }
+  }
+  claim every bunch in @bunches {
+    if bunch.set_aside_for is some(order) {
+      bunch.fate is :shelved(_)
+        and 0 <= order < @orders.size
+        and @hour < @orders[order].due * hours_a_day
+    }
+  }
   // No order has more set aside than its quantity.
   claim every order in 0..@orders.size {
     @bunches.count(bunch => bunch.set_aside_for == order) <= @orders[order].quantity
@@ -317,7 +329,8 @@ pub fn Depot.release(edit self, id: Int) {
   @bunches[id].set_aside_for = none
 }
 
-// This is the one panic that a move is allowed, and it takes prices that the planner never sets.
+// This is the one panic that a move or a night is allowed, and it takes prices that the planner
+// never sets.
 pub fn cash_overflows() -> never { panic("the cash has overflowed") }
 
 pub fn Depot.toggle_cover(edit self, spot: Spot) {
@@ -337,13 +350,30 @@ pub fn Depot.toggle_shutter(edit self, shutter: Shutter) {
 
 pub fn Depot.pass_hour(edit self) {
   require @hours_left() > 0
-  claim never panics
+  claim never panics except [cash_overflows]
   claim laws.is_an_hour_later(old self, self)
 
   weather = @weather[@day()]
   @air = next_air(@air, @room, @bunches)
   @bunches = @bunches.map(bunch => ripened(bunch, @air, @room, weather))
   @hour += 1
+  if @hour % hours_a_day == 0 {
+    collect(edit @bunches, edit @cash, @orders, @hour / hours_a_day)
+  }
+}
+
+// The day's shops call for what's set aside for them, and leave any that's at the wrong stage.
+fn collect(edit bunches: List<Bunch>, edit cash: Francs, orders: [Order], day: Int) {
+  for edit bunch in bunches {
+    order = bunch.set_aside_for else continue
+    wanted = orders[order]
+    if wanted.due != day { continue }
+    bunch.set_aside_for = none
+    if asks_for(wanted.shop, bunch.stage()) {
+      cash = Francs.of(Int(cash) + wanted.price) else cash_overflows()
+      bunch.fate = :sold(order, wanted.price)
+    }
+  }
 }
 
 fn next_air(before: Air, room: Room, bunches: [Bunch]) -> Air {
@@ -387,12 +417,13 @@ fn next_air(before: Air, room: Room, bunches: [Bunch]) -> Air {
 fn ripened(bunch: Bunch, gas: Air, room: Room, weather: Weather) -> Bunch {
   spot = bunch.spot() else return bunch
   ripeness = ripening.after_an_hour(bunch.ripeness, gas[spot], room.warmth_at(spot, weather))
-  Bunch { ..bunch, ripeness, fate: if ripeness == fully_spoiled { :spoiled } else { bunch.fate } }
+  if ripeness < fully_spoiled { return Bunch { ..bunch, ripeness } }
+  Bunch { ..bunch, ripeness, fate: :spoiled, set_aside_for: none }
 }
 
 pub fn Depot.pass_day(edit self) {
   require @hours_left() >= hours_a_day
-  claim never panics
+  claim never panics except [cash_overflows]
   claim laws.hours_later(old self, hours_a_day) == self
 
   for passed in 0..hours_a_day {

@@ -209,3 +209,37 @@ test "an arrangement follows its bunch, until that's sold, released or set aside
   expect marks(depot) == [none, none, 2] and depot.count_set_aside(1) == 0
   for id in [-1, 0, 1, 3] { expect depot.release(id) fails Refusal.not_set_aside }
 }
+
+test "a shop collects as its morning opens, and the rest of its order is sold by hand" {
+  var depot = depot_with([shelved(12, 0), shelved(13, 0), shelved(14, 0), shelved(15, 0)], orders: [
+    due_on(2, :school, quantity: 3),
+  ])
+  for id in 0..2 { depot.set_aside(id, 0) }
+  for _ in 0..47 { depot.pass_hour() }
+  expect marks(depot) == [0, 0, none, none] and depot.cash == 25_000
+
+  depot.pass_hour()
+  expect depot.cash == 37_000 and depot.count_set_aside(0) == 0 and depot.id_at(12) is none
+  expect depot.bunches[0].ripeness == depot.bunches[2].ripeness
+  depot.sell(2, 0)
+  expect depot.sell(3, 0) fails Refusal.order_full
+}
+
+test "a shop leaves a bunch that's at the wrong stage that morning, even by an hour" {
+  // Each gains 7 points an hour on the bottom shelf, so the second turns in the night's last.
+  var depot =
+    depot_with([shelved(12, 831), shelved(17, 832)], orders: [due_on(1, :school, quantity: 2)])
+  for id in 0..2 { depot.set_aside(id, 0) }
+  depot.pass_day()
+  expect depot.bunches.map(bunch => (bunch.ripeness, bunch.fate))
+    == [(999, :sold(0, 6000)), (1000, :shelved(17))]
+  expect marks(depot) == [none, none] and depot.cash == 31_000
+}
+
+test "a bunch that spoils isn't collected, and gives up its place in the order" {
+  var depot = depot_with([shelved(0, 3900), shelved(17, 2000)], orders: [due_on(2, :brewer)])
+  depot.set_aside(0, 0)
+  depot.pass_day()
+  expect marks(depot) == [none, none] and depot.cash == 25_000
+  depot.set_aside(1, 0)
+}

@@ -127,3 +127,11 @@ test "setting aside and releasing are saved, and undone one at a time" {
   diary.undo()
   expect diary.game() == diary_of([]).game()
 }
+
+test "Undo never takes back a collection" {
+  var diary = diary_of([:set_aside(2, 1), :close_up])
+  morning = diary.game()
+  diary.record(:sell(1, 1), season_of(diary))
+  for _ in 0..3 { diary.undo() }
+  expect diary.game() == morning and morning.depot.bunches[2].fate == :sold(1, 6000)
+}

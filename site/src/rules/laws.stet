@@ -2,7 +2,7 @@
 // claim to keep these laws, and none of this is built into the page.
 import ./air { drifted }
 import ./depot { Bunch, Depot, Fate, hours_a_day, opening_cash }
-import ./market { Offer, Plan, asks_for }
+import ./market { Offer, Order, Plan, asks_for }
 import ./ripening { Gas, Warmth, fully_spoiled, speed, stage_at }
 import ./room { Spot, cover_count, spot_count }
 
@@ -70,6 +70,10 @@ pub spec fn is_kept_as(bunch: Bunch, later: Bunch) -> Bool {
 
 pub spec fn stock(depot: Depot) -> Int {
   depot.bunches.sum(bunch => if bunch.fate is :shelved(_) { bunch.offer.cost } else { 0 })
+}
+
+pub spec fn sales(depot: Depot) -> Int {
+  depot.bunches.sum(bunch => if bunch.fate is :sold(_, price) { price } else { 0 })
 }
 
 // What a bunch has earned. Its cost counts only once it has been sold or has spoiled.
@@ -196,12 +200,13 @@ pub spec fn differs_only_in_room(before: Depot, after: Depot) -> Bool {
   has_same_setting(before, after) and after.bunches == before.bunches and after.cash == before.cash
 }
 
-// First the gas drifts, and each bunch adds its own. Then each ripens in the new air.
+// First the gas drifts, and each bunch adds its own. Then each ripens in the new air. Last,
+// if a morning has opened, its shops call, and the cash gains what they pay.
 pub spec fn is_an_hour_later(before: Depot, after: Depot) -> Bool {
   after.hour == before.hour + 1
     and is_same_week(before, after)
     and after.room == before.room
-    and after.cash == before.cash
+    and after.cash == before.cash + sales(after) - sales(before)
     and (every spot in 0..spot_count {
       after.air[spot] == drifted(before.air, before.room, spot) + given_off(before.bunches, spot)
     })
@@ -209,6 +214,7 @@ pub spec fn is_an_hour_later(before: Depot, after: Depot) -> Bool {
     and every id, bunch in before.bunches {
       if bunch.fate is :shelved(spot) {
         has_ripened(bunch, after.bunches[id], after.air[spot], warmth_at(before, spot))
+          and has_met_its_fate(bunch, after.bunches[id], before.orders, after.hour)
       } else {
         after.bunches[id] == bunch
       }
@@ -220,13 +226,17 @@ pub spec fn hours_later(depot: Depot, hours: Int) -> Depot? {
   claim if result is some(later) {
     later.hour == depot.hour + max(hours, 0)
       and may_follow(depot, later)
-      and is_left_alone(depot, later)
+      and if has_nothing_set_aside(depot) { is_left_alone(depot, later) }
   }
 
   if hours <= 0 { depot } else { (try hours_later(depot, hours - 1)).an_hour_later() }
 }
 
-// Nothing has been bought, sold or moved, though fruit may have ripened or spoiled.
+pub spec fn has_nothing_set_aside(depot: Depot) -> Bool {
+  every bunch in depot.bunches { bunch.set_aside_for is none }
+}
+
+// Nothing has been bought, sold, moved or set aside, though fruit may have ripened or spoiled.
 pub spec fn is_left_alone(before: Depot, after: Depot) -> Bool {
   after.cash == before.cash
     and after.room == before.room
@@ -235,6 +245,7 @@ pub spec fn is_left_alone(before: Depot, after: Depot) -> Bool {
       later = after.bunches[id]
       later.offer == bunch.offer
         and later.ripeness >= bunch.ripeness
+        and later.set_aside_for == bunch.set_aside_for
         and (later.fate == bunch.fate or bunch.fate is :shelved(_) and later.fate == :spoiled)
     }
 }
@@ -253,7 +264,22 @@ pub spec fn given_off(bunches: [Bunch], spot: Spot) -> Int {
 spec fn has_ripened(before: Bunch, after: Bunch, gas: Gas, warmth: Warmth) -> Bool {
   after.offer == before.offer
     and after.ripeness == min(before.ripeness + speed(gas, warmth), fully_spoiled)
-    and after.fate == if stage_at(after.ripeness) == :spoiled { :spoiled } else { before.fate }
+}
+
+// A shelved bunch stays as it's arranged, unless it spoils or the shop that it's set aside for calls.
+spec fn has_met_its_fate(before: Bunch, after: Bunch, orders: [Order], hour: Int) -> Bool {
+  stage = stage_at(after.ripeness)
+  if stage == :spoiled { return after.fate == :spoiled and after.set_aside_for is none }
+  if before.set_aside_for is some(order) and hour == orders[order].due * hours_a_day {
+    return after.set_aside_for is none
+      and if asks_for(orders[order].shop, stage) {
+        after.fate == :sold(order, orders[order].price)
+      } else {
+        after.fate == before.fate
+      }
+  }
+
+  after.fate == before.fate and after.set_aside_for == before.set_aside_for
 }
 
 // One bunch has met this fate and isn't set aside, and nothing else has changed but the cash.
@@ -304,6 +330,9 @@ pub spec fn are_alike_on_one_side(one: Depot, other: Depot, is_covered: Bool) ->
         one.air[spot] == other.air[spot] and every id in 0..one.bunches.size {
           if one.bunches[id].fate == :shelved(spot) or other.bunches[id].fate == :shelved(spot) {
             one.bunches[id] == other.bunches[id]
+              and if one.bunches[id].set_aside_for is some(order) {
+                one.orders[order] == other.orders[order]
+              }
           }
         }
       }

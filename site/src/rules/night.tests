@@ -1,10 +1,20 @@
 // Checks a night against a slow, plain model. The proofs leave the amounts of gas and warmth open,
 // so the model has its own copy of every number, and shares no code with the rules.
 import ./depot { Depot }
-import ./market { Offer, Plan }
+import ./market { Offer, Order, Plan, Shop }
 import ./room { Shutter, Spot, Weather }
 
-data Cell { is_covered: Bool = false, gas: Int = 0, ripeness: Int? = none }
+// A shop that a bunch is set aside for. It calls after the first night, or after the second.
+data Visit { caller: Caller, night: Night }
+type Night = Int where 0 <= it < 2
+
+table Caller | shop: Shop | greenest: Int | ripest: Int | price: Size {
+  school     | :school    | 0             | 999         | 1
+  stall      | :stall     | 1000          | 2999        | 20
+  bakery     | :bakery    | 3000          | 3999        | 400
+}
+
+data Cell { is_covered: Bool = false, gas: Int = 0, ripeness: Int? = none, visit: Visit? = none }
 
 data Rack {
   cells: [Cell; 6] = [Cell {}; 6],
@@ -86,8 +96,25 @@ fn pass_hour(edit racks: [Rack; 3], weather: Weather) {
   }
 }
 
+// Returns what the shops paid.
+fn open_up(edit racks: [Rack; 3], night: Int) -> Int {
+  var paid = 0
+  for spot in 0..18 {
+    edit cell = racks[spot / 6].cells[spot % 6]
+    if cell.visit is some(visit)
+        and visit.night == night
+        and cell.ripeness is some(ripeness)
+        and visit.caller.greenest <= ripeness <= visit.caller.ripest {
+      paid += visit.caller.price
+      cell.ripeness = none
+    }
+  }
+
+  paid
+}
+
 // A bare ripeness would nearly always be generated small, and so green.
-data Placing { spot: Spot, stage: Quarter, points: Points }
+data Placing { spot: Spot, stage: Quarter, points: Points, visit: Visit? }
 type Quarter = Int where 0 <= it < 4
 type Points = Int where 0 <= it < 1000
 data Evening { weather: Weather, covers: List<Spot>, shutters: List<Shutter> }
@@ -96,20 +123,34 @@ test "two nights go as they do in a plain model" (placings: List<Placing>, eveni
   // From Saturday or Sunday, one of them leads into the next week.
   first_day = each(0, 5, 6)
   var racks = [Rack {}; 3], plan = Plan { weather: [:sunny; 7], offers: [], orders: [] }
-  var spots = List<Spot>()
+  var spots = List<Spot>(), promised = List<Int>(), cash = 25_000
   for placing in placings {
     if spots.has(placing.spot) { continue }
     ripeness = 1000 * placing.stage + placing.points
     spots.push(placing.spot)
     plan.offers.push(Offer { day: first_day, source: :bicycle(:eric), cost: 0, ripeness })
     racks[placing.spot / 6].cells[placing.spot % 6].ripeness = ripeness
+    if placing.visit is some(visit) and first_day + visit.night < 6 {
+      (caller, due) = (visit.caller, first_day + visit.night + 1)
+      plan.orders.push(Order {
+        shop: caller.shop,
+        posted: 0,
+        due,
+        quantity: 1,
+        price: caller.price,
+      })
+
+      promised.push(spots.size - 1)
+      racks[placing.spot / 6].cells[placing.spot % 6].visit = visit
+    }
   }
 
   for night, evening in evenings { plan.weather[(first_day + night) % 7] = evening.weather }
   var depot = Depot(plan, weeks_left: 1)
   for _ in 0..first_day { depot.pass_day() }
   for id, spot in spots { depot.buy(id, spot) }
-  for evening in evenings {
+  for order, id in promised { depot.set_aside(id, order) }
+  for night, evening in evenings {
     for spot in evening.covers {
       depot.toggle_cover(spot) catch :no_spare_cover { continue }
       edit cell = racks[spot / 6].cells[spot % 6]
@@ -130,11 +171,14 @@ test "two nights go as they do in a plain model" (placings: List<Placing>, eveni
     }
 
     for _ in 0..24 { pass_hour(edit racks, evening.weather) }
+    cash += open_up(edit racks, night)
+    expect depot.cash == cash
     for spot, gas in depot.air { expect gas == racks[spot / 6].cells[spot % 6].gas }
     for spot in spots {
       // The model leaves a spoiled bunch where it lay.
-      ripeness = if depot.id_at(spot) is some(id) { depot.bunches[id].ripeness } else { 4000 }
-      expect racks[spot / 6].cells[spot % 6].ripeness == ripeness
+      modeled = racks[spot / 6].cells[spot % 6].ripeness
+      expect depot.id_at(spot).map(id => Int(depot.bunches[id].ripeness))
+        == if modeled == 4000 { none } else { modeled }
     }
   }
 }

@@ -13,6 +13,11 @@ fn some_move(depot: Depot, edit rng: Rng) -> Move {
   }
 }
 
+fn some_arrangement(depot: Depot, edit rng: Rng) -> Move {
+  id = depot.id_at(rng.below(18)) else 0
+  if rng.below(4) == 0 { :release(id) } else { :set_aside(id, rng.below(depot.orders.size)) }
+}
+
 test "through any season, the money adds up, Monday is as forecast, and closed weeks keep their scores" (
   seed: u32,
 ) {
@@ -26,7 +31,9 @@ test "through any season, the money adds up, Monday is as forecast, and closed w
 
     var week = copy season.monday, moves = List<Move>()
     while not week.is_over {
-      today = List.filled_by(60, _ => some_move(week.depot, edit rng)) + [Move.close_up]
+      today = List.filled_by(60, _ => some_move(week.depot, edit rng))
+        + List.filled_by(20, _ => some_arrangement(week.depot, edit rng))
+        + [Move.close_up]
       week = week.after_all(today)
       moves.append(today)
       expect week.depot.cash + accounts.of(week.depot, is_over: week.is_over).stock
