@@ -52,18 +52,39 @@ pub fn tonight(today: Depot) -> Depot {
   later
 }
 
-// The shelved bunches that a shop would accept, ripest first.
+// The shelved bunches that a shop would accept and that aren't set aside, ripest first.
 pub fn fitting(depot: Depot, shop: Shop) -> List<Int> {
   claim every id: Int {
-    result.has(id) == (laws.is_shelved(depot, id) and asks_for(shop, depot.bunches[id].stage()))
+    result.has(id)
+      == (laws.is_shelved(depot, id)
+        and not laws.is_set_aside(depot, id)
+        and asks_for(shop, depot.bunches[id].stage()))
   }
 
   var ids = List<Int>()
   for id, bunch in depot.bunches {
+    if bunch.set_aside_for is not none { continue }
     if bunch.spot() is not none and asks_for(shop, bunch.stage()) { ids.push(id) }
   }
 
   ids.sorted_by(id => -depot.bunches[id].ripeness)
+}
+
+// How many will fit on one of the mornings ahead. This passes over a bunch that's set aside today,
+// even if its shop will have left it by then.
+pub fn count_fitting(today: Depot, morning: Depot, shop: Shop) -> Size {
+  spoken_for =
+    today.bunches.filter(bunch => bunch.set_aside_for is not none).map(bunch => bunch.spot())
+  fitting(morning, shop).count(id => not spoken_for.has(morning.bunches[id].spot()))
+}
+
+// How many days it is until a bunch is collected, if it's set aside and its shop is going to take
+// it. `ahead` has the mornings from today's on.
+pub fn days_until_collected(ahead: [Depot], id: Int) -> Int? {
+  today = ahead[0]
+  order = try today.bunches[id].set_aside_for
+  days = today.orders[order].due - today.day()
+  if ahead[days].bunches[id].is_sold_to(order) { days } else { none }
 }
 
 // The orders that are due today and still have room, in the order that they were planned.

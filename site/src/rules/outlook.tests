@@ -20,3 +20,22 @@ test "an order waits on its day, until it's full" {
   depot.sell(0, 0)
   expect waiting_orders(depot) == [2] and fitting(depot, :school).is_empty()
 }
+
+test "a bunch that's set aside is offered to nobody else, whether or not its shop will take it" {
+  today = Order { shop: :school, posted: 0, due: 0, quantity: 1, price: 5000 }
+  var depot = depot_with([shelved(12, 0), shelved(13, 0)], orders: [
+    today,
+    Order { ..today, due: 2 },
+    Order { ..today, shop: :bakery, due: 1 },
+  ])
+  depot.set_aside(0, 1)
+  expect fitting(depot, :school) == [1] and shop_to_serve(depot) == :school
+  depot.set_aside(1, 2)
+  expect shop_to_serve(depot) is none
+
+  // The bakery will leave its green bunch.
+  ahead = mornings(depot)
+  expect days_until_collected(ahead, 0) == 2 and days_until_collected(ahead, 1) is none
+  expect fitting(ahead[3], :lodge) == [1] and count_fitting(depot, ahead[3], :lodge) == 0
+  expect count_fitting(ahead[1], ahead[3], :lodge) == 1
+}

@@ -71,11 +71,18 @@ view NextWeek(plan: Plan) {
 view Slip(index: Int, order: Order) {
   live days_away = order.due - game.depot.day()
   live wanted = order.quantity - game.depot.sold_to(index)
+  live to_collect = game.mornings[@days_away].sold_to(index) - game.depot.sold_to(index)
   live is_open = @days_away == 0 and @wanted > 0
   live takes_held = @stage_to_sell is some(stage) and asks_for(order.shop, stage)
 
   <article id="order-{index}" class.keen={@is_open and @takes_held}>
-    <Terms order={order} wanted={@wanted} days_away={@days_away}/>
+    <Terms
+      order={order}
+      wanted={@wanted}
+      days_away={@days_away}
+      set_aside={game.depot.count_set_aside(index)}
+      to_collect={@to_collect}
+    />
     if @is_open {
       <button
         class="sell"
@@ -91,8 +98,9 @@ view Slip(index: Int, order: Order) {
   </article>
 }
 
-view Terms(order: Order, wanted: Int, days_away: Int) {
-  live ready = outlook.fitting(game.mornings[days_away], order.shop).size
+// `to_collect` counts those of the bunches set aside that the shop is going to take.
+view Terms(order: Order, wanted: Int, days_away: Int, set_aside: Int = 0, to_collect: Int = 0) {
+  live ready = to_collect + outlook.count_fitting(game.depot, game.mornings[days_away], order.shop)
 
   <div>
     <h3>{order.shop.label}<small>" {order.shop.purpose}"</small></h3>
@@ -105,6 +113,7 @@ view Terms(order: Order, wanted: Int, days_away: Int) {
       " at {words.francs(order.price)}"
     </p>
     <p class="progress" class.enough={@ready >= wanted}>
+      if set_aside > 0 { "{set_aside} set aside, " }
       {progress(order.quantity, wanted, @ready, days_away)}
     </p>
   </div>

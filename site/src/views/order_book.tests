@@ -140,3 +140,21 @@ test "every shop's slip names the stages that it takes" {
 
   expect seen.size == stages_by_shop.size
 }
+
+test "an order counts what it will collect, and nothing that's set aside for another" {
+  tab = open_tab("/")
+
+  // The market will leave the bunch at spot 17, which will still be green.
+  tab.store(
+    :local,
+    "diary",
+    `{"moves":[{"set_aside":[2,1]},{"set_aside":[3,1]},{"set_aside":[1,3]}]}`,
+  )
+  expect tab.texts(css(".progress")) == [
+    "0 sold, 0 ready on the shelves",
+    "2 set aside, 1 on course to be ready",
+    "0 on course to be ready",
+    "1 set aside, 1 on course to be ready",
+  ]
+  expect tab.is_disabled(sell) and tab.count(css(".enough")) == 1
+}

@@ -3,6 +3,7 @@ import ../art/layout { Area }
 import ../art/scene { Scene }
 import ../carrying
 import ../game
+import ../rules/outlook
 import ../rules/ripening { Stage }
 import ../rules/room { Shutter, Spot, column_count, spot_count }
 import ../words
@@ -88,13 +89,16 @@ fn step_with_arrows(from: Spot, event: KeyEvent) {
   if Spot.of(from + step) is some(to) { Window.focus("spot-{to}") }
 }
 
-// The stage of a spot's bunch now and on the next few mornings, or until it spoils.
+// The stage of a spot's bunch now and on the next few mornings, or until it spoils or is collected.
 fn stages_ahead(spot: Spot) -> List<Stage> {
+  id = game.depot.id_at(spot) else return []
+  leaving = outlook.days_until_collected(game.mornings, id)
   var stages = List<Stage>()
-  for morning in game.mornings {
+  for days, morning in game.mornings {
     if stages.size > mornings_on_a_tag or stages.last() == :spoiled { break }
+    if days == leaving { return stages + [morning.bunches[id].stage()] }
     stages.push(
-      if morning.id_at(spot) is some(id) { morning.bunches[id].stage() } else { :spoiled }
+      if morning.id_at(spot) is some(later) { morning.bunches[later].stage() } else { :spoiled }
     )
   }
 

@@ -127,3 +127,15 @@ test "a bunch and its cover are drawn at their own spot" {
     }
   }
 }
+
+test "a tag ends on the morning that its bunch is collected, and the others allow for its going" {
+  tab = open_tab("/")
+  tab.store(:local, "diary", `{"moves":[{"move":[2,9]}]}`)
+  expect tag(tab, 9) == "Turning T Y S" and tag(tab, 8) == "Green T Y S"
+
+  // The market will leave the bunch at spot 7, which will have spots.
+  tab.store(:local, "diary", `{"moves":[{"move":[2,9]},{"set_aside":[2,1]},{"set_aside":[0,1]}]}`)
+  expect tag(tab, 9) == "Turning T"
+    and tag(tab, 8) == "Green T T Y"
+    and tag(tab, 7) == "Yellow S S ×"
+}
