@@ -18,8 +18,16 @@ fn about(bunch: Bunch) -> Text {
   spot = bunch.spot()
     else return "Choose an empty spot to buy this bunch for {words.francs(bunch.offer.cost)}."
   gas = if @is_night_ahead { ", with {words.gas(game.tonight.air[spot])} tonight" } else { "" }
-  "This bunch is at {game.depot.warmth_at(spot)}°{gas}."
-    + " Choose a spot to move it, or an order to sell it."
+  "This bunch is at {game.depot.warmth_at(spot)}°{gas}. {choices(bunch)}"
+}
+
+fn choices(bunch: Bunch) -> Text {
+  if bunch.set_aside_for is some(order) {
+    return "It's set aside for {words.visit(game.depot.orders[order])}. That slip can release it."
+  }
+
+  if game.depot.day() == last_day { return "Choose a spot to move it, or an order to sell it." }
+  "Choose a spot to move it, or an order to sell it or set it aside."
 }
 
 fn next_step() -> Text {

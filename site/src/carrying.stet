@@ -6,6 +6,7 @@ import ./art/fruit { BunchIcon }
 import ./game
 import ./rules/depot { Depot }
 import ./rules/room { spot_count }
+import ./words
 
 // A bunch's id means something only in the depot where it was pressed.
 data Press { id: Int, depot: Depot }
@@ -29,12 +30,13 @@ fn drop() {
     if is_under_pointer("#spot-{spot}") { game.choose_spot(spot) }
   }
 
-  for order in 0..game.depot.orders.size {
-    if is_under_pointer("#order-{order}") { game.sell_to(order) }
+  for index, order in game.depot.orders {
+    if not is_under_pointer("#order-{index}") { continue }
+    if order.due > game.depot.day() { game.set_aside_for(index) } else { game.sell_to(index) }
   }
 
   if is_under_pointer("#next-week") {
-    toasts.show("That order is collected next week.", kind: :warning)
+    toasts.show("That order is collected next week. {words.this_week_only}", kind: :warning)
   }
 
   game.let_go()

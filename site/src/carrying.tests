@@ -30,9 +30,36 @@ test "a drag that's refused, or that ends nowhere, changes nothing" {
   tab = open_and_wait()
   tab.drag(spot(7), css("h1"))
   expect is_hand_empty(tab)
-  tab.drag(spot(7), css("#order-2"))
-  expect was_told(tab, "That order is collected on Wednesday.") and is_hand_empty(tab)
+  tab.drag(spot(7), css("#order-0"))
+  expect was_told(tab, "takes only green fruit, and that bunch is yellow.") and is_hand_empty(tab)
+  tab.drag(offer(9), css("#order-2"))
+  expect was_told(tab, "Put the bunch on a shelf first.") and is_hand_empty(tab)
   expect tab.is_disabled("Undo")
+}
+
+test "a bunch that's dragged to a later order is set aside, once" {
+  set_time_limit(2m)
+  tab = open_and_wait()
+  for _ in 0..2 { tab.drag(spot(8), css("#order-3")) }
+  expect tab.texts(css("#order-3 .progress")) == ["1 set aside, 1 on course to be ready"]
+  expect tab.count(css(".toast")) == 0 and is_hand_empty(tab) and cash(tab) == "25,000 RWF"
+  tab.drag(spot(17), css("#order-3"))
+  expect was_told(tab, "Kiyovu Juice Bar wants only 1 bunch") and is_hand_empty(tab)
+  tab.click("Undo")
+  expect tab.is_disabled("Undo")
+}
+
+test "a finger can tap a bunch and then Set aside, on a phone" {
+  set_time_limit(2m)
+  tab = open_and_wait()
+  tab.resize(360, 740)
+  tab.tap(spot(8))
+  tab.tap("Set aside for Kiyovu Juice Bar on Thursday")
+  expect tab.texts(css("#order-3 .progress")) == ["1 set aside, 1 on course to be ready"]
+  expect not tab.is_focused(spot(8))
+  tab.tap(spot(8))
+  tab.tap("Release from Kiyovu Juice Bar on Thursday")
+  expect tab.texts(css("#order-3 .progress")) == ["1 on course to be ready"] and is_hand_empty(tab)
 }
 
 test "a drag is dropped by Escape, or by an interrupted touch" {

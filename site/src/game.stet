@@ -139,6 +139,16 @@ pub fn sell_to(order: Int) {
   if play(:sell(id, order)) { let_go() }
 }
 
+// Sets aside the bunch that's in hand. If it's already for this order, it's just put back.
+pub fn set_aside_for(order: Int) {
+  id = @held else return
+  if @depot.bunches[id].set_aside_for == order or play(:set_aside(id, order)) { let_go() }
+}
+
+pub fn release() {
+  if @held is some(id) and play(:release(id)) { let_go() }
+}
+
 pub action close_up() {
   skip if running
 

@@ -29,6 +29,22 @@ test "a bunch in hand is described, until Escape puts it back" {
   expect advice(tab).starts_with("Ripe bananas give off a gas")
 }
 
+test "a bunch is set aside and released with the keys, which then go on from its spot" {
+  tab = open_tab("/")
+  expect tab.is_disabled("Set aside for Kiyovu Juice Bar on Thursday")
+  tab.press_in(spot(8), "enter")
+  expect advice(tab).ends_with("or an order to sell it or set it aside.")
+  tab.press_in("Set aside for Kiyovu Juice Bar on Thursday", "enter")
+  expect tab.is_focused(spot(8))
+
+  tab.press("enter")
+  expect advice(tab).contains("It's set aside for Kiyovu Juice Bar on Thursday.")
+  expect tab.texts(css(".set-aside")) == ["Set aside", "Set aside", "Release"]
+  tab.press_in("Release from Kiyovu Juice Bar on Thursday", "space")
+  expect tab.is_focused(spot(8))
+    and tab.texts(css("#order-3 .progress")) == ["1 on course to be ready"]
+}
+
 test "the keys do nothing once the week is over" {
   tab = open_tab("/")
   end_the_week(tab)

@@ -23,6 +23,12 @@ pub fn toggle_covers(tab: BrowserTab, spots: [Int]) {
   tab.click(css(".covers"))
 }
 
+// `order` is a position in the week's orders.
+pub fn set_aside(tab: BrowserTab, number: Int, order: Int) {
+  lift(tab, spot(number))
+  tab.press_in(css("#order-{order} .set-aside"), "enter")
+}
+
 pub fn was_told(tab: BrowserTab, sentence: Str) -> Bool { tab.has_text(css(".toasts"), sentence) }
 
 // `id` counts the week's bunches, of which the first four are on the shelves from the start.

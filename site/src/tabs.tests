@@ -1,7 +1,7 @@
 // Several tabs share one saved game, and a tab may be showing a game that's no longer that one.
 import test_tabs { BrowserTab, css, open_tab, wait }
 import ./steps {
-  buy, lift, move, offer, skip_in_season, skip_to, spot, today, toggle_covers, was_told,
+  buy, lift, move, offer, set_aside, skip_in_season, skip_to, spot, today, toggle_covers, was_told,
 }
 
 with test_tabs
@@ -11,6 +11,8 @@ type Gesture =
   | buy
   | move
   | sell
+  | set_aside
+  | release
   | cover
   | shutter
   | undo
@@ -26,6 +28,7 @@ type Gesture =
 fn prepare(tab: BrowserTab, gesture: Gesture) {
   match gesture {
     :undo | :start_over | :start_season_over => move(tab, 7, 0)
+    :release => set_aside(tab, 8, 3)
     :end_week => skip_to(tab, 6)
     :next_week | :try_again => skip_to(tab, 7)
     :next_season => skip_in_season(tab, 4, 7)
@@ -39,6 +42,11 @@ fn begin(tab: BrowserTab, gesture: Gesture) {
     :buy => buy(tab, 4, 0)
     :move => move(tab, 17, 0)
     :sell => tab.click("Sell to Mama Keza's Kitchen")
+    :set_aside => set_aside(tab, 8, 3)
+    :release => {
+      lift(tab, spot(8))
+      tab.click("Release from Kiyovu Juice Bar on Thursday")
+    }
     :cover => toggle_covers(tab, [0])
     :shutter => tab.click("Top left shutter")
     :undo => tab.click("Undo")

@@ -1,6 +1,6 @@
 // The page's words for the things in the rules.
 import ./rules/depot { Hour, Refusal, hours_a_day, opening_time }
-import ./rules/market { Day, Shop, asks_for }
+import ./rules/market { Day, Order, Shop, asks_for }
 import ./rules/ripening { Gas, Stage }
 import ./rules/room { Shelf, Shutter, Spot, column_of, cover_count, shelf_of }
 
@@ -42,6 +42,10 @@ pub fn stages_for(shop: Shop) -> List<Stage> {
 }
 
 pub fn wishes(shop: Shop) -> Text { stages_for(shop).map(stage => stage.name).join(" or ") }
+
+pub fn visit(order: Order) -> Text { "{order.shop.label} on {day(order.due)}" }
+
+pub const this_week_only = "A bunch can be set aside only for this week's orders."
 
 pub fn refusal(refusal: Refusal) -> Text {
   match refusal {

@@ -27,6 +27,10 @@ p { margin: 0; }
 .progress.enough { color: var(--primary-text); }
 .sell { flex: none; background: #ffd93b; color: #2a1f05; font-weight: 700; }
 
+.set-aside { flex: none; min-width: 5.6em; padding-inline: 8px; font-size: 0.82rem; }
+.set-aside:enabled { background: #fff3d6; border-color: #b98a3c; color: #2a1f05; }
+.note { margin: 0 2px; font-size: 0.78rem; color: var(--muted-foreground); }
+
 .stamp {
   display: flex;
   align-items: center;

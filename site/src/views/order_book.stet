@@ -51,6 +51,7 @@ view NextWeek(plan: Plan) {
   <section id="next-week">
     <h2>"Next week"</h2>
     <Forecast days={plan.weather} aria-label="Next week's weather"/>
+    <p class="note">{words.this_week_only}</p>
     for day in 0..day_count {
       due = plan.orders.filter(order => order.posted == 0 and order.due == day)
       if due.is_empty() { continue }
@@ -92,10 +93,35 @@ view Slip(index: Int, order: Order) {
       >
         if @stage_to_sell is none { "Sell one" } else { "Sell this" }
       </button>
+    } else if @days_away > 0 {
+      <SetAsideButton index={index} order={order}/>
     } else if @wanted == 0 {
       <span class="stamp"><Icon name={icons.check}/>"Filled"</span>
     }
   </article>
+}
+
+// On the slip that the bunch in hand is already set aside for, this releases it.
+view SetAsideButton(index: Int, order: Order) {
+  live bunch = game.held.map(id => game.depot.bunches[id])
+  live is_release = @bunch?.set_aside_for == index
+  live whom = words.visit(order)
+
+  // The button is disabled once the hand is empty, so the keys go on from the bunch.
+  fn press(is_by_key: Bool) {
+    spot = @bunch?.spot()
+    if @is_release { game.release() } else { game.set_aside_for(index) }
+    if is_by_key and game.held is none and spot is some(at) { Window.focus("spot-{at}") }
+  }
+
+  <button
+    class="set-aside"
+    aria-label={if @is_release { "Release from {@whom}" } else { "Set aside for {@whom}" }}
+    disabled={@bunch is none}
+    on.click={press(event.click_count == 0)}
+  >
+    if @is_release { "Release" } else { "Set aside" }
+  </button>
 }
 
 // `to_collect` counts those of the bunches set aside that the shop is going to take.
