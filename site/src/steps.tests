@@ -9,6 +9,11 @@ pub fn tag(tab: BrowserTab, number: Int) -> Text {
   tab.texts(css("#spot-{number} .tag > *")).join(" ")
 }
 
+// What the bunch at a spot is marked with, such as "Market Tue".
+pub fn mark(tab: BrowserTab, number: Int) -> Text {
+  tab.texts(css("#spot-{number} .mark")).join("")
+}
+
 // A pointer on a bunch may begin a drag, which needs Chromium. The keys keep a long test quick.
 pub fn lift(tab: BrowserTab, target: Str) { tab.press_in(target, "enter") }
 

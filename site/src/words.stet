@@ -43,6 +43,21 @@ pub fn stages_for(shop: Shop) -> List<Stage> {
 
 pub fn wishes(shop: Shop) -> Text { stages_for(shop).map(stage => stage.name).join(" or ") }
 
+// A shop's name, where there's room for only a word or so.
+pub table short_shop(shop: Shop) -> Str {
+  :kitchen => "Kitchen"
+  :school => "School"
+  :lodge => "Lodge"
+  :bus => "Bus"
+  :stall => "Market"
+  :kiosk => "Kiosk"
+  :hotel => "Hotel"
+  :wedding => "Wedding"
+  :juice_bar => "Juice bar"
+  :bakery => "Bakery"
+  :brewer => "Brewer"
+}
+
 pub fn visit(order: Order) -> Text { "{order.shop.label} on {day(order.due)}" }
 
 pub const this_week_only = "A bunch can be set aside only for this week's orders."

@@ -49,6 +49,24 @@
 .tag b { padding: 0 0.5cqw; border-radius: 0.4cqw; }
 .tag i { aspect-ratio: 1; border-radius: 50%; }
 
+.mark {
+  position: absolute;
+  bottom: 21%;
+  left: 50%;
+  translate: -50% 0;
+  padding: 0.3cqw 0.6cqw;
+  border-radius: 0.4cqw;
+  background: #fff3d6;
+  box-shadow: 0 1px 3px #0009;
+  color: #2a1f05;
+  font-size: 1.4cqw;
+  font-weight: 700;
+  line-height: 1.1;
+  white-space: nowrap;
+}
+
+.mark.astray { background: #b3261e; color: #fff; }
+
 .verb {
   position: absolute;
   top: 42%;
@@ -73,6 +91,7 @@
   .tag { inset: auto 0 -2%; height: 3.1cqw; font-size: 2.2cqw; gap: 0; }
   .tag b { aspect-ratio: 1; grid-template-rows: 1fr 0; padding: 0; font-size: 0; }
   .tag b::before { content: attr(data-letter); font-size: 2.2cqw; }
+  .mark { display: grid; justify-items: center; padding: 1px 2px; font-size: 2.4cqw; line-height: 1; }
   .warmth { top: 3%; left: 4%; }
   .verb { display: none; }
 }

@@ -3,6 +3,7 @@ import ../art/layout { Area }
 import ../art/scene { Scene }
 import ../carrying
 import ../game
+import ../rules/market { Order }
 import ../rules/outlook
 import ../rules/ripening { Stage }
 import ../rules/room { Shutter, Spot, column_count, spot_count }
@@ -72,6 +73,7 @@ view SpotButton(spot: Spot) {
     on.click={game.choose_spot(spot)}
   >
     <span class="warmth">"{game.depot.warmth_at(spot)}°"</span>
+    if arrangement_at(spot) is some(arrangement) { <Mark arrangement={arrangement}/> }
     if @id is not none { <Tag stages={stages_ahead(spot)}/> }
   </Overlay>
 }
@@ -117,6 +119,27 @@ view Tag(stages: [Stage]) {
   </span>
 }
 
+// The order that a bunch is set aside for, and whether its shop is going to take it.
+data Arrangement { order: Order, is_on_course: Bool }
+
+fn arrangement_at(spot: Spot) -> Arrangement? {
+  id = try game.depot.id_at(spot)
+  Arrangement {
+    order: game.depot.orders[try game.depot.bunches[id].set_aside_for],
+    is_on_course: outlook.days_until_collected(game.mornings, id) is not none,
+  }
+}
+
+view Mark(arrangement: Arrangement) {
+  <span class="mark" class.astray={not arrangement.is_on_course}>
+    <span>"{words.short_shop(arrangement.order.shop)} "</span>
+    <span>
+      {words.short_day(arrangement.order.due)}
+      if not arrangement.is_on_course { " !" }
+    </span>
+  </span>
+}
+
 fn describe(spot: Spot) -> Text {
   contents = if game.depot.id_at(spot) is not none {
     stages_ahead(spot).map(stage => stage.name).join(", then ")
@@ -130,5 +153,11 @@ fn describe(spot: Spot) -> Text {
     game.depot.room.draft_at(spot).label
   }
 
-  "{words.spot(spot)}: {contents}. {shelter}, {game.depot.warmth_at(spot)} degrees."
+  mark = match arrangement_at(spot) {
+    some(Arrangement { order, is_on_course: true }) => " Set aside for {words.visit(order)}."
+    some(Arrangement { order, .. }) => " Set aside for {words.visit(order)}, but not on course."
+    none => ""
+  }
+
+  "{words.spot(spot)}: {contents}.{mark} {shelter}, {game.depot.warmth_at(spot)} degrees."
 }

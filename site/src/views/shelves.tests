@@ -1,6 +1,8 @@
 // Every week opens on a sunny day, with bunches at spot 4 (turning), 7 (yellow), 8 and 17 (green).
 import test_tabs { css, open_tab, wait }
-import ../steps { move, skip_in_season, skip_to, spot, tag, toggle_covers, was_told }
+import ../steps {
+  mark, move, set_aside, skip_in_season, skip_to, spot, tag, toggle_covers, was_told,
+}
 
 with test_tabs
 
@@ -138,4 +140,19 @@ test "a tag ends on the morning that its bunch is collected, and the others allo
   expect tag(tab, 9) == "Turning T"
     and tag(tab, 8) == "Green T T Y"
     and tag(tab, 7) == "Yellow S S ×"
+}
+
+test "a mark names the shop and the day, and warns while its bunch isn't on course" {
+  tab = open_tab("/")
+  set_aside(tab, 8, 1)
+  expect mark(tab, 8) == "Market Tue" and tab.count(css(".mark")) == 1
+  expect tab.name_of(spot(8))
+    == "Middle shelf, spot 3: green, then turning. Set aside for Kimironko Market on Tuesday."
+      + " Still air, 24 degrees."
+  expect tab.count(css(".astray")) == 0
+
+  // Away from the yellow bunch, it will still be green.
+  move(tab, 8, 16)
+  expect mark(tab, 16) == "Market Tue !" and tab.count(css(".astray")) == 1
+  expect tab.name_of(spot(16)).contains("Kimironko Market on Tuesday, but not on course.")
 }
