@@ -1,7 +1,8 @@
 // The line under the picture, which says what has happened or what can be done next.
 import ./game
 import ./rules/depot { Bunch }
-import ./rules/market { last_day }
+import ./rules/diary { Ending }
+import ./rules/market { Order, last_day }
 import ./rules/outlook
 import ./rules/ripening { Stage }
 import ./words
@@ -33,7 +34,8 @@ fn choices(bunch: Bunch) -> Text {
 fn next_step() -> Text {
   if not game.can_undo {
     is_first_morning = game.depot.day() == 0 and game.season.earlier.is_empty()
-    return if is_first_morning { welcome } else { news(game.week.overnight) }
+    if is_first_morning { return welcome }
+    return ([news(game.week.overnight)] + news_of_orders()).join(" ")
   }
 
   if outlook.shop_to_serve(game.depot) is some(shop) {
@@ -59,12 +61,41 @@ fn news(changes: [Stage]) -> Text {
   for stage in Stage.all {
     count = changes.count(change => change == stage)
     if count > 0 {
-      parts.push("{count.with_noun("bunch", "bunches")} {reached(stage)}")
+      parts.push("{bunches(count)} {reached(stage)}")
     }
   }
 
   "Mwaramutse! Overnight, {if parts.is_empty() { "no bunch changed its stage" } else { parts.join(", ") }}."
 }
+
+fn news_of_orders() -> List<Text> {
+  var sentences = List<Text>()
+  for index, order in game.depot.orders {
+    sentences.append(news_of(order, game.week.endings.filter(ending => ending.order == index)))
+  }
+
+  sentences
+}
+
+fn news_of(order: Order, endings: [Ending]) -> List<Text> {
+  collected = endings.count(ending => ending.is_collected)
+  spoiled = endings.count(ending => ending.stage == :spoiled)
+  left = endings.size - collected - spoiled
+  shop = order.shop.label
+  var sentences = List<Text>()
+  if collected > 0 {
+    sentences.push("{shop} collected {bunches(collected)} for {words.francs(collected * order.price)}.")
+  }
+
+  if left > 0 {
+    sentences.push("{shop} left {bunches(left)}, as it takes only {words.wishes(order.shop)} fruit.")
+  }
+
+  if spoiled > 0 { sentences.push("{bunches(spoiled)} set aside for {shop} spoiled.") }
+  sentences
+}
+
+fn bunches(count: Int) -> Text { count.with_noun("bunch", "bunches") }
 
 table reached(stage: Stage) -> Str {
   :green or :turning => "began to turn"

@@ -1,6 +1,7 @@
 import test_tabs { css, open_tab, wait }
 import ./steps {
-  advice, buy, cash, move, offer, pass_night, lift, skip_to, spot, tag, today, toggle_covers,
+  advice, buy, cash, move, offer, pass_night, lift, set_aside, skip_to, spot, tag, today,
+  toggle_covers,
 }
 
 with test_tabs
@@ -133,4 +134,33 @@ test "the game goes on while the storage is full, and is saved once there's room
   move(tab, 0, 1)
   tab.reload()
   expect today(tab) == "Tue" and cash(tab) == "20,800 RWF" and tab.count(css("#spot-1 b")) == 1
+}
+
+test "the news tells of each bunch that was set aside, and was collected, was left or spoiled" {
+  tab = open_tab("/")
+  for number in [4, 8, 17] { set_aside(tab, number, 1) }
+  set_aside(tab, 7, 3)
+  pass_night(tab)
+  expect advice(tab)
+    == "Mwaramutse! Overnight, 1 bunch began to turn, 1 bunch went yellow, 1 bunch got spots."
+      + " Kimironko Market collected 2 bunches for 12,000 RWF."
+      + " Kimironko Market left 1 bunch, as it takes only turning or yellow fruit."
+  expect cash(tab) == "37,000 RWF" and tab.texts(css(".mark")) == ["Juice bar Thu !"]
+  expect tag(tab, 17).starts_with("Green")
+
+  pass_night(tab)
+  expect not advice(tab).contains("Market") and not advice(tab).contains("Juice Bar")
+  pass_night(tab)
+  expect advice(tab).ends_with("spoiled. 1 bunch set aside for Kiyovu Juice Bar spoiled.")
+  expect cash(tab) == "37,000 RWF" and tab.count(css(".mark")) == 0
+}
+
+test "nobody is said to be waiting for fruit that's set aside" {
+  tab = open_tab("/")
+  set_aside(tab, 8, 2)
+  expect advice(tab).starts_with("Mama Keza's Kitchen is waiting")
+  set_aside(tab, 17, 2)
+  expect advice(tab).starts_with("Each tag shows") and tab.is_disabled(kitchen)
+  tab.click("Close up")
+  expect tab.count(css("dialog")) == 0
 }

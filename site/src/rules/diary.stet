@@ -55,12 +55,17 @@ pub Diary is Json
 // A reload finds the diary that was saved, and so the same game.
 pub proof fn reads_back(diary: Diary) { claim json.try_decode<Diary>(json.encode(diary)) == diary }
 
+// What became of a bunch that was set aside. It was collected, it was left, or it spoiled.
+pub data Ending { order: Int, stage: Stage, is_collected: Bool }
+
 pub type Week {
   pub readonly depot: Depot,
   // It's over once the depot has closed on Sunday.
   pub readonly is_over: Bool = false,
   // The new stage of each bunch that reached one last night.
   pub readonly overnight: List<Stage> = [],
+  // The arrangements that ended last night, or as this morning opened.
+  pub readonly endings: List<Ending> = [],
 }
   // Moves are made at opening time.
   claim @depot.hour % hours_a_day == 0 and @depot.hour <= last_hour
@@ -89,8 +94,24 @@ fn Week.pass_night(edit self) {
   require @depot.hour < last_hour
 
   before = @depot.bunches.map(bunch => bunch.stage())
+  arranged = @depot.bunches.map(bunch => bunch.set_aside_for)
   @depot.pass_day()
   @overnight = new_stages(before, @depot)
+  @endings = endings_of(arranged, @depot)
+}
+
+// `arranged` has the order that each bunch was set aside for last evening.
+fn endings_of(arranged: [Int?], depot: Depot) -> List<Ending> {
+  require arranged.size == depot.bunches.size
+
+  var endings = List<Ending>()
+  for id, bunch in depot.bunches {
+    if arranged[id] is some(order) and bunch.set_aside_for is none {
+      endings.push(Ending { order, stage: bunch.stage(), is_collected: bunch.is_sold_to(order) })
+    }
+  }
+
+  endings
 }
 
 // `before` has last evening's stage of each of the depot's first bunches.
