@@ -1,0 +1,150 @@
+// Sets bunches aside, from the first Monday to their collection.
+import test_tabs { BrowserTab, css, open_tab, wait }
+import ./steps {
+  advice, buy, buy_from, cash, end_the_week, lift, mark, money, move, offer, pass_night, set_aside,
+  skip_to, spot, tag, today, was_told,
+}
+
+with test_tabs
+
+// These are positions in the first week's orders.
+const kitchen = 0
+const market = 1
+const kiosk = 2
+const juice_bar = 3
+const lodge = 10
+
+fn slip(tab: BrowserTab, order: Int) -> Text { tab.texts(css("#order-{order} .progress")).join("") }
+
+fn pass_nights(tab: BrowserTab, nights: Int) {
+  for _ in 0..nights { pass_night(tab) }
+}
+
+test "the market collects its bunch on Tuesday, for good" {
+  tab = open_tab("/")
+  set_aside(tab, 4, market)
+  expect money(tab) == "cash 25,000, stock 0, earned 0" and tag(tab, 4) == "Turning Y"
+  expect slip(tab, market) == "1 set aside, 2 on course to be ready"
+
+  pass_night(tab)
+  expect tag(tab, 4) == "" and money(tab) == "cash 31,000, stock 0, earned 6,000"
+  expect advice(tab).ends_with("Kimironko Market collected 1 bunch for 6,000 RWF.")
+  expect slip(tab, market) == "1 sold, 1 ready on the shelves" and tab.is_disabled("Undo")
+  shown = tab.screen()
+  tab.press_in(spot(0), "ctrl+z")
+  tab.reload()
+  expect tab.screen() == shown
+  tab.click("Sell to Kimironko Market")
+  expect cash(tab) == "37,000 RWF"
+}
+
+test "a bunch for the kiosk counts for nobody else, and is stock until it's collected" {
+  tab = open_tab("/")
+  buy(tab, 9, 6)
+  expect tab.texts(css(".progress")) == [
+    "0 sold, 3 ready on the shelves",
+    "3 on course to be ready",
+    "1 on course to be ready",
+    "2 on course to be ready",
+  ]
+  set_aside(tab, 6, kiosk)
+  expect tab.texts(css(".progress")) == [
+    "0 sold, 2 ready on the shelves",
+    "2 on course to be ready",
+    "1 set aside, 1 on course to be ready",
+    "1 on course to be ready",
+  ]
+  expect tag(tab, 6) == "Green T Y"
+  pass_night(tab)
+  expect money(tab) == "cash 21,800, stock 3,200, earned 0"
+  pass_night(tab)
+  expect money(tab) == "cash 30,300, stock 0, earned 5,300"
+}
+
+test "Sell one passes over a bunch that's set aside, and its release can be undone" {
+  tab = open_tab("/")
+  set_aside(tab, 8, juice_bar)
+  expect slip(tab, kitchen) == "0 sold, 1 ready on the shelves"
+  expect slip(tab, market) == "1 on course to be ready"
+  tab.click("Sell to Mama Keza's Kitchen")
+  expect tag(tab, 17) == "" and mark(tab, 8) == "Juice bar Thu"
+
+  lift(tab, spot(8))
+  tab.click("Release from Kiyovu Juice Bar on Thursday")
+  expect mark(tab, 8) == "" and slip(tab, market) == "2 on course to be ready"
+  tab.reload()
+  tab.click("Undo")
+  expect mark(tab, 8) == "Juice bar Thu" and slip(tab, market) == "1 on course to be ready"
+}
+
+test "one more than the order's quantity is refused, and so is a bunch on a bicycle" {
+  tab = open_tab("/")
+  buy(tab, 9, 6)
+  set_aside(tab, 8, juice_bar)
+  saved = tab.stored(:local, "diary")
+  set_aside(tab, 6, juice_bar)
+  expect was_told(tab, "Kiyovu Juice Bar wants only 1 bunch, and you've set that many aside.")
+  lift(tab, offer(10))
+  tab.click("Set aside for Kiyovu Juice Bar on Thursday")
+  expect was_told(tab, "Put the bunch on a shelf first.")
+  expect tab.stored(:local, "diary") == saved and tab.texts(css(".mark")) == ["Juice bar Thu"]
+}
+
+test "selling a bunch by hand ends its arrangement" {
+  set_time_limit(2m)
+  tab = open_tab("/")
+  set_aside(tab, 8, juice_bar)
+  tab.drag(spot(8), css("#order-{kitchen}"))
+  expect cash(tab) == "30,500 RWF" and slip(tab, juice_bar) == "0 on course to be ready"
+  pass_nights(tab, 3)
+  expect today(tab) == "Thu" and cash(tab) == "30,500 RWF"
+}
+
+test "setting a bunch aside for another order ends its first arrangement" {
+  tab = open_tab("/")
+  set_aside(tab, 8, juice_bar)
+  set_aside(tab, 8, market)
+  expect slip(tab, juice_bar) == "0 on course to be ready"
+  pass_night(tab)
+  expect cash(tab) == "31,000 RWF"
+  pass_nights(tab, 2)
+  expect today(tab) == "Thu" and cash(tab) == "31,000 RWF"
+}
+
+test "the mark goes with a bunch that changes places" {
+  tab = open_tab("/")
+  set_aside(tab, 4, market)
+  move(tab, 4, 17)
+  expect mark(tab, 17) == "Market Tue" and mark(tab, 4) == ""
+  pass_night(tab)
+  expect tag(tab, 17) == "" and tag(tab, 4).starts_with("Green") and cash(tab) == "31,000 RWF"
+}
+
+test "next week's orders are refused, and Sunday's collection belongs to its own week" {
+  set_time_limit(3m)
+  tab = open_tab("/")
+  tab.resize(1280, 1600)
+  skip_to(tab, 4)
+  buy_from(tab, "Eric's green bunch 1, 3,100 RWF", 12)
+  expect tab.texts(css("#next-week .progress"))[0] == "1 on course to be ready"
+  tab.drag(spot(12), css("#next-week article", showing: "Remera School"))
+  expect was_told(tab, "A bunch can be set aside only for this week's orders.")
+  expect tab.count(css(".mark")) == 0
+
+  set_aside(tab, 12, lodge)
+  expect tab.texts(css("#next-week .progress"))[0] == "0 on course to be ready"
+  pass_nights(tab, 2)
+  expect today(tab) == "Sun" and cash(tab) == "29,400 RWF"
+  end_the_week(tab)
+  expect tab.texts(css("#earnings")) == ["4,400 RWF earned"]
+  expect tab.texts(css("tbody tr")).has("Sun Lake Kivu Lodge 1 of 3 7,500")
+
+  // The bunch is the only green one in the film's last hours.
+  tab.type("Hour of the week", "143")
+  expect tab.count(css(".shelved[data-stage=green]")) == 1
+  tab.type("Hour of the week", "144")
+  expect tab.count(css(".shelved[data-stage=green]")) == 0
+
+  tab.click("Start week 2")
+  expect cash(tab) == "29,400 RWF" and tab.count(css(".mark")) == 0 and tag(tab, 12) == ""
+}
