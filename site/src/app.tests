@@ -76,6 +76,11 @@ test "the page fits a phone, from Monday to the end of the week" {
 // It's Tuesday, and a shop has paid five figures.
 const after_a_good_sale = `{"buy":[9,6]},"close_up",{"sell":[1,1]},{"sell":[2,1]},{"sell":[9,1]}`
 
+// It's Tuesday, with news of a bunch that was collected and one that was left, and one is still
+// marked.
+const after_a_collection =
+  `{"moves":[{"set_aside":[2,1]},{"set_aside":[3,1]},{"set_aside":[1,3]},"close_up"]}`
+
 // Nothing more was done after that sale.
 fn finished_season() -> Text {
   first = "[" + after_a_good_sale + `,"close_up"`.repeat(6) + "]"
@@ -84,9 +89,9 @@ fn finished_season() -> Text {
 }
 
 const parts_with_words = "html, header, hgroup, dl, main, .road, .bicycle p, .toolbar, article,"
-  + " .earnings, .outcomes, .controls, dialog, .stages, #next-week, .weeks, .unreadable"
+  + " .earnings, .outcomes, .controls, dialog, .stages, #next-week, .weeks, .unreadable, .set-aside, .mark"
 
-type Screen = morning | help | friday | week_end | season_end | question | unreadable
+type Screen = morning | set_aside | help | friday | week_end | season_end | question | unreadable
 
 test "no words are cut off or run into others, on any screen at any width" {
   set_time_limit(5m)
@@ -99,6 +104,7 @@ test "no words are cut off or run into others, on any screen at any width" {
   }
 
   tab.store(:local, "diary", `{"moves":[` + after_a_good_sale + `,"close_up"`.repeat(nights) + "]}")
+  if screen == :set_aside { tab.store(:local, "diary", after_a_collection) }
   if screen == :unreadable { tab.store(:local, "diary", "?") }
   if screen == :season_end { tab.store(:local, "diary", finished_season()) }
   wait(2s)

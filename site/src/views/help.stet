@@ -30,7 +30,10 @@ pub view Help() {
       <Lessons/>
       <details>
         <summary>"Keys"</summary>
-        <p>"The arrows move between spots, and Enter picks up or puts down."</p>
+        <p>
+          "The arrows move between spots, and Enter picks up or puts down. With a bunch in hand, Tab on "
+          "to a slip to sell it, set it aside or release it."
+        </p>
         <shortcuts.Sheet commands={keys.commands}/>
       </details>
       <footer>
@@ -73,11 +76,22 @@ view Lessons() {
     </Lesson>
     <Lesson title="Tags">
       "Under each bunch is its stage now, then on the next three mornings if nothing is moved or sold. "
-      "An order's count looks ahead in the same way, so two orders may be counting on one bunch."
+      "An order's count looks ahead in the same way, so two orders may be counting on one bunch until "
+      "you set it aside."
     </Lesson>
     <Lesson title="Buyers">
       "A shop calls on one morning, and pays for each bunch that it takes. Nobody buys spoiled fruit. "
       "No cyclists come at the weekend."
+    </Lesson>
+    <Lesson title="Setting aside">
+      "Drag a shelved bunch to an order that's due later this week, or pick it up and choose Set aside. "
+      "It's marked with the shop and the day, and no other order counts it. You can still move it, sell "
+      "it, set it aside for another order, or pick it up and choose Release on its slip."
+    </Lesson>
+    <Lesson title="Collections">
+      "As its morning opens, a shop collects the bunches set aside for it, and pays. Their tags end there, "
+      "and Undo can't take it back. A shop leaves a bunch that's at the wrong stage, and a red mark with "
+      "a ! warns you of that."
     </Lesson>
     <Lesson title="Seasons">
       "A season is four weeks in one depot. Cash, fruit, gas, covers and shutters carry on through "

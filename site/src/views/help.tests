@@ -12,10 +12,11 @@ test "the instructions show the stages in order, and keep the shortcuts quiet" {
   expect tab.count(css("dialog")) == 0
 }
 
-test "the instructions explain seasons" {
+test "the instructions explain seasons, and setting aside" {
   tab = open_tab("/")
   tab.click("How to play")
   expect tab.has_text(css(".lessons"), "A season is four weeks in one depot.")
+  expect tab.has_text(css(".lessons"), "a shop collects the bunches set aside for it")
 }
 
 test "starting a week over asks first" {
