@@ -86,10 +86,14 @@
   .placing .spot:hover, .spot.filled:hover { background: #ffffff1c; }
 }
 
-/* On a phone, a tag has room for only the first letter of today's stage. */
+/* On a phone, a tag has room for only the first letter of today's stage. It's one narrow strip, to
+   stand apart from its neighbors. */
 @media (width < 620px) {
   .tag { inset: auto 0 -2%; height: 3.1cqw; font-size: 2.2cqw; gap: 0; }
-  .tag b { aspect-ratio: 1; grid-template-rows: 1fr 0; padding: 0; font-size: 0; }
+  .tag b, .tag i { width: 2.6cqw; aspect-ratio: auto; border-radius: 0; }
+  .tag > :first-child { border-start-start-radius: 0.6cqw; border-end-start-radius: 0.6cqw; }
+  .tag > :last-child { border-start-end-radius: 0.6cqw; border-end-end-radius: 0.6cqw; }
+  .tag b { grid-template-rows: 1fr 0; padding: 0; font-size: 0; }
   .tag b::before { content: attr(data-letter); font-size: 2.2cqw; }
   .mark { display: grid; justify-items: center; padding: 1px 2px; font-size: 2.4cqw; line-height: 1; }
   .warmth { top: 3%; left: 4%; }

@@ -156,3 +156,18 @@ test "a mark names the shop and the day, and warns while its bunch isn't on cour
   expect mark(tab, 16) == "Market Tue !" and tab.count(css(".astray")) == 1
   expect tab.name_of(spot(16)).contains("Kimironko Market on Tuesday, but not on course.")
 }
+
+test "on a phone, neighboring tags have a clear gap, and a mark keeps to its spot" {
+  set_time_limit(2m)
+  tab = open_tab("/")
+  tab.store(:local, "diary", `{"moves":[{"buy":[9,9]},{"set_aside":[1,3]}]}`)
+  for width in [320, 360, 430, 600] {
+    tab.resize(width, 800)
+    last = tab.bounding_box(css("#spot-7 .tag > :nth-child(4)"))
+    next = tab.bounding_box(css("#spot-8 .tag > :first-child"))
+    expect next.x - (last.x + last.width) >= 8.0
+    for number in [7, 9] {
+      expect not tab.bounding_box(css(".mark")).overlaps(tab.bounding_box(spot(number)))
+    }
+  }
+}
