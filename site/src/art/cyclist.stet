@@ -22,7 +22,7 @@ pub view Cyclist(rider: Rider) {
       class="frame"
       d="M 112 96 L 170 64 H 231 L 182 98 H 112 M 182 98 L 167 58 M 244 96 L 227 50 l -9 -3"
     />
-    <path class="pole" d="M 6 22 L 160 22 M 146 22 L 150 74 M 76 22 L 110 94"/>
+    <path class="pole" d="M -13 22 L 168 22 M 146 22 L 150 74 M 76 22 L 110 94"/>
     <path class="leg" stroke={@outfit.trousers} d="M 172 56 L 200 72 L 189 100"/>
     <path class="shoes" d="M 186 104 h 13 M 163 123 h 13"/>
     <path class="shirt" stroke={@outfit.shirt} d="M 173 52 L 187 33"/>

@@ -1,6 +1,6 @@
 // On the first Monday, Gasana has bunches 4 and 5, Ineza has 6 to 8, and Mugisha has 9 to 11.
-import test_tabs { css, open_tab }
-import ../steps { buy, cash, offer, spot, was_told }
+import test_tabs { css, open_tab, wait }
+import ../steps { buy, cash, offer, skip_to, spot, was_told }
 
 with test_tabs
 
@@ -43,4 +43,21 @@ test "there's no buying on credit" {
   buy(tab, 10, 0)
   expect was_told(tab, "That bunch costs 3,200 RWF, and you don't have enough.")
   expect cash(tab) == "1,100 RWF" and tab.count(css(".dear")) == 3
+}
+
+test "all three of a bicycle's bunches hang within its pole, which stays on the road" {
+  set_time_limit(2m)
+  tab = open_tab("/")
+
+  // On Tuesday, the first bicycle is fully loaded.
+  skip_to(tab, 1)
+  wait(2s)
+  bicycle = ".bicycle:first-child"
+  for width in [320, 600, 700, 1280] {
+    tab.resize(width, 800)
+    pole = tab.bounding_box(css("{bicycle} .pole"))
+    bunches = tab.bounding_boxes(css("{bicycle} .bunch"))
+    expect bunches.size == 3 and pole.x >= tab.bounding_box(css(".road")).x
+    expect bunches.all(bunch => pole.x <= bunch.x and bunch.x + bunch.width <= pole.x + pole.width)
+  }
 }
