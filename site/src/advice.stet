@@ -60,9 +60,7 @@ fn news(changes: [Stage]) -> Text {
   var parts = List<Text>()
   for stage in Stage.all {
     count = changes.count(change => change == stage)
-    if count > 0 {
-      parts.push("{bunches(count)} {reached(stage)}")
-    }
+    if count > 0 { parts.push("{bunches(count)} {reached(stage)}") }
   }
 
   "Mwaramutse! Overnight, {if parts.is_empty() { "no bunch changed its stage" } else { parts.join(", ") }}."
@@ -84,14 +82,21 @@ fn news_of(order: Order, endings: [Ending]) -> List<Text> {
   shop = order.shop.label
   var sentences = List<Text>()
   if collected > 0 {
-    sentences.push("{shop} collected {bunches(collected)} for {words.francs(collected * order.price)}.")
+    sentences.push(
+      "{shop} collected {bunches(collected)} for {words.francs(collected * order.price)}."
+    )
   }
 
   if left > 0 {
-    sentences.push("{shop} left {bunches(left)}, as it takes only {words.wishes(order.shop)} fruit.")
+    sentences.push(
+      "{shop} left {bunches(left)}, as it takes only {words.wishes(order.shop)} fruit."
+    )
   }
 
-  if spoiled > 0 { sentences.push("{bunches(spoiled)} set aside for {shop} spoiled.") }
+  if spoiled > 0 {
+    sentences.push("{bunches(spoiled)} set aside for {shop} spoiled.")
+  }
+
   sentences
 }
 

@@ -45,17 +45,17 @@ pub fn wishes(shop: Shop) -> Text { stages_for(shop).map(stage => stage.name).jo
 
 // A shop's name, where there's room for only a word or so.
 pub table short_shop(shop: Shop) -> Str {
-  :kitchen => "Kitchen"
-  :school => "School"
-  :lodge => "Lodge"
-  :bus => "Bus"
-  :stall => "Market"
-  :kiosk => "Kiosk"
-  :hotel => "Hotel"
-  :wedding => "Wedding"
+  :kitchen   => "Kitchen"
+  :school    => "School"
+  :lodge     => "Lodge"
+  :bus       => "Bus"
+  :stall     => "Market"
+  :kiosk     => "Kiosk"
+  :hotel     => "Hotel"
+  :wedding   => "Wedding"
   :juice_bar => "Juice bar"
-  :bakery => "Bakery"
-  :brewer => "Brewer"
+  :bakery    => "Bakery"
+  :brewer    => "Brewer"
 }
 
 pub fn visit(order: Order) -> Text { "{order.shop.label} on {day(order.due)}" }
@@ -72,8 +72,7 @@ pub fn refusal(refusal: Refusal) -> Text {
     :no_such_order => "There's no such order."
     :order_full => "That order is already filled."
     :not_due_later => "A bunch can be set aside only for a later day."
-    :enough_set_aside(shop, quantity) =>
-      "{shop.label} wants only {quantity.with_noun("bunch", "bunches")}, and you've set that many aside."
+    :enough_set_aside(shop, quantity) => "{shop.label} wants only {quantity.with_noun("bunch", "bunches")}, and you've set that many aside."
     :not_set_aside => "That bunch isn't set aside."
     :wrong_stage(shop, stage) =>
       "{shop.label} takes only {wishes(shop)} fruit, and that bunch is {stage.name}."

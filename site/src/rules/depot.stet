@@ -170,14 +170,18 @@ pub fn Depot.next_week(self, plan: Plan) -> Depot {
   require @hour == last_hour and @weeks_left > 0
   claim laws.is_next_monday(self, result, plan)
   claim laws.keeps_the_shelves(self, result)
+  claim laws.has_nothing_set_aside(result)
 
   var dawn = copy self
   dawn.pass_day()
+  kept = carry_over(self, dawn)
+  prove kept.count(bunch => bunch.fate != :unbought) == kept.size
+  prove plan.offers.map(unbought).count(bunch => bunch.fate != :unbought) == 0
   Depot {
     ..dawn,
     weather: plan.weather,
     orders: plan.orders,
-    bunches: carry_over(self, dawn) + plan.offers.map(unbought),
+    bunches: kept + plan.offers.map(unbought),
     hour: 0,
     opening_worth: @cash + @stock(),
     weeks_left: @weeks_left - 1,
@@ -186,7 +190,8 @@ pub fn Depot.next_week(self, plan: Plan) -> Depot {
 
 // The bunches that were shelved on Sunday, as they are at dawn.
 fn carry_over(sunday: Depot, dawn: Depot) -> List<Bunch> {
-  proved require laws.is_left_alone(sunday, dawn)
+  proved require laws.is_left_alone(sunday, dawn) and laws.has_nothing_set_aside(sunday)
+  claim every bunch in result { bunch.set_aside_for is none }
   claim result == laws.carried_over(sunday.bunches, dawn.bunches, sunday.bunches.size)
   claim result.size == sunday.bunches.count(bunch => bunch.fate is :shelved(_))
   claim result.sum(bunch => bunch.fetched() - bunch.paid()) == -laws.stock(sunday)
@@ -364,7 +369,25 @@ pub fn Depot.pass_hour(edit self) {
 
 // The day's shops call for what's set aside for them, and leave any that's at the wrong stage.
 fn collect(edit bunches: List<Bunch>, edit cash: Francs, orders: [Order], day: Int) {
-  for edit bunch in bunches {
+  proved require every bunch in bunches {
+    if bunch.set_aside_for is some(order) { bunch.fate is :shelved(_) and 0 <= order < orders.size }
+  }
+
+  claim never panics except [cash_overflows]
+  claim bunches.size == (old bunches).size
+    and every id, bunch in old bunches { laws.was_called_for(bunch, bunches[id], orders, day) }
+
+  claim cash - bunches.sum(bunch => bunch.fetched() - bunch.paid())
+    == old cash - (old bunches).sum(bunch => bunch.fetched() - bunch.paid())
+
+  for id, edit bunch in bunches {
+    invariant every done in 0..id {
+      laws.was_called_for((old bunches)[done], bunches[done], orders, day)
+    }
+
+    invariant cash - bunches.sum(other => other.fetched() - other.paid())
+      == old cash - (old bunches).sum(other => other.fetched() - other.paid())
+
     order = bunch.set_aside_for else continue
     wanted = orders[order]
     if wanted.due != day { continue }

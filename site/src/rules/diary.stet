@@ -225,6 +225,14 @@ pub fn Diary.undo(edit self) {
   // A night is never taken back, since that would make the fruit greener.
   claim @moves.count(move => move == :close_up) == (old @moves).count(move => move == :close_up)
 
+  // Nor is a collection. A bunch that was sold by the time that a morning opened stays sold.
+  claim every closing, move in old @moves {
+    if move == :close_up and rebuilt(self) is some(now) {
+      diary_laws.rebuilt_up_to(old self, closing + 1) is some(morning)
+        and laws.may_follow(morning.depot, now.depot)
+    }
+  }
+
   // Otherwise, the diary is just as it was before its last move.
   claim if (old @moves).last() is some(move) and move != :close_up {
     @moves + [move] == old @moves
@@ -233,6 +241,15 @@ pub fn Diary.undo(edit self) {
   }
 
   if @can_undo() { _ = @moves.pop() }
+  prove every end in 0..=@moves.size {
+    if rebuilt(self) is some(now) {
+      diary_laws.rebuilt_up_to(self, end) is some(then) and laws.may_follow(then.depot, now.depot)
+    }
+  } by {
+    if diary_laws.monday_after(@first_week(), @earlier) is some(monday) {
+      diary_laws.later_moves_follow(monday, @moves, end)
+    }
+  }
 }
 
 // Closing up is never refused until the week is over.

@@ -55,6 +55,20 @@ pub spec fn rebuilt(diary: Diary) -> Week? {
   replayed(try monday_after(diary.first_week(), diary.earlier), diary.moves)
 }
 
+// The game as it stood after the first few of this week's moves.
+pub spec fn rebuilt_up_to(diary: Diary, end: Int) -> Week? {
+  replayed(try monday_after(diary.first_week(), diary.earlier), diary.moves[..end])
+}
+
+pub proof fn later_moves_follow(monday: Week, moves: [Move], end: Int) {
+  require 0 <= end <= moves.size
+  claim if replayed(monday, moves) is some(now) {
+    replayed(monday, moves[..end]) is some(then) and laws.may_follow(then.depot, now.depot)
+  }
+
+  if end < moves.size { later_moves_follow(monday, moves[..moves.size - 1], end) }
+}
+
 pub spec fn keeps_earlier_weeks(before: Diary, after: Diary) -> Bool {
   after.first_week() == before.first_week()
     and before.earlier.size <= after.earlier.size

@@ -181,7 +181,8 @@ pub spec fn has_marked(before: Depot, after: Depot, id: Int, order: Int?) -> Boo
     and after.cash == before.cash
     and after.bunches.size == before.bunches.size
     and every other, bunch in before.bunches {
-      after.bunches[other] == if other == id { Bunch { ..bunch, set_aside_for: order } } else { bunch }
+      after.bunches[other]
+        == if other == id { Bunch { ..bunch, set_aside_for: order } } else { bunch }
     }
 }
 
@@ -226,7 +227,7 @@ pub spec fn hours_later(depot: Depot, hours: Int) -> Depot? {
   claim if result is some(later) {
     later.hour == depot.hour + max(hours, 0)
       and may_follow(depot, later)
-      and if has_nothing_set_aside(depot) { is_left_alone(depot, later) }
+      and is_left_alone(depot, later)
   }
 
   if hours <= 0 { depot } else { (try hours_later(depot, hours - 1)).an_hour_later() }
@@ -236,17 +237,24 @@ pub spec fn has_nothing_set_aside(depot: Depot) -> Bool {
   every bunch in depot.bunches { bunch.set_aside_for is none }
 }
 
-// Nothing has been bought, sold, moved or set aside, though fruit may have ripened or spoiled.
+// Nothing has been bought, moved or set aside. Shelved fruit may have ripened or spoiled, or gone
+// to the very order that it was set aside for.
 pub spec fn is_left_alone(before: Depot, after: Depot) -> Bool {
-  after.cash == before.cash
+  (if has_nothing_set_aside(before) { after.cash == before.cash })
     and after.room == before.room
     and after.bunches.size == before.bunches.size
     and every id, bunch in before.bunches {
       later = after.bunches[id]
       later.offer == bunch.offer
         and later.ripeness >= bunch.ripeness
-        and later.set_aside_for == bunch.set_aside_for
-        and (later.fate == bunch.fate or bunch.fate is :shelved(_) and later.fate == :spoiled)
+        and (later.set_aside_for is none or later.set_aside_for == bunch.set_aside_for)
+        and if bunch.fate is :shelved(_) {
+          later.fate == bunch.fate
+            or later.fate == :spoiled
+            or later.fate is :sold(order, _) and bunch.set_aside_for == order
+        } else {
+          later == bunch
+        }
     }
 }
 
@@ -266,10 +274,14 @@ spec fn has_ripened(before: Bunch, after: Bunch, gas: Gas, warmth: Warmth) -> Bo
     and after.ripeness == min(before.ripeness + speed(gas, warmth), fully_spoiled)
 }
 
-// A shelved bunch stays as it's arranged, unless it spoils or the shop that it's set aside for calls.
+// A shelved bunch stays as it's arranged, unless it spoils or the shop that it's set aside for
+// calls.
 spec fn has_met_its_fate(before: Bunch, after: Bunch, orders: [Order], hour: Int) -> Bool {
   stage = stage_at(after.ripeness)
-  if stage == :spoiled { return after.fate == :spoiled and after.set_aside_for is none }
+  if stage == :spoiled {
+    return after.fate == :spoiled and after.set_aside_for is none
+  }
+
   if before.set_aside_for is some(order) and hour == orders[order].due * hours_a_day {
     return after.set_aside_for is none
       and if asks_for(orders[order].shop, stage) {
@@ -282,6 +294,17 @@ spec fn has_met_its_fate(before: Bunch, after: Bunch, orders: [Order], hour: Int
   after.fate == before.fate and after.set_aside_for == before.set_aside_for
 }
 
+// What the day's shops do with a bunch as the morning opens.
+pub spec fn was_called_for(before: Bunch, after: Bunch, orders: [Order], day: Int) -> Bool {
+  if before.set_aside_for is some(order) and orders[order].due == day {
+    is_taken = asks_for(orders[order].shop, stage_at(before.ripeness))
+    fate: Fate = if is_taken { :sold(order, orders[order].price) } else { before.fate }
+    return after == Bunch { ..before, fate, set_aside_for: none }
+  }
+
+  after == before
+}
+
 // One bunch has met this fate and isn't set aside, and nothing else has changed but the cash.
 spec fn has_one_new_fate(before: Depot, after: Depot, id: Int, fate: Fate) -> Bool {
   0 <= id < before.bunches.size
@@ -289,7 +312,8 @@ spec fn has_one_new_fate(before: Depot, after: Depot, id: Int, fate: Fate) -> Bo
     and after.room == before.room
     and after.bunches.size == before.bunches.size
     and every other, bunch in before.bunches {
-      after.bunches[other] == if other == id { Bunch { ..bunch, fate, set_aside_for: none } } else { bunch }
+      after.bunches[other]
+        == if other == id { Bunch { ..bunch, fate, set_aside_for: none } } else { bunch }
     }
 }
 
