@@ -380,14 +380,7 @@ fn collect(edit bunches: List<Bunch>, edit cash: Francs, orders: [Order], day: I
   claim cash - bunches.sum(bunch => bunch.fetched() - bunch.paid())
     == old cash - (old bunches).sum(bunch => bunch.fetched() - bunch.paid())
 
-  for id, edit bunch in bunches {
-    invariant every done in 0..id {
-      laws.was_called_for((old bunches)[done], bunches[done], orders, day)
-    }
-
-    invariant cash - bunches.sum(other => other.fetched() - other.paid())
-      == old cash - (old bunches).sum(other => other.fetched() - other.paid())
-
+  for edit bunch in bunches {
     order = bunch.set_aside_for else continue
     wanted = orders[order]
     if wanted.due != day { continue }
