@@ -65,6 +65,7 @@ Where SPEC.md and the tickets are silent, these were decided:
   it isn't on course, and even then no other order counts it. If it spoils, its place in the order
   is free again, and the news says so.
 - An order's count of what's on course includes its own bunches that it's going to collect.
+- Next week's slips have no "Set aside". A line above them says why, as does a drop on them.
 - Dropping a bunch on the order that it's already set aside for does nothing.
 - A lodge collects green fruit on Sunday, for next week. No cyclists come at the weekend, so that
   fruit has to be kept green.
@@ -93,12 +94,23 @@ Of the depot, for any plan and any moves:
 - **Each hour, the gas drifts, and each bunch adds its own at its spot.** Only turning, yellow and
   spotted fruit gives any off. Drifting never makes gas, and never carries it upwind. In still air
   or a tent, if a spot has more than a trace, some does reach a clean spot that's next on the shelf.
-  A night is just such hours, one after another.
+  A night is just such hours, one after another, and the last ends with the shops' collections.
 - **Covers are airtight.** While they stay put, the gas and the fruit under them make no difference
   to the gas and the fruit outside, nor the other way round. No more are in use than the depot has.
   A draft runs from an open shutter along its shelf, as far as the first cover.
 - **Buyers accept only the stages that they asked for,** which are those in the table below. They
-  pay their own price, take no more than they ordered, and never take spoiled fruit.
+  pay their own price, take no more than they ordered, and never take spoiled fruit. That goes for
+  collections too.
+- **A bunch is set aside for one order at most, and no order has more set aside than its quantity.**
+  Only the player sets one aside, and only a shelved one, for a later day of the same week.
+- **Setting aside and releasing change no cash, stock or earnings,** nor anything but whom that
+  bunch is for.
+- **As an order's morning opens, its shop collects each bunch that's set aside for it and is at a
+  stage that it takes.** The others stay shelved, and are no longer set aside. An arrangement ends
+  sooner only if its bunch spoils, or by the player's sale, release or new arrangement. Left alone,
+  no bunch goes to any other order, and with nothing set aside a night sells nothing.
+- The list that "Sell one" and the reminders go by has just the shelved bunches that fit the shop
+  and aren't set aside.
 - **Each bunch is bought once, and then is shelved, sold or spoiled.** Sold and spoiled are final,
   and no two bunches share a spot.
 - **The money adds up.** Cash changes only by sales and purchases. A week's earnings are its sales,
@@ -110,6 +122,7 @@ Of the depot, for any plan and any moves:
 - **A move goes through exactly when it should.** You can buy today's bunch if you can afford it and
   the spot is free. You can move any shelved bunch anywhere, and one that's there takes its place.
   You can sell a shelved bunch at a wanted stage, if the order is due today and has room. You can
+  set it aside for an order that has come in, is due later and has room, and release it. You can
   lay any spare cover, lift any cover, and open or close any shutter.
 - **A move changes nothing else.** It leaves the gas, the clock and the other bunches alone, and one
   that's refused changes nothing at all.
@@ -128,7 +141,8 @@ Of the game that's played, saved, undone and reloaded, even if its moves were ed
 - **Undo takes back the morning's last move, and the past stays as it was.** The clock never goes
   back, no fruit gets greener or unspoils, and what was bought or sold on an earlier day stays so.
   A day that has closed is never rewritten or reopened, even Sunday, short of starting over. Any
-  method that's added to the diary has to keep the past in these ways too.
+  method that's added to the diary has to keep the past in these ways too. Nor does Undo take back
+  this morning's collections.
 - **Once the next week has begun, a week's earnings and stars never change,** short of starting the
   season over. They follow from its moves and those before it, which no method of the diary changes.
   Starting a week over drops just that week's moves, and so returns to its Monday as it opened.
@@ -141,9 +155,9 @@ Of the game that's played, saved, undone and reloaded, even if its moves were ed
 
 ### Where the proofs stop
 
-- They're about calls that return. A night is proved never to panic, and so is a move, unless a
-  sale overflows the cash. That the planner's prices can't, that its weeks open, and that each leads
-  into the next without a panic, is only tested.
+- They're about calls that return. A night or a move is proved never to panic, unless a sale or a
+  collection overflows the cash. That the planner's prices can't, that its weeks open, and that each
+  leads into the next without a panic, is only tested.
 - They take the browser's storage and its JSON parser on trust. If two tabs save within a few
   milliseconds, one's move may be lost, and a browser that's killed may lose its last minute. A save
   that's edited by hand can be any legal game, and one that can't be read gives way to week 1.
@@ -162,7 +176,9 @@ Of the game that's played, saved, undone and reloaded, even if its moves were ed
   win, or that any of a season's later weeks has.
 - The stars' targets, the best scores, the morning's news, and each figure in the accounts but the
   earnings and the stock.
-- That a save from before there were seasons opens as it did.
+- That a save from before there were seasons opens as it did, and that five seasons of random moves,
+  with nothing set aside, play just as they did before anything could be.
+- What the orders' counts pass over, where a tag ends, and a mark's warning.
 - That a tab changes only the game that it shows.
 - All that the page draws, including the slips, the tags and the time-lapse, and all that it does
   with a pointer or the keys. Its words are checked to fit windows from 320 to 1300 pixels wide.
