@@ -86,46 +86,36 @@ Where SPEC.md and the tickets are silent, these were decided:
 
 ### Proved
 
-Of the depot, for any plan and any moves:
+These hold for any week's weather, cyclists and orders, and any moves. Undo and starting over do
+take things back, and their rules are under "Undo and saved games".
+
+#### Ripening
 
 - **Ripeness never goes backward,** and only the passing of time changes it.
 - **Its speed depends on the gas and the warmth at that bunch's own spot,** and on nothing else.
   More gas or more warmth never slows it, and two more degrees always speed it up.
-- **Each hour, the gas drifts, and each bunch adds its own at its spot.** Only turning, yellow and
-  spotted fruit gives any off. Drifting never makes gas, and never carries it upwind. In still air
-  or a tent, if a spot has more than a trace, some does reach a clean spot that's next on the shelf.
-  A night is just such hours, one after another, and the last ends with the shops' collections.
+- **A night passes an hour at a time.** Each hour, the gas drifts, and each turning, yellow or
+  spotted bunch adds more at its own spot.
+- **Drifting never makes gas, and never carries it upwind.** In still air or a tent, gas does
+  spread to a clean spot beside it, unless there's only a trace.
 - **Covers are airtight.** While they stay put, the gas and the fruit under them make no difference
   to the gas and the fruit outside, nor the other way round. No more are in use than the depot has.
-  A draft runs from an open shutter along its shelf, as far as the first cover.
-- **Buyers accept only the stages that they asked for,** which are those in the table below. They
-  pay their own price, take no more than they ordered, and never take spoiled fruit. That goes for
+- A draft runs from an open shutter along its shelf, as far as the first cover.
+
+#### Buying and selling
+
+- **Each bunch is bought once, and then is shelved, sold or spoiled.** A spoiled bunch stays spoiled,
+  and a sold one stays sold, unless Undo takes back a sale made by hand that morning. No two bunches
+  share a spot.
+- **Buyers accept only the stages that they asked for,** which are in the table below. They pay the
+  order's price, take no more than they ordered, and never take spoiled fruit. That goes for
   collections too.
-- **A bunch is set aside for one order at most, and no order has more set aside than its quantity.**
-  Only the player sets one aside, and only a shelved one, for a later day of the same week.
-- **Setting aside and releasing change no cash, stock or earnings,** nor anything but whom that
-  bunch is for.
-- **As an order's morning opens, its shop collects each bunch that's set aside for it and is at a
-  stage that it takes.** The others stay shelved, and are no longer set aside. An arrangement ends
-  sooner only if its bunch spoils, or by the player's sale, release or new arrangement. Left alone,
-  no bunch goes to any other order, and with nothing set aside a night sells nothing.
-- The list that "Sell one" and the reminders go by has just the shelved bunches that fit the shop
-  and aren't set aside.
-- **Each bunch is bought once, and then is shelved, sold or spoiled.** Sold and spoiled are final,
-  and no two bunches share a spot.
 - **The money adds up.** Cash changes only by sales and purchases. A week's earnings are its sales,
   less the cost of what was sold or spoiled, and of the stock too once the season has closed. Cash
   plus stock is always 25,000 RWF plus the season's earnings so far.
 - **Within a season, each Monday is exactly Sunday, one night later,** with the same cash, covers
   and shutters. No bunch appears, vanishes unspoiled, gets greener or is paid for again. No night
   follows the season's last Sunday.
-- **A move goes through exactly when it should.** You can buy today's bunch if you can afford it and
-  the spot is free. You can move any shelved bunch anywhere, and one that's there takes its place.
-  You can sell a shelved bunch at a wanted stage, if the order is due today and has room. You can
-  set it aside for an order that has come in, is due later and has room, and release it. You can
-  lay any spare cover, lift any cover, and open or close any shutter.
-- **A move changes nothing else.** It leaves the gas, the clock and the other bunches alone, and one
-  that's refused changes nothing at all.
 
 | Stage | Who takes it |
 |-|-|
@@ -134,36 +124,65 @@ Of the depot, for any plan and any moves:
 | Yellow | the market, the kiosk, the hotel, the wedding and the juice bar |
 | Spotted | the juice bar, the bakery and the brewer |
 
-Of the game that's played, saved, undone and reloaded, even if its moves were edited by hand:
+#### Bunches that are set aside
 
-- Until the week is over, the diary records a move exactly when the depot allows it, and the game
-  that's rebuilt from it differs by just that move. After that, every move is refused.
-- **Undo takes back the morning's last move, and the past stays as it was.** The clock never goes
-  back, no fruit gets greener or unspoils, and what was bought or sold on an earlier day stays so.
-  A day that has closed is never rewritten or reopened, even Sunday, short of starting over. Any
-  method that's added to the diary has to keep the past in these ways too. Nor does Undo take back
-  this morning's collections.
-- **Once the next week has begun, a week's earnings and stars never change,** short of starting the
-  season over. They follow from its moves and those before it, which no method of the diary changes.
-  Starting a week over drops just that week's moves, and so returns to its Monday as it opened.
-- A diary reads back from its JSON as it was written, so it rebuilds the same game.
-- The page saves through just two functions, one for the game and one for the scores. Only starting
-  a season makes a blank diary, apart from the one that stands in when no save can be read.
-- The outlook's mornings are the ones that will come if nothing is touched, across Sunday night too,
-  given next week's plan. The time-lapse has a frame for each hour, never runs a bunch's life
-  backward, and ends as the week did.
+- **A bunch is set aside for one order at most, and no order has more set aside than its quantity.**
+- **Setting aside and releasing change only whom that bunch is for,** and no cash, stock or earnings.
+- **As an order's morning opens, its shop collects each bunch that's set aside for it and is at a
+  stage that it takes.** The others stay shelved, and are no longer set aside.
+- Only you set a bunch aside. It stays so until its order's morning, unless it spoils, or you sell
+  it, release it or set it aside for another order.
+- A night never sells a bunch, except to the order that it's set aside for.
+- The bunches found for "Sell one" and the reminders are just the shelved ones that the shop would
+  take and that aren't set aside. Which of them "Sell one" picks is only tested.
+
+#### Moves
+
+- **A move goes through exactly when it should.** Until the week is over, you can:
+  - buy one of today's bunches, if you can afford it and the spot is free
+  - move a shelved bunch to any spot, changing places with a bunch that's there
+  - sell a shelved bunch at a wanted stage, if the order is due today and has room
+  - set a shelved bunch aside, if the order has come in, is due later this week and has room
+  - release a bunch that's set aside
+  - lay a spare cover, lift a cover, open or close a shutter, and close up.
+- **A move changes nothing else.** Only closing up passes time, and a move that's refused changes
+  nothing at all.
+
+#### Undo and saved games
+
+A saved game is the list of your moves, which the code calls the diary.
+
+- **A move is added to the list exactly when it goes through,** and the list reads back as it was
+  written, so it gives the same game. One that's edited by hand still keeps the rules above.
+- **Undo takes back this morning's last move, and no more.** It never takes back a night, a
+  collection, or an earlier day's purchase or sale.
+- **A day that has closed is never changed or reopened,** even Sunday, short of starting over.
+- **Starting a week over drops just that week's moves,** and returns to its Monday as it opened.
+- **Once the next week has begun, a week's earnings and stars never change.** They last until the
+  season is started over or a new one begins.
+- Only starting a season makes a new game, apart from the one that opens when no save can be read.
+  The page saves in just two places, one for the game and one for the best scores.
+
+#### Forecasts and the time-lapse
+
+- The mornings that are worked out for the tags and the orders' counts are the ones that will come
+  if nothing is touched, across Sunday night too.
+- The time-lapse has a frame for each hour, never runs a bunch's life backward, and ends as the week
+  did. It isn't proved that its earlier frames are the hours that were really played.
 
 ### Where the proofs stop
 
-- They're about calls that return. A night or a move is proved never to panic, unless a sale or a
-  collection overflows the cash. That the planner's prices can't, that its weeks open, and that each
-  leads into the next without a panic, is only tested.
-- They take the browser's storage and its JSON parser on trust. If two tabs save within a few
+- **They cover the rules, and not the page that uses them.** It's only tested that a click or a drag
+  makes the right move, that the right game is saved and drawn, and that the tags and the counts
+  show the right mornings, with the right weather for next week.
+- **They don't rule out every crash.** No move can crash the rules, nor any night but Sunday's,
+  unless a sale or a collection overflows the cash. It's only tested that the game's prices can't do
+  that, and that each week opens, and leads into the next, without a crash.
+- **They take the browser's storage and its JSON parser on trust.** If two tabs save within a few
   milliseconds, one's move may be lost, and a browser that's killed may lose its last minute. A save
   that's edited by hand can be any legal game, and one that can't be read gives way to week 1.
-- They don't cover what game.stet passes to the diary or saves in its place, which plan it gives the
-  outlook, or which depot the page draws.
-- They don't say that the time-lapse's earlier frames are the hours that were really played.
+- **They're about one version of the game.** A version that plans weeks or ripens fruit differently
+  would change saved games, even their closed weeks and stars.
 
 ### Only tested
 
