@@ -1,6 +1,7 @@
 // What the page tests do and read most often.
 import json
 import test_tabs { BrowserTab, css, wait }
+import ./rules/diary { Diary }
 
 pub fn spot(number: Int) -> Text { css("#spot-{number}") }
 
@@ -57,6 +58,16 @@ pub fn money(tab: BrowserTab) -> Text {
 pub fn advice(tab: BrowserTab) -> Text { tab.texts(css("#advice")).join("") }
 
 pub fn today(tab: BrowserTab) -> Text { tab.texts(css(".days [aria-current]")).join("") }
+
+// Where a point of the window is, from the page's own corner.
+pub fn on_page(tab: BrowserTab, x: F64, y: F64) -> (F64, F64) {
+  page = tab.bounding_box(css("html"))
+  (x - page.x, y - page.y)
+}
+
+pub fn saved_diary(tab: BrowserTab) -> Diary {
+  json.decode<Diary>(tab.stored(:local, "diary") else panic("no game is saved"))
+}
 
 // Closes up, whoever is waiting, and waits for the morning.
 pub fn pass_night(tab: BrowserTab) {

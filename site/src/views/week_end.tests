@@ -1,5 +1,9 @@
-import test_tabs { BrowserTab, css, open_tab }
-import ../steps { buy, cash, end_the_week, pass_night, lift, skip_to, spot, today }
+import test_tabs { BrowserTab, css, open_blank_tab, open_tab, wait }
+import ../rules/diary { Move }
+import ../steps {
+  buy, cash, end_the_week, pass_night, lift, on_page, saved_diary, skip_in_season, skip_to, spot,
+  today, was_told,
+}
 
 with test_tabs
 
@@ -82,4 +86,81 @@ test "the table of orders has room for its money on a tablet" {
   tab.resize(1024, 768)
   skip_to(tab, 7)
   expect not tab.overflows_horizontally(css(".outcomes"))
+}
+
+fn open_on_a_phone() -> BrowserTab {
+  tab = open_blank_tab()
+  tab.add_touch_screen()
+  tab.visit("/")
+  tab.resize(390, 844)
+  tab
+}
+
+// Taps the middle of a button, and the same point of the window 0.7 s later.
+fn tap_twice(tab: BrowserTab, button: Str) {
+  box = tab.bounding_box(button)
+  tab.tap(button)
+  wait(700ms)
+  (x, y) = on_page(tab, box.x + box.width / 2.0, box.y + box.height / 2.0)
+  tab.finger_down(css("html"), x, y)
+  tab.finger_up()
+  wait(1s)
+}
+
+test "a second tap on Close anyway doesn't wipe the week, and trying it again asks first" {
+  set_time_limit(2m)
+  tab = open_on_a_phone()
+  skip_to(tab, 6)
+  tab.tap("End the week")
+  wait(1s)
+  tap_twice(tab, "Close anyway")
+  expect saved_diary(tab).moves == List.filled(7, Move.close_up)
+  expect tab.is_visible("Try week 1 again?")
+  expect tab.has_text(css("dialog"), "Its moves, results and time-lapse will be wiped.")
+
+  tab.click("Cancel")
+  expect tab.is_visible(css("#earnings"))
+  tab.reload()
+  expect tab.is_visible(css("#earnings"))
+  tab.click("Try this week again")
+  tab.click("Try again")
+  expect tab.is_visible("Week 1 at a depot outside Kigali")
+  expect today(tab) == "Mon" and cash(tab) == "25,000 RWF"
+}
+
+test "a second tap on End the week doesn't wipe the season, and a new one asks first" {
+  set_time_limit(3m)
+  tab = open_on_a_phone()
+  for next in 2..=4 {
+    skip_in_season(tab, next - 1, 7)
+    tab.click("Start week {next}")
+    expect tab.count(css("dialog")) == 0 and saved_diary(tab).number == next
+  }
+
+  skip_in_season(tab, 4, 6)
+  tap_twice(tab, "End the week")
+  saved = saved_diary(tab)
+  expect saved.earlier + [saved.moves] == List.filled(4, List.filled(7, Move.close_up))
+  expect tab.is_visible("Start a new season?")
+  expect tab.has_text(css("dialog"), "This season's weeks, results and time-lapse will be wiped")
+
+  tab.click("Cancel")
+  expect tab.is_visible("The season is over") and tab.is_visible("Hour of the week")
+  expect saved_diary(tab) == saved
+  tab.click("Start a new season")
+  tab.click("New season")
+  expect tab.is_visible("Week 5 at a depot outside Kigali") and cash(tab) == "25,000 RWF"
+}
+
+test "agreeing to try week 1 again leaves alone the week 2 that another tab has begun" {
+  (first, second) = (open_tab("/"), open_tab("/"))
+  end_the_week(first)
+  first.click("Try this week again")
+  expect first.is_visible("Try week 1 again?")
+  second.click("Start week 2")
+  buy(second, 9, 0)
+  saved = saved_diary(second)
+  first.click("Try again")
+  expect saved_diary(first) == saved and first.is_visible("Week 2 at a depot outside Kigali")
+  expect was_told(first, "The game has moved on in another tab")
 }
