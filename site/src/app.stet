@@ -20,6 +20,10 @@ claim never uses Storage.set except [game.save, game.keep_score]
 claim never uses Diary.new except [game.replace_season]
 claim never uses Diary.start_week_over except [game.return_to_monday]
 
+// Neither is done until the player has said yes to a question that warns of a loss.
+claim before game.replace_season { dialog.confirm(is_destructive: true) returned true }
+claim before game.return_to_monday { dialog.confirm(is_destructive: true) returned true }
+
 view Page() {
   <div class="page" on.keydown={keys.press(event)}>
     <Masthead/>

@@ -83,7 +83,7 @@ test "N that's held through the night doesn't close up the next morning too" {
 
 test "holding a key does what one press does, unless it's Undo" {
   set_time_limit(2m)
-  shortcuts = commands.filter(command => command.id != :undo).map(command => Text(command.keys))
+  shortcuts = commands().filter(command => command.id != :undo).map(command => Text(command.keys))
   (key, repeats) = (each(shortcuts + ["enter", "space"]), each(1, 7))
   (pressed, held) = (open_sold_out(), open_sold_out(browser: "another"))
   for tab in [pressed, held] { tab.focus("Close up") }

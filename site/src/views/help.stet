@@ -34,7 +34,7 @@ pub view Help() {
           "The arrows move between spots, and Enter picks up or puts down. With a bunch in hand, Tab on "
           "to a slip to sell it, set it aside or release it."
         </p>
-        <shortcuts.Sheet commands={keys.commands}/>
+        <shortcuts.Sheet commands={keys.commands()}/>
       </details>
       <footer>
         <button class="ghost" disabled={game.is_night} on.click={start_over()}>
