@@ -52,7 +52,8 @@ move, and "How to play" lists the keys.
 - **The fourth Sunday** also shows each week's earnings and stars, their totals, and the best total
   in this browser. A new season begins with the next week's number. There's no choosing of weeks.
 - **Starting a week over,** or trying it again, returns to its Monday and leaves earlier weeks alone.
-  Starting the season over asks first, and returns to its first Monday.
+  Starting the season over returns to its first Monday. These all ask first, and so does starting
+  a new season. Starting a season's next week loses nothing, and doesn't ask.
 - **Saves.** A game that was saved before there were seasons is the first week of one. If a save
   can't be read, the page says so and opens week 1.
 
@@ -162,6 +163,9 @@ A saved game is the list of your moves, which the code calls the diary.
   season is started over or a new one begins.
 - Only starting a season makes a new game, apart from the one that opens when no save can be read.
   The page saves in just two places, one for the game and one for the best scores.
+- **The page never starts a week over, or replaces a season, until you've said yes** to a question
+  that's marked as destructive. What the question says, and that the answer counts only for the game
+  that it was about, are only tested.
 
 #### Forecasts and the time-lapse
 
@@ -172,9 +176,10 @@ A saved game is the list of your moves, which the code calls the diary.
 
 ### Where the proofs stop
 
-- **They cover the rules, and not the page that uses them.** It's only tested that a click or a drag
-  makes the right move, that the right game is saved and drawn, and that the tags and the counts
-  show the right mornings, with the right weather for next week.
+- **They cover the rules, and little of the page that uses them.** It's only tested that a click or
+  a drag makes the right move, that the right game is saved and drawn, and that the tags and the
+  counts show the right mornings, with the right weather for next week. The proof that the page asks
+  first relies on Stet's experimental model of a page.
 - **They don't rule out every crash.** No move can crash the rules, nor any night but Sunday's,
   unless a sale or a collection overflows the cash. It's only tested that the game's prices can't do
   that, and that each week opens, and leads into the next, without a crash.

@@ -216,17 +216,39 @@ pub action start_season_over() {
   if is_sure { replace_season(seen, seen.first_week()) }
 }
 
-// Only starting over, which asks first, may throw away a week that's still being played.
-pub fn try_again() {
-  if not @week.is_over { panic("the week isn't over") }
-  return_to_monday(@saved.value)
+pub action try_again() {
+  skip if running
+
+  seen = @saved.value
+  is_sure = await dialog.confirm(
+    "Try week {seen.number} again?",
+    detail: "Its moves, results and time-lapse will be wiped. Your best scores stay.",
+    accept: "Try again",
+    is_destructive: true,
+  )
+
+  if is_sure { return_to_monday(seen) }
 }
 
-// After a season's last week, the next begins a new one.
 pub fn start_next_week() {
   if not @week.is_over { panic("the week isn't over") }
-  if @depot.weeks_left == 0 { return replace_season(@saved.value, @week_number + 1) }
   save(@saved.value, it => it.start_next_week())
+}
+
+pub action start_new_season() {
+  skip if running
+
+  seen = @saved.value
+  next = seen.number + 1
+  is_sure = await dialog.confirm(
+    "Start a new season?",
+    detail: "This season's weeks, results and time-lapse will be wiped, and week {next} will open"
+      + " with {words.francs(opening_cash)}. Your best scores stay.",
+    accept: "New season",
+    is_destructive: true,
+  )
+
+  if is_sure { replace_season(seen, next) }
 }
 
 fn return_to_monday(seen: Diary) {

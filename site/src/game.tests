@@ -126,6 +126,7 @@ test "the game goes on while the storage is full, and is saved once there's room
   skip_to(tab, 7)
   tab.set_storage_full(true)
   tab.click("Try this week again")
+  tab.click("Try again")
   buy(tab, 4, 0)
   pass_night(tab)
   expect tab.is_visible("Your changes couldn't be saved on this device.")

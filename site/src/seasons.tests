@@ -51,6 +51,7 @@ test "the depot carries on through a season, and the next season starts afresh" 
   expect_second_monday(tab)
   end_the_week(tab)
   tab.click("Try this week again")
+  tab.click("Try again")
   expect_second_monday(tab)
 
   for next in [3, 4] {
@@ -70,6 +71,7 @@ test "the depot carries on through a season, and the next season starts afresh" 
     "Your best season earned −7,100 RWF.",
   ]
   tab.click("Start a new season")
+  tab.click("New season")
   expect tab.is_visible("Week 5 at a depot outside Kigali")
   expect money(tab) == "cash 25,000, stock 0, earned 0" and tab.count(css(".shelved")) == 4
   expect tab.count(css(".tent, .flap.open")) == 0
@@ -152,6 +154,7 @@ test "a game from before there were seasons is the first week of one, and best s
   expect tab.texts(css("#season tbody tr > :first-child"))
     == ["Week 7", "Week 8", "Week 9", "Week 10", "Total"]
   tab.click("Start a new season")
+  tab.click("New season")
   expect tab.is_visible("Week 11 at a depot outside Kigali")
 }
 

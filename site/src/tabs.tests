@@ -61,11 +61,14 @@ fn begin(tab: BrowserTab, gesture: Gesture) {
 }
 
 fn agree_if_asked(tab: BrowserTab, gesture: Gesture) {
-  if tab.count(css("dialog")) > 0 {
-    tab.click(
-      if gesture is :start_over | :start_season_over { "Start over" } else { "Close anyway" }
-    )
-  }
+  if tab.count(css("dialog")) > 0 { tab.click(yes_to(gesture)) }
+}
+
+table yes_to(gesture: Gesture) -> Str {
+  :start_over or :start_season_over => "Start over"
+  :try_again                        => "Try again"
+  :next_season                      => "New season"
+  else                              => "Close anyway"
 }
 
 // Games that another tab might have saved meanwhile, with their week and their day.
@@ -109,7 +112,10 @@ test "a tab that slept through another's saves catches up, and changes nothing" 
 
 test "an answer counts only for the game that the question was about" {
   set_time_limit(2m)
-  gesture = each(Gesture.close_up, Gesture.end_week, Gesture.start_over, Gesture.start_season_over)
+  gesture = each(
+    Gesture.close_up, Gesture.end_week, Gesture.start_over, Gesture.start_season_over,
+    Gesture.try_again, Gesture.next_season,
+  )
   elsewhere = each(Elsewhere.all)
   tab = open_tab("/")
   prepare(tab, gesture)

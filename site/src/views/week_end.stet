@@ -48,9 +48,11 @@ view Earnings() {
     if game.is_season_over { <SeasonEnd/> }
     <div class="row">
       if Int(game.week_number).checked_add(1) is some(next) {
-        <button class="primary" on.click={game.start_next_week()}>
-          if game.depot.weeks_left > 0 { "Start week {next}" } else { "Start a new season" }
-        </button>
+        if game.is_season_over {
+          <button class="primary" on.click={game.start_new_season()}>"Start a new season"</button>
+        } else {
+          <button class="primary" on.click={game.start_next_week()}>"Start week {next}"</button>
+        }
       }
       <button on.click={game.try_again()}>"Try this week again"</button>
       <button on.click={game.start_season_over()}>"Start this season over"</button>

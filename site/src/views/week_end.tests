@@ -55,6 +55,7 @@ test "a week can be tried again, and its best is remembered" {
   end_the_week(tab)
   expect tab.count(css("#best")) == 0
   tab.click("Try this week again")
+  tab.click("Try again")
   expect today(tab) == "Mon" and cash(tab) == "25,000 RWF"
   end_the_week(tab)
   expect tab.is_visible("Your best at this week is 20,300 RWF.")
@@ -158,7 +159,7 @@ test "agreeing to try week 1 again leaves alone the week 2 that another tab has 
   first.click("Try this week again")
   expect first.is_visible("Try week 1 again?")
   second.click("Start week 2")
-  buy(second, 9, 0)
+  second.click("Top left shutter")
   saved = saved_diary(second)
   first.click("Try again")
   expect saved_diary(first) == saved and first.is_visible("Week 2 at a depot outside Kigali")
