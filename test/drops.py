@@ -6,6 +6,7 @@ It drives the built site in Chromium, through DevTools.
 import fcntl
 import functools
 import http.server
+import itertools
 import json
 import os
 import shutil
@@ -70,7 +71,8 @@ class Tab:
             assert time.monotonic() < deadline, f"still waiting for {condition}"
             time.sleep(0.01)
 
-    def open(self, moves, width, height, scroll=0):
+    def open(self, moves, width, height, scroll=0, zoom=1):
+        """Zooming is as by a pinch, and keeps the bottom shelf's last spot in sight."""
         size = {"width": width, "height": height, "deviceScaleFactor": 1, "mobile": False}
         self.call("Emulation.setDeviceMetricsOverride", **size)
         self.run(f"localStorage.diary = '{json.dumps({'moves': moves})}'; window.isOld = true")
@@ -78,6 +80,9 @@ class Tab:
         self.call("Page.reload")
         self.wait_for("!window.isOld && document.querySelector('#cash')")
         self.run(f"scrollTo({{top: {scroll}, behavior: 'instant'}})")
+        self.call("Emulation.setPageScaleFactor", pageScaleFactor=zoom)
+        if zoom != 1:
+            self.run("document.querySelector('#spot-17').scrollIntoView({inline: 'center'})")
 
     def text(self, selector):
         found = f"[...document.querySelectorAll('{selector}')]"
@@ -86,9 +91,15 @@ class Tab:
     def moves(self):
         return json.loads(self.run("localStorage.diary"))["moves"]
 
-    def middle(self, selector):
+    def box(self, selector):
+        """An element's left, top, right and bottom, from the corner of what's in sight."""
         box = self.run(f"document.querySelector('{selector}').getBoundingClientRect().toJSON()")
-        return box["x"] + box["width"] / 2, box["y"] + box["height"] / 2
+        x, y = self.run("[visualViewport.offsetLeft, visualViewport.offsetTop]")
+        return box["left"] - x, box["top"] - y, box["right"] - x, box["bottom"] - y
+
+    def middle(self, selector):
+        left, top, right, bottom = self.box(selector)
+        return (left + right) / 2, (top + bottom) / 2
 
     def mouse(self, event, x, y):
         buttons = {"button": "left", "buttons": int(event != "mouseReleased"), "clickCount": 1}
@@ -129,10 +140,58 @@ def nothing_is_bought_for_a_shelf_that_has_scrolled_away(tab):
     assert tab.moves() == MONDAY
 
 
+# Each is a width, a height, how far the page is scrolled, and a zoom.
+WINDOWS = [(1280, 650, 300, 1), (1280, 620, 0, 1), (800, 400, 400, 1), (1280, 800, 0, 3)]
+
+
+def near_the_edges(low, high, size):
+    """The middle of a stretch, and its points just each side of the window's edges."""
+    return [(low + high) / 2] + [at for at in (-1, 1, size - 1, size + 1) if low < at < high]
+
+
+def a_drop_counts_just_where_it_can_be_seen(tab):
+    """In sight, a drop does what it would in a window that showed the whole page.
+
+    Anywhere else it does nothing, and says nothing.
+    """
+
+    def outcome(bunch, point):
+        tab.drag(bunch, point)
+        return tab.moves()[len(FRIDAY) :], tab.text(".toast")
+
+    tab.open(FRIDAY, 1280, 1400)
+    slips = tab.run("[...document.querySelectorAll('article[id]')].map(slip => '#' + slip.id)")
+    targets = ["#spot-0", "#spot-5", "#spot-12", "#spot-16", "#next-week", *slips]
+    bunches = ["#spot-17", ".bicycle:last-child button"]
+    nothing, wrong, sides = ([], ""), [], set()
+    for bunch, target in itertools.product(bunches, targets):
+        tab.open(FRIDAY, 1280, 1400)
+        in_full_view = outcome(bunch, tab.middle(target))
+        assert in_full_view != nothing, f"{bunch} does nothing at {target}"
+        for window in WINDOWS:
+            tab.open(FRIDAY, *window)
+            width, height = tab.run("[visualViewport.width, visualViewport.height]")
+            left, top, right, bottom = tab.box(target)
+            across, down = near_the_edges(left, right, width), near_the_edges(top, bottom, height)
+            for x, y in itertools.product(across, down):
+                beyond = {"left": x < 0, "right": x > width, "top": y < 0, "bottom": y > height}
+                if sum(beyond.values()) == 1:
+                    sides |= {side for side in beyond if beyond[side]}
+                got = outcome(bunch, (x, y))
+                if got != (nothing if any(beyond.values()) else in_full_view):
+                    wrong.append(f"{bunch} to {target} at {x:.0f}, {y:.0f} in {window}: {got}")
+                if got != nothing:
+                    tab.open(FRIDAY, *window)
+
+    assert not wrong, "\n  ".join([f"{len(wrong)} drops went wrong", *wrong])
+    assert len(sides) == 4, f"only these sides were tried: {sides}"
+
+
 TESTS = [
     an_order_that_has_scrolled_away_buys_nothing,
     an_arrangement_outlasts_a_drop_below_the_window,
     nothing_is_bought_for_a_shelf_that_has_scrolled_away,
+    a_drop_counts_just_where_it_can_be_seen,
 ]
 
 
