@@ -6,7 +6,7 @@ their neighbors along. It's a page of HTML and SVG, written in Stet. Stet's page
 and this one has been tried only in Chromium.
 
     stet run --watch    # serves it at http://127.0.0.1:8080 (needs Node 22.15 or later)
-    stet test           # runs the tests, some of them in Chromium
+    stet test           # runs the tests, some of them in Chromium (--scripts adds test/drops.py)
     stet prove          # proves the claims
     stet release        # writes the site to site/dist
 
@@ -81,6 +81,8 @@ Where SPEC.md and the tickets are silent, these were decided:
   never takes back a night, even Sunday's.
 - Tabs share one game. A move or an answer counts only for the game that was in sight. If another
   tab has changed that since, this one says so and catches up.
+- A bunch that's let go outside the window is put back, without a word. On a page that a pinch has
+  zoomed, the window is the part that's in sight.
 - A shortcut that's held down acts once, apart from Undo.
 
 ## The rules that it keeps
@@ -204,6 +206,8 @@ A saved game is the list of your moves, which the code calls the diary.
   with nothing set aside, play just as they did before anything could be.
 - What the orders' counts pass over, where a tag ends, and a mark's warning.
 - That a tab changes only the game that it shows.
+- That a drag changes the game only if it ends inside the window. A page test's pointer can't leave
+  the window, so test/drops.py drives Chromium itself. It needs Python 3.
 - All that the page draws, including the slips, the tags and the time-lapse, and all that it does
   with a pointer or the keys. Its words are checked to fit windows from 320 to 1300 pixels wide.
 

@@ -1,4 +1,5 @@
 // Dragging a bunch. A drag does just what picking the bunch up and choosing its target would.
+import browser
 import page
 import extra/sortable/dragging
 import widgets/toasts
@@ -26,6 +27,7 @@ fn lift(pressed: Press) {
 
 fn drop() {
   if game.held is none { return }
+  if not is_pointer_in_sight() { return game.let_go() }
   for spot in 0..spot_count {
     if is_under_pointer("#spot-{spot}") { game.choose_spot(spot) }
   }
@@ -42,8 +44,22 @@ fn drop() {
   game.let_go()
 }
 
-fn is_under_pointer(selector: Str) -> Bool {
-  box = page.rect(selector) else return false
+// A drag follows the pointer out of the window, over parts of the page that have scrolled away. If
+// a pinch has zoomed the page, less of it is in sight than `Window.size` would say.
+fn is_pointer_in_sight() -> Bool {
+  sight = window.visual_viewport else return false
+  whole = page.rect("html") else return false
+  has_pointer(page.Rect {
+    x: whole.x + sight.page_left,
+    y: whole.y + sight.page_top,
+    width: sight.width,
+    height: sight.height,
+  })
+}
+
+fn is_under_pointer(selector: Str) -> Bool { page.rect(selector) is some(box) and has_pointer(box) }
+
+fn has_pointer(box: page.Rect) -> Bool {
   box.x <= @drag.pointer.x < box.x + box.width and box.y <= @drag.pointer.y < box.y + box.height
 }
 
