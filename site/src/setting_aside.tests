@@ -148,3 +148,20 @@ test "next week's orders are refused, and Sunday's collection belongs to its own
   tab.click("Start week 2")
   expect cash(tab) == "29,400 RWF" and tab.count(css(".mark")) == 0 and tag(tab, 12) == ""
 }
+
+fn is_green(tab: BrowserTab, order: Int) -> Bool { tab.count(css("#order-{order} .enough")) == 1 }
+
+test "a slip warns of its own bunches that aren't on course, however many others are" {
+  tab = open_tab("/")
+  buy(tab, 9, 6)
+  set_aside(tab, 17, juice_bar)
+  expect not is_green(tab, juice_bar)
+  expect slip(tab, juice_bar) == "1 set aside (1 not on course), 2 on course to be ready"
+  move(tab, 17, 1)
+  expect slip(tab, juice_bar) == "1 set aside, 3 on course to be ready" and is_green(tab, juice_bar)
+
+  for _ in 0..2 { tab.click("Undo") }
+  for number in [17, 4] { set_aside(tab, number, market) }
+  expect slip(tab, market) == "2 set aside (1 not on course), 3 on course to be ready"
+  expect not is_green(tab, market)
+}
