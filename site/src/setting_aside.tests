@@ -1,5 +1,11 @@
 // Sets bunches aside, from the first Monday to their collection.
+import json
+import random
 import test_tabs { BrowserTab, css, open_tab, wait }
+import ./rules/diary { Diary, Move, Week }
+import ./rules/room { spot_count }
+import ./rules/season { Season }
+import ./words
 import ./steps {
   advice, buy, buy_from, cash, end_the_week, lift, mark, money, move, offer, pass_night, set_aside,
   skip_to, spot, tag, today, was_told,
@@ -164,4 +170,66 @@ test "a slip warns of its own bunches that aren't on course, however many others
   for number in [17, 4] { set_aside(tab, number, market) }
   expect slip(tab, market) == "2 set aside (1 not on course), 3 on course to be ready"
   expect not is_green(tab, market)
+}
+
+// The bunches that are set aside for an order, and that it hasn't got once its morning has come.
+fn count_missed(week: Week, order: Int) -> Int {
+  nights = week.depot.orders[order].due - week.depot.day()
+  then = week.after_all(List.filled(nights, Move.close_up)).depot
+  var missed = 0
+  for id, bunch in week.depot.bunches {
+    if bunch.set_aside_for == order and not then.bunches[id].is_sold_to(order) { missed += 1 }
+  }
+
+  missed
+}
+
+// Returns how many of the slips warn though they have enough bunches on course.
+fn check_slips(tab: BrowserTab, week: Week) -> Int {
+  var warning_alone = 0
+  for index, order in week.depot.orders {
+    if not order.posted <= week.depot.day() < order.due { continue }
+    (aside, missed) = (week.depot.count_set_aside(index), count_missed(week, index))
+    warning_mark = "{words.short_shop(order.shop)} {words.short_day(order.due)} !"
+    expect tab.texts(css(".mark")).count(text => text == warning_mark) == missed
+
+    (_, last_word) = (" " + slip(tab, index).replace(" on course to be ready", "")).cut_last(' ')
+    ready = last_word?.to_int() else panic("the slip has no count")
+    expect is_green(tab, index) == (missed == 0 and ready >= order.quantity)
+    brackets = if missed == 0 { "" } else { " ({missed} not on course)" }
+    opening = if aside == 0 { "" } else { "{aside} set aside{brackets}, " }
+    expect slip(tab, index) == "{opening}{ready} on course to be ready"
+    if missed > 0 and ready >= order.quantity { warning_alone += 1 }
+  }
+
+  warning_alone
+}
+
+test "in weeks of random moves, each slip counts what its shop will miss, and is then never green" {
+  set_time_limit(3m)
+  tab = open_tab("/")
+  var rng = random.new(1), warning_alone = 0
+  for number in 1..=8 {
+    season = Season(number, [])
+    var saved = Diary(number)
+    for _ in 0..6 {
+      depot = saved.replay(season).depot
+      for _ in 0..120 {
+        (id, to) = (rng.below(depot.bunches.size), rng.below(spot_count))
+        moves: List<Move> = [
+          :buy(id, to),
+          :move(id, to),
+          :set_aside(id, rng.below(depot.orders.size)),
+          :toggle_cover(to),
+        ]
+        saved.record(moves[rng.below(moves.size)], season) catch _ { continue }
+      }
+
+      tab.store(:local, "diary", json.encode(saved))
+      warning_alone += check_slips(tab, saved.replay(season))
+      saved.record(:close_up, season)
+    }
+  }
+
+  expect warning_alone > 0
 }
