@@ -34,6 +34,9 @@ move, and "How to play" lists the keys.
 - **A shop still takes only the stages that it asked for.** The ticket says that it collects what's
   set aside, but SPEC.md's rule comes first. A bunch at any other stage that morning stays on its
   shelf, unpaid for and no longer set aside, and the news says why.
+- **A slip says how many of its own bunches aren't on course,** as in "1 set aside (1 not on
+  course), 2 on course to be ready". That line is then in the warning color, however many other
+  bunches are on course.
 - **Other orders' counts, "Sell one" and the reminders** pass over a bunch that's set aside. Selling
   it by hand, setting it aside for another order, or "Release" on its slip ends the arrangement.
   Setting aside and releasing are saved and undone like other moves.
@@ -205,6 +208,8 @@ A saved game is the list of your moves, which the code calls the diary.
 - That a save from before there were seasons opens as it did, and that five seasons of random moves,
   with nothing set aside, play just as they did before anything could be.
 - What the orders' counts pass over, where a tag ends, and a mark's warning.
+- That a slip is never green while a bunch that's set aside for it is off course. Eight weeks of
+  random moves compare the slips and the marks with what the shops go on to collect.
 - That a tab changes only the game that it shows.
 - That a drag changes the game only if it ends inside the window. A page test's pointer can't leave
   the window, so test/drops.py drives Chromium itself. It needs Python 3.

@@ -76,10 +76,10 @@ test "the page fits a phone, from Monday to the end of the week" {
 // It's Tuesday, and a shop has paid five figures.
 const after_a_good_sale = `{"buy":[9,6]},"close_up",{"sell":[1,1]},{"sell":[2,1]},{"sell":[9,1]}`
 
-// It's Tuesday, with news of a bunch that was collected and one that was left, and one is still
-// marked.
-const after_a_collection =
-  `{"moves":[{"set_aside":[2,1]},{"set_aside":[3,1]},{"set_aside":[1,3]},"close_up"]}`
+// It's Tuesday, with news of a bunch that was collected and one that was left. Two are still
+// marked, and one of those isn't on course.
+const after_a_collection = `{"moves":[{"set_aside":[2,1]},{"set_aside":[3,1]},{"set_aside":[1,3]},`
+  + `{"set_aside":[0,2]},"close_up"]}`
 
 // Nothing more was done after that sale.
 fn finished_season() -> Text {

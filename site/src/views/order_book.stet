@@ -127,6 +127,7 @@ view SetAsideButton(index: Int, order: Order) {
 // `to_collect` counts those of the bunches set aside that the shop is going to take.
 view Terms(order: Order, wanted: Int, days_away: Int, set_aside: Int = 0, to_collect: Int = 0) {
   live ready = to_collect + outlook.count_fitting(game.depot, game.mornings[days_away], order.shop)
+  live astray = set_aside - to_collect
 
   <div>
     <h3>{order.shop.label}<small>" {order.shop.purpose}"</small></h3>
@@ -138,8 +139,12 @@ view Terms(order: Order, wanted: Int, days_away: Int, set_aside: Int = 0, to_col
       }
       " at {words.francs(order.price)}"
     </p>
-    <p class="progress" class.enough={@ready >= wanted}>
-      if set_aside > 0 { "{set_aside} set aside, " }
+    <p class="progress" class.enough={@ready >= wanted and @astray == 0}>
+      if @astray > 0 {
+        "{set_aside} set aside ({@astray} not on course), "
+      } else if set_aside > 0 {
+        "{set_aside} set aside, "
+      }
       {progress(order.quantity, wanted, @ready, days_away)}
     </p>
   </div>

@@ -152,7 +152,7 @@ test "an order counts what it will collect, and nothing that's set aside for ano
   )
   expect tab.texts(css(".progress")) == [
     "0 sold, 0 ready on the shelves",
-    "2 set aside, 1 on course to be ready",
+    "2 set aside (1 not on course), 1 on course to be ready",
     "0 on course to be ready",
     "1 set aside, 1 on course to be ready",
   ]
