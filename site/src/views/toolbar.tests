@@ -29,3 +29,44 @@ test "in a wide, short window, a short scroll brings the buttons and the advice 
   scroll_to(tab, 600.0)
   expect tab.bounding_box(css("html")).y == -600.0 and is_in_sight(tab, ".shelves, {tools}", 650)
 }
+
+// Monday has the fewest orders, and Friday the most. This Tuesday has long news.
+const mornings: List<Text> = [
+  `{"moves":[]}`,
+  `{"moves":["close_up","close_up","close_up","close_up"]}`,
+  `{"moves":[{"set_aside":[2,1]},{"set_aside":[3,1]},"close_up"]}`,
+]
+
+fn foot(tab: BrowserTab, part: Str) -> F64 {
+  box = tab.bounding_box(css(part))
+  box.y + box.height
+}
+
+// The scroll that it takes to reach the buttons owes nothing to the orders. From there on they stay
+// in sight, and so do the shelves if there's room.
+fn keeps_the_tools_in_sight(tab: BrowserTab, height: Int) -> Bool {
+  scroll_to(tab, 0.0)
+  has_room = tab.bounding_box(css(".yard")).height <= F64(height)
+  parts = if has_room { ".spot, {tools}" } else { tools }
+  for distance in [max(0.0, foot(tab, ".toolbar") - F64(height)), 600.0, 5000.0] {
+    scroll_to(tab, distance)
+    if not is_in_sight(tab, parts, height) { return false }
+  }
+
+  is_in_sight(tab, "[aria-label=Key], [aria-label='Starting over']", height)
+}
+
+test "the buttons and the advice stay in sight beside the orders, in a window of any height" {
+  set_time_limit(5m)
+  tab = open_tab("/")
+  tab.store(:local, "diary", each(mornings))
+  var wrong = List<(Int, Int)>()
+  for width in [900, 1100, 1280, 1600] {
+    for height in [320, 400, 440, 500, 560, 580, 650, 900] {
+      tab.resize(width, height)
+      if not keeps_the_tools_in_sight(tab, height) { wrong.push((width, height)) }
+    }
+  }
+
+  expect wrong == []
+}
