@@ -86,6 +86,8 @@ Where SPEC.md and the tickets are silent, these were decided:
   tab has changed that since, this one says so and catches up.
 - A bunch that's let go outside the window is put back, without a word. On a page that a pinch has
   zoomed, the window is the part that's in sight.
+- From 900 pixels wide, the orders scroll beside the shelves. If the window is too short for the
+  shelves and the buttons together, it's the buttons and the advice that stay in sight.
 - A shortcut that's held down acts once, apart from Undo.
 
 ## The rules that it keeps
@@ -214,7 +216,8 @@ A saved game is the list of your moves, which the code calls the diary.
 - That a drag changes the game only if it ends inside the window. A page test's pointer can't leave
   the window, so test/drops.py drives Chromium itself. It needs Python 3.
 - All that the page draws, including the slips, the tags and the time-lapse, and all that it does
-  with a pointer or the keys. Its words are checked to fit windows from 320 to 1300 pixels wide.
+  with a pointer or the keys. Its words are checked to fit windows from 320 to 1300 pixels wide,
+  and its buttons to stay in sight in wide ones from 320 to 900 pixels high.
 
 ## The code
 

@@ -22,8 +22,21 @@ html, body { background: light-dark(#f7efdc, #0f0d0b); }
   gap: 20px;
 }
 
-/* The shelves stay in the window while a long list of orders is scrolled. */
-.in-sight { position: sticky; top: 8px; }
+/* The yard stays in the window while a long list of orders is scrolled. It's pinned by its foot, so
+   that a short window loses the roof and not the buttons, and in a taller one its least height holds
+   it at the top. The key hangs below without counting, and the margin undoes the page's padding. */
+@media (width >= 900px) {
+  .in-sight {
+    position: sticky;
+    bottom: 0;
+    align-self: end;
+    display: grid;
+    grid-template: max-content 0 / minmax(0, 1fr);
+    align-items: start;
+    min-height: min(100% + 20px, 100dvh - 8px);
+    margin-bottom: -20px;
+  }
+}
 
 .yard {
   overflow: clip;
@@ -45,5 +58,4 @@ html, body { background: light-dark(#f7efdc, #0f0d0b); }
   .page { padding: 0 0 20px; }
   .spread { grid-template-columns: minmax(0, 1fr); }
   .yard { border-radius: 0; }
-  .in-sight { position: static; }
 }

@@ -4,3 +4,8 @@ li { display: flex; flex-wrap: wrap; align-items: center; gap: 8px; margin: 0; f
 .entry i { display: grid; place-items: center; width: 17px; height: 17px; padding: 0; border-radius: 50%; font-size: 0.65rem; font-style: normal; line-height: 1; }
 .gas { background: radial-gradient(#d27cf5, #d27cf530 75%); }
 .entry .shutter { width: 8px; border-radius: 2px; background: #1f8ab5; }
+
+/* Here the key can be the last thing on the page. */
+@media (width >= 900px) {
+  ul { padding-bottom: 10px; }
+}

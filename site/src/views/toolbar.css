@@ -8,3 +8,10 @@ button { flex: none; }
   p { flex-basis: 100%; min-height: 3.9em; }
   button { flex: 1 0 auto; }
 }
+
+/* On a phone that's held sideways, the yard is pinned by its foot. Beside the buttons, the advice
+   would grow tall as a bunch was picked up, and push the shelves out from under the finger. */
+@media (width >= 900px) and (height < 430px) {
+  .toolbar { flex-wrap: wrap; justify-content: end; row-gap: 4px; }
+  p { flex-basis: 100%; min-height: 2.6em; }
+}

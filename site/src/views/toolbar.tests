@@ -1,5 +1,5 @@
-import test_tabs { BrowserTab, css, open_tab }
-import ../steps { skip_to }
+import test_tabs { BrowserTab, css, open_blank_tab, open_tab }
+import ../steps { advice, skip_to, spot }
 
 with test_tabs
 
@@ -57,7 +57,7 @@ fn keeps_the_tools_in_sight(tab: BrowserTab, height: Int) -> Bool {
 }
 
 test "the buttons and the advice stay in sight beside the orders, in a window of any height" {
-  set_time_limit(5m)
+  set_time_limit(3m)
   tab = open_tab("/")
   tab.store(:local, "diary", each(mornings))
   var wrong = List<(Int, Int)>()
@@ -69,4 +69,18 @@ test "the buttons and the advice stay in sight beside the orders, in a window of
   }
 
   expect wrong == []
+}
+
+test "on a phone that's held sideways, the shelves stay put as a bunch is picked up" {
+  set_time_limit(2m)
+  tab = open_blank_tab()
+  tab.add_touch_screen()
+  tab.visit("/")
+  tab.resize(915, 350)
+  skip_to(tab, 4)
+  scroll_to(tab, 300.0)
+  before = tab.bounding_box(spot(17))
+  expect is_in_sight(tab, tools, 350)
+  tab.tap(spot(17))
+  expect advice(tab).starts_with("This bunch is at") and tab.bounding_box(spot(17)) == before
 }
