@@ -116,3 +116,11 @@ test "a bunch that's dropped on next week's orders stays on its shelf" {
   expect was_told(tab, "That order is collected next week.")
   expect tab.texts(css("#spot-17 b")) == ["Yellow"]
 }
+
+test "a bicycle's bunch that's dragged to today's order is refused, and no other is sold" {
+  set_time_limit(2m)
+  tab = open_and_wait()
+  tab.drag(offer(9), css("#order-0"))
+  expect was_told(tab, "Put the bunch on a shelf first.") and is_hand_empty(tab)
+  expect cash(tab) == "25,000 RWF" and tab.is_disabled("Undo")
+}

@@ -158,3 +158,13 @@ test "an order counts what it will collect, and nothing that's set aside for ano
   ]
   expect tab.is_disabled(sell) and tab.count(css(".enough")) == 1
 }
+
+test "Sell one sells from the shelves while a bicycle's bunch is in hand, and leaves it there" {
+  tab = open_tab("/")
+  lift(tab, offer(9))
+  tab.click(sell)
+  expect cash(tab) == "30,500 RWF" and tab.count(css("#spot-8 b, .toast")) == 0
+  expect tab.attribute(offer(9), "aria-pressed") == "true"
+  tab.click(spot(6))
+  expect cash(tab) == "27,300 RWF" and tab.texts(css("#spot-6 b")) == ["Green"]
+}
