@@ -1,5 +1,9 @@
 import test_tabs { BrowserTab, css, open_tab }
-import ../steps { buy, cash, lift, offer, skip_in_season, skip_to, spot, toggle_covers, was_told }
+import ../rules/diary { Move }
+import ../rules/season { Season }
+import ../steps {
+  buy, cash, lift, offer, saved_diary, skip_in_season, skip_to, spot, toggle_covers, was_told,
+}
 
 with test_tabs
 
@@ -167,4 +171,40 @@ test "Sell one sells from the shelves while a bicycle's bunch is in hand, and le
   expect tab.attribute(offer(9), "aria-pressed") == "true"
   tab.click(spot(6))
   expect cash(tab) == "27,300 RWF" and tab.texts(css("#spot-6 b")) == ["Green"]
+}
+
+// Returns the moves that a press of an order's button makes, and takes them back.
+fn press_sell(tab: BrowserTab, order: Int) -> List<Move> {
+  before = saved_diary(tab).moves.size
+  tab.press_in(css("#order-{order} .sell"), "enter")
+  made: List<Move> = saved_diary(tab).moves[before..]
+  tab.press_in(spot(0), "ctrl+z")
+  made
+}
+
+test "whatever is in hand, a slip's button does what it says" {
+  set_time_limit(2m)
+
+  // Each of these orders has fruit waiting for it.
+  (day, order) = each((0, 0), (1, 1), (4, 7))
+  tab = open_tab("/")
+  skip_to(tab, day)
+  depot = saved_diary(tab).replay(Season(1, [])).depot
+  with_empty_hand = press_sell(tab, order)
+  expect with_empty_hand.size == 1
+  tab.click(css(".covers"))
+  expect press_sell(tab, order) == with_empty_hand
+
+  for id, bunch in depot.bunches {
+    if bunch.spot() is some(at) {
+      lift(tab, spot(at))
+      expect tab.texts(css("#order-{order} .sell")) == ["Sell this"]
+      is_wanted = asks_for(depot.orders[order].shop, bunch.stage())
+      expect press_sell(tab, order) == if is_wanted { [Move.sell(id, order)] } else { [] }
+    } else if tab.count(offer(id)) > 0 {
+      lift(tab, offer(id))
+      expect tab.texts(css("#order-{order} .sell")) == ["Sell one"]
+      expect press_sell(tab, order) == with_empty_hand
+    }
+  }
 }
