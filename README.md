@@ -17,7 +17,9 @@ and this one has been tried only in Chromium.
   and side by side they make one tent. An open shutter blows gas along its shelf, and two sweep it
   outdoors. The tag under each bunch forecasts its next three mornings, and answers every move.
 - **Set a bunch aside** for an order that's due later this week, and the shop will collect it.
-- **Sell** to today's shops, and then **close up**. Time passes only then.
+- **Sell** to today's shops. "Sell one" takes the ripest bunch that fits from the shelves, and a
+  bicycle's bunch that you're holding stays in your hand, unbought.
+- **Close up** when you're done. Time passes only then.
 
 Sunday ends with your earnings, up to three stars, and a time-lapse of the shelves. Each week's
 number gives it its own weather, cyclists and orders. The game is saved in the browser after every

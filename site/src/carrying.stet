@@ -34,7 +34,7 @@ fn drop() {
 
   for index, order in game.depot.orders {
     if not is_under_pointer("#order-{index}") { continue }
-    if order.due > game.depot.day() { game.set_aside_for(index) } else { game.sell_to(index) }
+    if order.due > game.depot.day() { game.set_aside_for(index) } else { game.sell_held_to(index) }
   }
 
   if is_under_pointer("#next-week") {

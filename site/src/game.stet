@@ -133,10 +133,14 @@ pub fn undo() {
   save(@saved.value, it => it.undo())
 }
 
-// Sells the bunch that's in hand, or else the ripest that the shop would take.
-pub fn sell_to(order: Int) {
-  id = @held else (outlook.fitting(@depot, @depot.orders[order].shop).first() else return)
-  if play(:sell(id, order)) { let_go() }
+pub fn sell_held_to(order: Int) {
+  if @held is some(id) and play(:sell(id, order)) { let_go() }
+}
+
+// Sells the ripest bunch that the shop would take. One from a bicycle stays in hand, to be bought.
+pub fn sell_one_to(order: Int) {
+  id = outlook.fitting(@depot, @depot.orders[order].shop).first() else return
+  if play(:sell(id, order)) and @hand == :covers { let_go() }
 }
 
 // Sets aside the bunch that's in hand. If it's already for this order, it's just put back.

@@ -89,7 +89,9 @@ view Slip(index: Int, order: Order) {
         class="sell"
         aria-label="Sell to {order.shop.label}"
         disabled={outlook.fitting(game.depot, order.shop).is_empty() and @stage_to_sell is none}
-        on.click={game.sell_to(index)}
+        on.click={
+          if @stage_to_sell is none { game.sell_one_to(index) } else { game.sell_held_to(index) }
+        }
       >
         if @stage_to_sell is none { "Sell one" } else { "Sell this" }
       </button>

@@ -37,15 +37,13 @@ test "a bunch in hand is the one that's sold" {
   expect tab.count(css("#spot-17 b")) == 0 and tab.count(css("#spot-8 b")) == 1
 }
 
-test "a buyer turns down the wrong stage, and a bunch that's still on its bicycle" {
+test "a buyer turns down the wrong stage" {
   tab = open_tab("/")
   tab.click(spot(7))
   expect tab.count(css(".keen")) == 0
   tab.click(sell)
   expect was_told(tab, "Mama Keza's Kitchen takes only green fruit, and that bunch is yellow.")
-  tab.click(offer(4))
-  tab.click(sell)
-  expect was_told(tab, "Put the bunch on a shelf first.") and cash(tab) == "25,000 RWF"
+  expect cash(tab) == "25,000 RWF"
 }
 
 test "no order lights up for a bunch until it's off its bicycle" {
