@@ -1,5 +1,9 @@
-import json
 import test_tabs { BrowserTab, css, open_tab, wait }
+import ./rules/diary { Diary, Move }
+import ./setup {
+  bottom_green, game_at, juice_bar, kiosk, load, market, middle_green, mugishas_first,
+  turning_bunch, yellow_bunch,
+}
 import ./steps { buy, cash, end_the_week, pass_night, toggle_covers }
 
 with test_tabs
@@ -64,49 +68,50 @@ test "the page fits a phone, from Monday to the end of the week" {
   tab.resize(360, 740)
   wait(2s)
   expect not tab.overflows_horizontally(css("html"))
-  tab.store(
-    :local,
-    "diary",
-    `{"moves":["close_up","close_up","close_up","close_up","close_up","close_up"]}`,
-  )
+  load(tab, game_at(:sunday))
   end_the_week(tab)
   expect not tab.overflows_horizontally(css("html"))
 }
 
-// It's Tuesday, and a shop has paid five figures.
-const after_a_good_sale = `{"buy":[9,6]},"close_up",{"sell":[1,1]},{"sell":[2,1]},{"sell":[9,1]}`
+// On Tuesday, a shop pays five figures.
+const a_good_sale: List<Move> = [
+  :buy(mugishas_first, 6),
+  :close_up,
+  :sell(middle_green, market),
+  :sell(turning_bunch, market),
+  :sell(mugishas_first, market),
+]
 
-// It's Tuesday, with news of a bunch that was collected and one that was left. Two are still
-// marked, and one of those isn't on course.
-const after_a_collection = `{"moves":[{"set_aside":[2,1]},{"set_aside":[3,1]},{"set_aside":[1,3]},`
-  + `{"set_aside":[0,2]},"close_up"]}`
-
-// Nothing more was done after that sale.
-fn finished_season() -> Text {
-  first = "[" + after_a_good_sale + `,"close_up"`.repeat(6) + "]"
-  idle = json.encode(List.filled(7, "close_up"))
-  `{"number":4,"moves":` + idle + `,"earlier":[` + "{first},{idle},{idle}" + "]}"
-}
+// Tuesday will have news of a bunch that was collected and one that was left. Two will still be
+// marked, and one of those won't be on course.
+const arrangements: List<Move> = [
+  :set_aside(turning_bunch, market),
+  :set_aside(bottom_green, market),
+  :set_aside(middle_green, juice_bar),
+  :set_aside(yellow_bunch, kiosk),
+]
 
 const parts_with_words = "html, header, hgroup, dl, main, .road, .bicycle p, .toolbar, article,"
   + " .earnings, .outcomes, .controls, dialog, .stages, #next-week, .weeks, .unreadable, .set-aside, .mark"
 
 type Screen = morning | set_aside | help | friday | week_end | season_end | question | unreadable
 
+fn game_behind(screen: Screen) -> Diary {
+  match screen {
+    :morning | :help | :question | :unreadable => game_at(:tuesday, after: a_good_sale)
+    :set_aside => game_at(:tuesday, after: arrangements)
+    :friday => game_at(:friday, after: a_good_sale)
+    :week_end => game_at(:week_end, after: a_good_sale)
+    :season_end => game_at(:week_end, week: 4, after: a_good_sale)
+  }
+}
+
 test "no words are cut off or run into others, on any screen at any width" {
   set_time_limit(5m)
   screen = each(Screen.all)
   tab = open_tab("/")
-  nights = match screen {
-    :friday => 3
-    :week_end => 6
-    else => 0
-  }
-
-  tab.store(:local, "diary", `{"moves":[` + after_a_good_sale + `,"close_up"`.repeat(nights) + "]}")
-  if screen == :set_aside { tab.store(:local, "diary", after_a_collection) }
+  load(tab, game_behind(screen))
   if screen == :unreadable { tab.store(:local, "diary", "?") }
-  if screen == :season_end { tab.store(:local, "diary", finished_season()) }
   wait(2s)
   if screen == :help { tab.click("How to play") }
   if screen == :question { tab.click("Start this season over") }

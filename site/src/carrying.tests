@@ -1,5 +1,6 @@
 import test_tabs { BrowserTab, css, open_tab, wait }
-import ./steps { cash, offer, skip_to, spot, was_told }
+import ./setup { game_at, load }
+import ./steps { cash, offer, spot, was_told }
 
 with test_tabs
 
@@ -94,13 +95,13 @@ test "a finger can drag a bunch, or tap it and then its new spot" {
 test "a press doesn't lift a bunch from a week that has since been left" {
   set_time_limit(2m)
   tab = open_tab("/")
-  skip_to(tab, 4)
+  load(tab, game_at(:friday))
   wait(2s)
 
   // Week 2 has no bunch with this number.
   tab.point_at(offer(43), 20.0, 20.0)
   tab.pointer_down()
-  skip_to(tab, 0, week: 2)
+  load(tab, game_at(:monday, first_week: 2))
   tab.point_at(spot(0), 40.0, 40.0)
   expect is_hand_empty(tab)
   tab.pointer_up()
@@ -111,7 +112,7 @@ test "a bunch that's dropped on next week's orders stays on its shelf" {
   set_time_limit(2m)
   tab = open_tab("/")
   tab.resize(1280, 1400)
-  skip_to(tab, 6)
+  load(tab, game_at(:sunday))
   tab.drag(spot(17), css("#next-week"))
   expect was_told(tab, "That order is collected next week.")
   expect tab.texts(css("#spot-17 b")) == ["Yellow"]

@@ -1,7 +1,7 @@
 import test_tabs { css, open_tab, wait }
+import ./setup { game_at, load }
 import ./steps {
-  advice, buy, cash, move, offer, pass_night, lift, set_aside, skip_to, spot, tag, today,
-  toggle_covers,
+  advice, buy, cash, lift, move, offer, pass_night, set_aside, spot, tag, today, toggle_covers,
 }
 
 with test_tabs
@@ -94,7 +94,7 @@ test "Undo in one tab can't take back a sale once another has closed up" {
 
 test "a tab that's still in Saturday night shows the earnings that another ended the week with" {
   (first, second) = (open_tab("/"), open_tab("/"))
-  skip_to(first, 5)
+  load(first, game_at(:saturday))
   first.click("Close up")
   first.click("Close anyway")
   second.click("Sell to Kiyovu Juice Bar")
@@ -123,7 +123,7 @@ test "the fruit is seen to ripen under the moon, before the morning comes" {
 test "the game goes on while the storage is full, and is saved once there's room" {
   set_time_limit(2m)
   tab = open_tab("/")
-  skip_to(tab, 7)
+  load(tab, game_at(:week_end))
   tab.set_storage_full(true)
   tab.click("Try this week again")
   tab.click("Try again")

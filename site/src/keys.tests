@@ -1,4 +1,7 @@
 import test_tabs { BrowserTab, css, open_tab, wait }
+import ./setup {
+  bottom_green, brewer, game_at, kitchen, load, market, middle_green, turning_bunch, yellow_bunch,
+}
 import ./steps { advice, end_the_week, spot, today }
 
 with test_tabs
@@ -55,11 +58,14 @@ test "the keys do nothing once the week is over" {
 // It's Wednesday and the shelves are bare, so closing up asks no question.
 fn open_sold_out(browser: Str = "tab") -> BrowserTab {
   tab = open_tab("/", browser: browser)
-  tab.store(
-    :local,
-    "diary",
-    `{"moves":[{"sell":[3,0]},"close_up",{"sell":[1,1]},{"sell":[2,1]},"close_up",{"sell":[0,4]}]}`,
-  )
+  load(tab, game_at(:wednesday, after: [
+    :sell(bottom_green, kitchen),
+    :close_up,
+    :sell(middle_green, market),
+    :sell(turning_bunch, market),
+    :close_up,
+    :sell(yellow_bunch, brewer),
+  ]))
   tab
 }
 

@@ -1,8 +1,8 @@
 // Plays from one week into the next.
 import test_tabs { BrowserTab, css, open_tab }
+import ./setup { game_at, load }
 import ./steps {
-  advice, buy, buy_from, end_the_week, lift, money, pass_night, skip_in_season, skip_to, spot, tag,
-  today, toggle_covers,
+  advice, buy, buy_from, end_the_week, lift, money, pass_night, spot, tag, today, toggle_covers,
 }
 
 with test_tabs
@@ -10,7 +10,7 @@ with test_tabs
 // It's the first Friday, and two bunches have been bought for next week.
 fn open_stocked_up() -> BrowserTab {
   tab = open_tab("/")
-  skip_to(tab, 4)
+  load(tab, game_at(:friday))
   buy_from(tab, "Eric's green bunch 1, 3,100 RWF", 12)
   buy_from(tab, "Mugisha's green bunch 3, 4,000 RWF", 5)
   toggle_covers(tab, [5])
@@ -93,7 +93,7 @@ test "a bunch that spoils on Sunday night is charged to the new week" {
 
 test "what's shelved when the season ends is charged to its last week" {
   tab = open_tab("/")
-  skip_in_season(tab, 4, 4)
+  load(tab, game_at(:friday, week: 4))
   buy_from(tab, "Uwase's green bunch 1, 3,100 RWF", 12)
   for _ in 0..2 { pass_night(tab) }
   expect money(tab) == "cash 21,900, stock 3,100, earned 0" and tag(tab, 12) == "Green"
@@ -108,16 +108,16 @@ test "what's shelved when the season ends is charged to its last week" {
 
 test "Sunday's advice speaks of tonight, unless the season ends first" {
   tab = open_tab("/")
-  skip_to(tab, 6)
+  load(tab, game_at(:sunday))
   lift(tab, spot(17))
   tab.press_in(spot(0), "enter")
   lift(tab, spot(0))
   expect advice(tab).starts_with("This bunch is at 28°, with thick gas tonight.")
-  skip_in_season(tab, 3, 6)
+  load(tab, game_at(:sunday, week: 3))
   tab.click("Top left shutter")
   expect advice(tab).ends_with("Arrange the room for tonight, and then end the week.")
 
-  skip_in_season(tab, 4, 4)
+  load(tab, game_at(:friday, week: 4))
   buy_from(tab, "Uwase's green bunch 1, 3,100 RWF", 12)
   for _ in 0..2 { pass_night(tab) }
   lift(tab, spot(12))

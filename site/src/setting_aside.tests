@@ -1,24 +1,17 @@
 // Sets bunches aside, from the first Monday to their collection.
-import json
 import random
-import test_tabs { BrowserTab, css, open_tab, wait }
+import test_tabs { BrowserTab, css, open_tab }
 import ./rules/diary { Diary, Move, Week }
 import ./rules/room { spot_count }
 import ./rules/season { Season }
 import ./words
+import ./setup { game_at, juice_bar, kiosk, kitchen, load, lodge, market }
 import ./steps {
   advice, buy, buy_from, cash, end_the_week, lift, mark, money, move, offer, pass_night, set_aside,
-  skip_to, spot, tag, today, was_told,
+  spot, tag, today, was_told,
 }
 
 with test_tabs
-
-// These are positions in the first week's orders.
-const kitchen = 0
-const market = 1
-const kiosk = 2
-const juice_bar = 3
-const lodge = 10
 
 fn slip(tab: BrowserTab, order: Int) -> Text { tab.texts(css("#order-{order} .progress")).join("") }
 
@@ -130,7 +123,7 @@ test "next week's orders are refused, and Sunday's collection belongs to its own
   set_time_limit(3m)
   tab = open_tab("/")
   tab.resize(1280, 1600)
-  skip_to(tab, 4)
+  load(tab, game_at(:friday))
   buy_from(tab, "Eric's green bunch 1, 3,100 RWF", 12)
   expect tab.texts(css("#next-week .progress"))[0] == "1 on course to be ready"
   tab.drag(spot(12), css("#next-week article", showing: "Remera School"))
@@ -225,7 +218,7 @@ test "in weeks of random moves, each slip counts what its shop will miss, and is
         saved.record(moves[rng.below(moves.size)], season) catch _ { continue }
       }
 
-      tab.store(:local, "diary", json.encode(saved))
+      load(tab, saved)
       warning_alone += check_slips(tab, saved.replay(season))
       saved.record(:close_up, season)
     }

@@ -79,20 +79,3 @@ pub fn pass_night(tab: BrowserTab) {
 pub fn end_the_week(tab: BrowserTab) {
   while tab.count(css("#earnings")) == 0 { pass_night(tab) }
 }
-
-// Jumps to a morning of a week in which nothing was done. Monday is day 0.
-pub fn skip_to(tab: BrowserTab, day: Int, week: Int = 1) {
-  moves = List.filled(day, `"close_up"`).join(",")
-  tab.store(:local, "diary", `{"number":` + "{week}" + `,"moves":[` + moves + "]}")
-}
-
-// Jumps to a morning of the first season, in which nothing was done.
-pub fn skip_in_season(tab: BrowserTab, week: Int, day: Int) {
-  moves = json.encode(List.filled(day, "close_up"))
-  earlier = json.encode(List.filled(week - 1, List.filled(7, "close_up")))
-  tab.store(
-    :local,
-    "diary",
-    `{"number":` + "{week}" + `,"moves":` + moves + `,"earlier":` + earlier + "}",
-  )
-}

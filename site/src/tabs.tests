@@ -1,8 +1,8 @@
 // Several tabs share one saved game, and a tab may be showing a game that's no longer that one.
+import json
 import test_tabs { BrowserTab, css, open_tab, wait }
-import ./steps {
-  buy, lift, move, offer, set_aside, skip_in_season, skip_to, spot, today, toggle_covers, was_told,
-}
+import ./setup { Time, game_at, load }
+import ./steps { buy, lift, move, offer, set_aside, spot, today, toggle_covers, was_told }
 
 with test_tabs
 
@@ -29,10 +29,10 @@ fn prepare(tab: BrowserTab, gesture: Gesture) {
   match gesture {
     :undo | :start_over | :start_season_over => move(tab, 7, 0)
     :release => set_aside(tab, 8, 3)
-    :end_week => skip_to(tab, 6)
-    :next_week | :try_again => skip_to(tab, 7)
-    :next_season => skip_in_season(tab, 4, 7)
-    else => skip_to(tab, 0)
+    :end_week => load(tab, game_at(:sunday))
+    :next_week | :try_again => load(tab, game_at(:week_end))
+    :next_season => load(tab, game_at(:week_end, week: 4))
+    else => load(tab, game_at(:monday))
   }
 }
 
@@ -72,20 +72,31 @@ table yes_to(gesture: Gesture) -> Str {
 }
 
 // Games that another tab might have saved meanwhile, with their week and their day.
-table Elsewhere | diary: Str                                  | week: Int    | day: Str {
-  one_move_on   | `{"number":1,"moves":[{"toggle_cover":5}]}` | 1            | "Mon"
-  next_morning  | `{"number":1,"moves":["close_up",{"toggle_cover":5}]}` | 1 | "Tue"
-  later_week    | `{"number":5,"moves":[{"toggle_cover":5}]}` | 5            | "Mon"
+table Elsewhere | week: Int | day: Str {
+  one_move_on   | 1         | "Mon"
+  next_morning  | 1         | "Tue"
+  later_week    | 5         | "Mon"
+}
+
+// The page never ends a save with a space, so even saving the same game again would change this.
+fn Elsewhere.diary(self) -> Text {
+  game = match self {
+    :one_move_on => game_at(:monday, after: [:toggle_cover(5)])
+    :next_morning => game_at(:tuesday, after: [:close_up, :toggle_cover(5)])
+    :later_week => game_at(:monday, first_week: 5, after: [:toggle_cover(5)])
+  }
+
+  "{json.encode(game)} "
 }
 
 fn expect_left_alone(tab: BrowserTab, elsewhere: Elsewhere) {
-  expect tab.stored(:local, "diary") == elsewhere.diary
+  expect tab.stored(:local, "diary") == elsewhere.diary()
   expect was_told(tab, "The game has moved on in another tab")
   expect tab.is_visible("Week {elsewhere.week} at a depot outside Kigali")
   expect today(tab) == elsewhere.day and tab.name_of(spot(5)).contains("Covered")
   expect tab.count(css(".lifted, .load [aria-pressed=true]")) == 0
   wait(3s)
-  expect tab.stored(:local, "diary") == elsewhere.diary and tab.stored(:local, "scores") is none
+  expect tab.stored(:local, "diary") == elsewhere.diary() and tab.stored(:local, "scores") is none
 }
 
 test "each gesture changes the saved game, if that's the one in sight" {
@@ -104,7 +115,7 @@ test "a tab that slept through another's saves catches up, and changes nothing" 
   (gesture, elsewhere) = (each(Gesture.all), each(Elsewhere.all))
   tab = open_tab("/")
   prepare(tab, gesture)
-  tab.store(:local, "diary", elsewhere.diary, is_heard: false)
+  tab.store(:local, "diary", elsewhere.diary(), is_heard: false)
   begin(tab, gesture)
   agree_if_asked(tab, gesture)
   expect_left_alone(tab, elsewhere)
@@ -120,7 +131,7 @@ test "an answer counts only for the game that the question was about" {
   tab = open_tab("/")
   prepare(tab, gesture)
   begin(tab, gesture)
-  tab.store(:local, "diary", elsewhere.diary)
+  tab.store(:local, "diary", elsewhere.diary())
   agree_if_asked(tab, gesture)
   expect_left_alone(tab, elsewhere)
 }
@@ -146,24 +157,24 @@ test "whatever a tab was in the middle of, it shows another's save as a reload w
     }
   }
 
-  tab.store(:local, "diary", elsewhere.diary)
+  tab.store(:local, "diary", elsewhere.diary())
   if activity is :pressing | :dragging {
     tab.point_at(spot(0), 40.0, 40.0)
     tab.pointer_up()
   }
 
-  expect tab.stored(:local, "diary") == elsewhere.diary
+  expect tab.stored(:local, "diary") == elsewhere.diary()
   shown = tab.screen()
   tab.reload()
   expect shown == tab.screen()
 }
 
 test "a tab that's looking ahead to next week catches up with a season that has none" {
-  (is_in_the_night, day) = (each(false, true), each(0, 4, 7))
+  (is_in_the_night, time) = (each(false, true), each(Time.monday, Time.friday, Time.week_end))
   tab = open_tab("/")
-  skip_in_season(tab, 3, 4)
+  load(tab, game_at(:friday, week: 3))
   if is_in_the_night { tab.click("Close up") }
-  skip_in_season(tab, 4, day)
+  load(tab, game_at(time, week: 4))
   shown = tab.screen()
   tab.reload()
   expect shown == tab.screen()

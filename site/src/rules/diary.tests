@@ -59,6 +59,10 @@ test "a game that an earlier version saved still opens" {
   }
 }
 
+test "a save that leaves out its week's number is of week 1" {
+  expect json.try_decode<Diary>(`{"moves":["close_up"]}`) == Diary { number: 1, moves: [:close_up] }
+}
+
 test "Undo takes back this morning's sale, but not yesterday's" {
   var diary = diary_of([:sell(1, 0), :close_up])
   morning = diary.game()

@@ -1,5 +1,6 @@
 import test_tabs { css, open_tab }
-import ../steps { buy, lift, money, skip_to, spot }
+import ../setup { game_at, load }
+import ../steps { buy, lift, money, spot }
 
 with test_tabs
 
@@ -24,7 +25,7 @@ test "a bunch is stock until it's sold" {
 
 test "the masthead says which weeks make up the season" {
   tab = open_tab("/")
-  skip_to(tab, 7, week: 7)
+  load(tab, game_at(:week_end, first_week: 7))
   tab.click("Start week 8")
   expect tab.texts(css("#season-weeks")) == ["The season runs from week 7 to 10"]
 }

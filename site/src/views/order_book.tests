@@ -1,9 +1,11 @@
 import test_tabs { BrowserTab, css, open_tab }
 import ../rules/diary { Move }
 import ../rules/season { Season }
-import ../steps {
-  buy, cash, lift, offer, saved_diary, skip_in_season, skip_to, spot, toggle_covers, was_told,
+import ../setup {
+  Time, bottom_green, fridays_bus, game_at, juice_bar, kitchen, load, market, middle_green,
+  turning_bunch,
 }
+import ../steps { buy, cash, lift, offer, saved_diary, spot, toggle_covers, was_told }
 
 with test_tabs
 
@@ -55,7 +57,7 @@ test "no order lights up for a bunch until it's off its bicycle" {
   expect tab.count(css(".keen")) == 1 and tab.texts(css(".sell")) == ["Sell this"]
 
   // On Wednesday there's nothing for the kiosk.
-  skip_to(tab, 2)
+  load(tab, game_at(:wednesday))
   lift(tab, offer(20))
   expect tab.is_disabled("Sell to Nyamirambo Kiosk")
 }
@@ -77,7 +79,7 @@ test "an order counts the bunches that will be at its stage on its day" {
 
 test "next week's first orders and its weather show from Friday, unless the season ends first" {
   tab = open_tab("/")
-  skip_to(tab, 3)
+  load(tab, game_at(:thursday))
   expect not tab.is_visible("Next week")
   wishes: List<Text> = [
     "1 green at 5,000 RWF",
@@ -85,8 +87,8 @@ test "next week's first orders and its weather show from Friday, unless the seas
     "3 yellow at 9,000 RWF",
     "2 spotted at 9,500 RWF",
   ]
-  for day in 4..=6 {
-    skip_to(tab, day)
+  for day in [Time.friday, :saturday, :sunday] {
+    load(tab, game_at(day))
     expect tab.is_visible("Next week") and tab.count(css("#next-week button")) == 0
     expect tab.texts(css("#next-week .day")) == ["Monday", "Tuesday", "Wednesday", "Thursday"]
     expect tab.texts(css("#next-week .wish")) == wishes
@@ -98,10 +100,10 @@ test "next week's first orders and its weather show from Friday, unless the seas
 
   foretold = weather_in(tab, "#next-week")
   expect foretold != weather_in(tab, ".days")
-  skip_in_season(tab, 2, 0)
+  load(tab, game_at(:monday, week: 2))
   expect tab.texts(css(".wish")) == wishes and weather_in(tab, ".days") == foretold
   for week in 2..=4 {
-    skip_in_season(tab, week, 4)
+    load(tab, game_at(:friday, week: week))
     expect tab.is_visible("Next week") == (week < 4)
   }
 }
@@ -128,8 +130,8 @@ test "every shop's slip names the stages that it takes" {
   tab = open_tab("/")
   var seen = Set<Text>()
   for week in 1..=4 {
-    for day in [0, 2, 4] {
-      skip_to(tab, day, week: week)
+    for day in [Time.monday, :wednesday, :friday] {
+      load(tab, game_at(day, first_week: week))
       wishes = tab.texts(css(".wish"))
       for slip, heading in tab.texts(css("article h3")) {
         (shop, stages) = stages_by_shop.first_where(((shop, _)) => heading.starts_with(shop))
@@ -147,11 +149,11 @@ test "an order counts what it will collect, and nothing that's set aside for ano
   tab = open_tab("/")
 
   // The market will leave the bunch at spot 17, which will still be green.
-  tab.store(
-    :local,
-    "diary",
-    `{"moves":[{"set_aside":[2,1]},{"set_aside":[3,1]},{"set_aside":[1,3]}]}`,
-  )
+  load(tab, game_at(:monday, after: [
+    :set_aside(turning_bunch, market),
+    :set_aside(bottom_green, market),
+    :set_aside(middle_green, juice_bar),
+  ]))
   expect tab.texts(css(".progress")) == [
     "0 sold, 0 ready on the shelves",
     "2 set aside (1 not on course), 1 on course to be ready",
@@ -184,9 +186,9 @@ test "whatever is in hand, a slip's button does what it says" {
   set_time_limit(2m)
 
   // Each of these orders has fruit waiting for it.
-  (day, order) = each((0, 0), (1, 1), (4, 7))
+  (day, order) = each((Time.monday, kitchen), (Time.tuesday, market), (Time.friday, fridays_bus))
   tab = open_tab("/")
-  skip_to(tab, day)
+  load(tab, game_at(day))
   depot = saved_diary(tab).replay(Season(1, [])).depot
   with_empty_hand = press_sell(tab, order)
   expect with_empty_hand.size == 1

@@ -1,6 +1,6 @@
-// On the first Monday, Gasana has bunches 4 and 5, Ineza has 6 to 8, and Mugisha has 9 to 11.
 import test_tabs { css, open_tab, wait }
-import ../steps { buy, cash, offer, skip_to, spot, was_told }
+import ../setup { game_at, load }
+import ../steps { buy, cash, offer, spot, was_told }
 
 with test_tabs
 
@@ -50,7 +50,7 @@ test "all three of a bicycle's bunches hang within its pole, which stays on the 
   tab = open_tab("/")
 
   // On Tuesday, the first bicycle is fully loaded.
-  skip_to(tab, 1)
+  load(tab, game_at(:tuesday))
   wait(2s)
   bicycle = ".bicycle:first-child"
   for width in [320, 600, 700, 1280] {

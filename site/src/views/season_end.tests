@@ -1,5 +1,6 @@
 import test_tabs { BrowserTab, css, open_tab }
-import ../steps { buy_from, end_the_week, skip_in_season }
+import ../setup { game_at, load }
+import ../steps { buy_from, end_the_week }
 
 with test_tabs
 
@@ -8,11 +9,11 @@ fn best(tab: BrowserTab) -> Text { tab.texts(css("#best-season")).join("") }
 test "the best season may be a loss, gives way to a better one, and outlasts a worse" {
   set_time_limit(3m)
   tab = open_tab("/")
-  skip_in_season(tab, 3, 6)
+  load(tab, game_at(:sunday, week: 3))
   end_the_week(tab)
   tab.click("Start week 4")
   for (is_wasteful, record) in [(true, "−3,100"), (false, "0"), (true, "0")] {
-    skip_in_season(tab, 4, 4)
+    load(tab, game_at(:friday, week: 4))
     if is_wasteful { buy_from(tab, "Uwase's green bunch 1, 3,100 RWF", 12) }
     end_the_week(tab)
     tab.reload()

@@ -1,8 +1,9 @@
 // Every week opens on a sunny day, with bunches at spot 4 (turning), 7 (yellow), 8 and 17 (green).
 import test_tabs { css, open_tab, wait }
-import ../steps {
-  mark, move, set_aside, skip_in_season, skip_to, spot, tag, toggle_covers, was_told,
+import ../setup {
+  game_at, juice_bar, load, market, middle_green, mugishas_first, turning_bunch, yellow_bunch,
 }
+import ../steps { mark, move, set_aside, spot, tag, toggle_covers, was_told }
 
 with test_tabs
 
@@ -27,19 +28,19 @@ test "a tag forecasts the next mornings, and follows the room" {
 
 test "a tag forecasts across Sunday night" {
   tab = open_tab("/")
-  skip_to(tab, 4)
+  load(tab, game_at(:friday))
   expect tag(tab, 17) == "Turning T Y Y"
-  skip_to(tab, 5)
+  load(tab, game_at(:saturday))
   expect tag(tab, 17) == "Turning Y Y S"
-  skip_to(tab, 6)
+  load(tab, game_at(:sunday))
   expect tag(tab, 17) == "Yellow Y S ×"
-  skip_in_season(tab, 2, 0)
+  load(tab, game_at(:monday, week: 2))
   expect tag(tab, 17) == "Yellow S ×"
 }
 
 test "a tag forecasts as far as the season's last Sunday, and no further" {
   tab = open_tab("/")
-  skip_in_season(tab, 4, 4)
+  load(tab, game_at(:friday, week: 4))
   tab.press_in("Uwase's green bunch 1, 3,100 RWF", "enter")
   tab.press_in(spot(12), "enter")
   expect tag(tab, 12) == "Green G G"
@@ -49,7 +50,7 @@ test "the warmth that's shown follows the day's weather" {
   tab = open_tab("/")
   first_column = css("#spot-0 .warmth, #spot-6 .warmth, #spot-12 .warmth")
   expect tab.texts(first_column) == ["28°", "24°", "20°"]
-  skip_to(tab, 1)
+  load(tab, game_at(:tuesday))
   expect tab.texts(first_column) == ["21°", "19°", "17°"]
 }
 
@@ -132,11 +133,15 @@ test "a bunch and its cover are drawn at their own spot" {
 
 test "a tag ends on the morning that its bunch is collected, and the others allow for its going" {
   tab = open_tab("/")
-  tab.store(:local, "diary", `{"moves":[{"move":[2,9]}]}`)
+  load(tab, game_at(:monday, after: [:move(turning_bunch, 9)]))
   expect tag(tab, 9) == "Turning T Y S" and tag(tab, 8) == "Green T Y S"
 
   // The market will leave the bunch at spot 7, which will have spots.
-  tab.store(:local, "diary", `{"moves":[{"move":[2,9]},{"set_aside":[2,1]},{"set_aside":[0,1]}]}`)
+  load(tab, game_at(:monday, after: [
+    :move(turning_bunch, 9),
+    :set_aside(turning_bunch, market),
+    :set_aside(yellow_bunch, market),
+  ]))
   expect tag(tab, 9) == "Turning T"
     and tag(tab, 8) == "Green T T Y"
     and tag(tab, 7) == "Yellow S S ×"
@@ -160,7 +165,7 @@ test "a mark names the shop and the day, and warns while its bunch isn't on cour
 test "on a phone, neighboring tags have a clear gap, and a mark keeps to its spot" {
   set_time_limit(2m)
   tab = open_tab("/")
-  tab.store(:local, "diary", `{"moves":[{"buy":[9,9]},{"set_aside":[1,3]}]}`)
+  load(tab, game_at(:monday, after: [:buy(mugishas_first, 9), :set_aside(middle_green, juice_bar)]))
   for width in [320, 360, 430, 600] {
     tab.resize(width, 800)
     last = tab.bounding_box(css("#spot-7 .tag > :nth-child(4)"))

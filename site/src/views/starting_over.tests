@@ -1,5 +1,6 @@
 import test_tabs { css, open_tab }
-import ../steps { buy, end_the_week, money, skip_to, today }
+import ../setup { game_at, load }
+import ../steps { buy, end_the_week, money, today }
 
 with test_tabs
 
@@ -20,7 +21,7 @@ test "starting the season over asks first, and opens its first Monday" {
 
 test "a later season starts over from its own first week, even once a week has ended" {
   tab = open_tab("/")
-  skip_to(tab, 7, week: 7)
+  load(tab, game_at(:week_end, first_week: 7))
   tab.click("Start week 8")
   end_the_week(tab)
   tab.click("Start this season over")

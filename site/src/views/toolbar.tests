@@ -1,5 +1,7 @@
 import test_tabs { BrowserTab, css, open_blank_tab, open_tab }
-import ../steps { advice, skip_to, spot }
+import ../rules/diary { Diary }
+import ../setup { bottom_green, game_at, load, market, turning_bunch }
+import ../steps { advice, spot }
 
 with test_tabs
 
@@ -18,7 +20,7 @@ fn is_in_sight(tab: BrowserTab, parts: Str, window_height: Int) -> Bool {
 test "in a wide, short window, a short scroll brings the buttons and the advice into sight" {
   set_time_limit(2m)
   tab = open_tab("/")
-  skip_to(tab, 4)
+  load(tab, game_at(:friday))
   for (width, height, distance) in [(915, 350, 300.0), (1280, 560, 100.0)] {
     tab.resize(width, height)
     scroll_to(tab, distance)
@@ -31,11 +33,13 @@ test "in a wide, short window, a short scroll brings the buttons and the advice 
 }
 
 // Monday has the fewest orders, and Friday the most. This Tuesday has long news.
-const mornings: List<Text> = [
-  `{"moves":[]}`,
-  `{"moves":["close_up","close_up","close_up","close_up"]}`,
-  `{"moves":[{"set_aside":[2,1]},{"set_aside":[3,1]},"close_up"]}`,
-]
+fn mornings() -> List<Diary> {
+  [
+    game_at(:monday),
+    game_at(:friday),
+    game_at(:tuesday, after: [:set_aside(turning_bunch, market), :set_aside(bottom_green, market)]),
+  ]
+}
 
 fn foot(tab: BrowserTab, part: Str) -> F64 {
   box = tab.bounding_box(css(part))
@@ -59,7 +63,7 @@ fn keeps_the_tools_in_sight(tab: BrowserTab, height: Int) -> Bool {
 test "the buttons and the advice stay in sight beside the orders, in a window of any height" {
   set_time_limit(3m)
   tab = open_tab("/")
-  tab.store(:local, "diary", each(mornings))
+  load(tab, each(mornings()))
   var wrong = List<(Int, Int)>()
   for width in [900, 1100, 1280, 1600] {
     for height in [320, 400, 440, 500, 560, 580, 650, 900] {
@@ -77,7 +81,7 @@ test "on a phone that's held sideways, the shelves stay put as a bunch is picked
   tab.add_touch_screen()
   tab.visit("/")
   tab.resize(915, 350)
-  skip_to(tab, 4)
+  load(tab, game_at(:friday))
   scroll_to(tab, 300.0)
   before = tab.bounding_box(spot(17))
   expect is_in_sight(tab, tools, 350)

@@ -1,8 +1,8 @@
 import test_tabs { BrowserTab, css, open_blank_tab, open_tab, wait }
 import ../rules/diary { Move }
+import ../setup { game_at, load }
 import ../steps {
-  buy, cash, end_the_week, pass_night, lift, on_page, saved_diary, skip_in_season, skip_to, spot,
-  today, was_told,
+  buy, cash, end_the_week, lift, on_page, pass_night, saved_diary, spot, today, was_told,
 }
 
 with test_tabs
@@ -68,14 +68,14 @@ test "a week can be tried again, and its best is remembered" {
 
 test "the last week that can be numbered has its earnings, and no week after it" {
   tab = open_tab("/")
-  skip_to(tab, 7, week: Int.max_value())
+  load(tab, game_at(:week_end, first_week: Int.max_value()))
   expect tab.texts(css("#earnings, .earnings button"))
     == ["0 RWF earned", "Try this week again", "Start this season over"]
 }
 
 test "a season is cut short at the last week that can be numbered" {
   tab = open_tab("/")
-  skip_to(tab, 7, week: Int.max_value() - 1)
+  load(tab, game_at(:week_end, first_week: Int.max_value() - 1))
   tab.click("Start week {Int.max_value()}")
   end_the_week(tab)
   expect tab.count(css("#season tbody tr")) == 3 and tab.count(css(".earnings .primary")) == 0
@@ -85,7 +85,7 @@ test "the table of orders has room for its money on a tablet" {
   set_time_limit(2m)
   tab = open_tab("/")
   tab.resize(1024, 768)
-  skip_to(tab, 7)
+  load(tab, game_at(:week_end))
   expect not tab.overflows_horizontally(css(".outcomes"))
 }
 
@@ -111,7 +111,7 @@ fn tap_twice(tab: BrowserTab, button: Str) {
 test "a second tap on Close anyway doesn't wipe the week, and trying it again asks first" {
   set_time_limit(2m)
   tab = open_on_a_phone()
-  skip_to(tab, 6)
+  load(tab, game_at(:sunday))
   tab.tap("End the week")
   wait(1s)
   tap_twice(tab, "Close anyway")
@@ -133,12 +133,12 @@ test "a second tap on End the week doesn't wipe the season, and a new one asks f
   set_time_limit(3m)
   tab = open_on_a_phone()
   for next in 2..=4 {
-    skip_in_season(tab, next - 1, 7)
+    load(tab, game_at(:week_end, week: next - 1))
     tab.click("Start week {next}")
     expect tab.count(css("dialog")) == 0 and saved_diary(tab).number == next
   }
 
-  skip_in_season(tab, 4, 6)
+  load(tab, game_at(:sunday, week: 4))
   tap_twice(tab, "End the week")
   saved = saved_diary(tab)
   expect saved.earlier + [saved.moves] == List.filled(4, List.filled(7, Move.close_up))
