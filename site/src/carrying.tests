@@ -1,6 +1,6 @@
 import test_tabs { BrowserTab, css, open_tab, wait }
-import ./setup { game_at, load }
-import ./steps { cash, offer, spot, was_told }
+import ./setup { game_at, juice_bar, kiosk, kitchen, load, mugishas_first }
+import ./steps { cash, holds_no_bunch, offer, progress_of, slip, spot, was_told }
 
 with test_tabs
 
@@ -11,18 +11,14 @@ fn open_and_wait() -> BrowserTab {
   tab
 }
 
-fn is_hand_empty(tab: BrowserTab) -> Bool {
-  tab.count(css(".carried, .lifted, .load [aria-pressed=true]")) == 0
-}
-
 test "a bunch is dragged from its bicycle to a shelf, along the shelves, and to a buyer" {
   set_time_limit(2m)
   tab = open_and_wait()
-  tab.drag(offer(9), spot(12))
-  expect cash(tab) == "21,800 RWF" and is_hand_empty(tab)
+  tab.drag(offer(mugishas_first), spot(12))
+  expect cash(tab) == "21,800 RWF" and holds_no_bunch(tab)
   tab.drag(spot(12), spot(0))
-  expect tab.texts(css("#spot-0 b")) == ["Green"] and is_hand_empty(tab)
-  tab.drag(spot(0), css("#order-0"))
+  expect tab.texts(css("#spot-0 b")) == ["Green"] and holds_no_bunch(tab)
+  tab.drag(spot(0), slip(kitchen))
   expect cash(tab) == "27,300 RWF" and tab.count(css("#spot-0 b")) == 0
 }
 
@@ -30,22 +26,22 @@ test "a drag that's refused, or that ends nowhere, changes nothing" {
   set_time_limit(2m)
   tab = open_and_wait()
   tab.drag(spot(7), css("h1"))
-  expect is_hand_empty(tab)
-  tab.drag(spot(7), css("#order-0"))
-  expect was_told(tab, "takes only green fruit, and that bunch is yellow.") and is_hand_empty(tab)
-  tab.drag(offer(9), css("#order-2"))
-  expect was_told(tab, "Put the bunch on a shelf first.") and is_hand_empty(tab)
+  expect holds_no_bunch(tab)
+  tab.drag(spot(7), slip(kitchen))
+  expect was_told(tab, "takes only green fruit, and that bunch is yellow.") and holds_no_bunch(tab)
+  tab.drag(offer(mugishas_first), slip(kiosk))
+  expect was_told(tab, "Put the bunch on a shelf first.") and holds_no_bunch(tab)
   expect tab.is_disabled("Undo")
 }
 
 test "a bunch that's dragged to a later order is set aside, once" {
   set_time_limit(2m)
   tab = open_and_wait()
-  for _ in 0..2 { tab.drag(spot(8), css("#order-3")) }
-  expect tab.texts(css("#order-3 .progress")) == ["1 set aside, 1 on course to be ready"]
-  expect tab.count(css(".toast")) == 0 and is_hand_empty(tab) and cash(tab) == "25,000 RWF"
-  tab.drag(spot(17), css("#order-3"))
-  expect was_told(tab, "Kiyovu Juice Bar wants only 1 bunch") and is_hand_empty(tab)
+  for _ in 0..2 { tab.drag(spot(8), slip(juice_bar)) }
+  expect progress_of(tab, juice_bar) == "1 set aside, 1 on course to be ready"
+  expect tab.count(css(".toast")) == 0 and holds_no_bunch(tab) and cash(tab) == "25,000 RWF"
+  tab.drag(spot(17), slip(juice_bar))
+  expect was_told(tab, "Kiyovu Juice Bar wants only 1 bunch") and holds_no_bunch(tab)
   tab.click("Undo")
   expect tab.is_disabled("Undo")
 }
@@ -56,11 +52,11 @@ test "a finger can tap a bunch and then Set aside, on a phone" {
   tab.resize(360, 740)
   tab.tap(spot(8))
   tab.tap("Set aside for Kiyovu Juice Bar on Thursday")
-  expect tab.texts(css("#order-3 .progress")) == ["1 set aside, 1 on course to be ready"]
+  expect progress_of(tab, juice_bar) == "1 set aside, 1 on course to be ready"
   expect not tab.is_focused(spot(8))
   tab.tap(spot(8))
   tab.tap("Release from Kiyovu Juice Bar on Thursday")
-  expect tab.texts(css("#order-3 .progress")) == ["1 on course to be ready"] and is_hand_empty(tab)
+  expect progress_of(tab, juice_bar) == "1 on course to be ready" and holds_no_bunch(tab)
 }
 
 test "a drag is dropped by Escape, or by an interrupted touch" {
@@ -72,13 +68,13 @@ test "a drag is dropped by Escape, or by an interrupted touch" {
   expect tab.count(css(".carried")) == 1
   tab.press("escape")
   tab.pointer_up()
-  expect is_hand_empty(tab) and tab.is_disabled("Undo")
+  expect holds_no_bunch(tab) and tab.is_disabled("Undo")
 
   tab.finger_down(spot(7), 40.0, 40.0)
   tab.finger_move(spot(0), 40.0, 40.0)
   expect tab.count(css(".carried")) == 1
   tab.cancel_touch()
-  expect is_hand_empty(tab) and tab.is_disabled("Undo")
+  expect holds_no_bunch(tab) and tab.is_disabled("Undo")
 }
 
 test "a finger can drag a bunch, or tap it and then its new spot" {
@@ -89,7 +85,7 @@ test "a finger can drag a bunch, or tap it and then its new spot" {
   tab.finger_up()
   tab.tap(spot(0))
   tab.tap(spot(8))
-  expect tab.texts(css("#spot-0 b, #spot-8 b")) == ["Green", "Yellow"] and is_hand_empty(tab)
+  expect tab.texts(css("#spot-0 b, #spot-8 b")) == ["Green", "Yellow"] and holds_no_bunch(tab)
 }
 
 test "a press doesn't lift a bunch from a week that has since been left" {
@@ -103,7 +99,7 @@ test "a press doesn't lift a bunch from a week that has since been left" {
   tab.pointer_down()
   load(tab, game_at(:monday, first_week: 2))
   tab.point_at(spot(0), 40.0, 40.0)
-  expect is_hand_empty(tab)
+  expect holds_no_bunch(tab)
   tab.pointer_up()
   expect tab.is_disabled("Undo")
 }
@@ -121,7 +117,7 @@ test "a bunch that's dropped on next week's orders stays on its shelf" {
 test "a bicycle's bunch that's dragged to today's order is refused, and no other is sold" {
   set_time_limit(2m)
   tab = open_and_wait()
-  tab.drag(offer(9), css("#order-0"))
-  expect was_told(tab, "Put the bunch on a shelf first.") and is_hand_empty(tab)
+  tab.drag(offer(mugishas_first), slip(kitchen))
+  expect was_told(tab, "Put the bunch on a shelf first.") and holds_no_bunch(tab)
   expect cash(tab) == "25,000 RWF" and tab.is_disabled("Undo")
 }

@@ -1,12 +1,11 @@
 import test_tabs { css, open_tab, wait }
-import ./setup { game_at, load }
+import ./setup { game_at, gasanas_first, juice_bar, kiosk, load, market, mugishas_first }
 import ./steps {
-  advice, buy, cash, lift, move, offer, pass_night, set_aside, spot, tag, today, toggle_covers,
+  advice, buy, cash, lift, move, offer, pass_night, pass_nights, progress_of, sell_to_kitchen,
+  set_aside, spot, tag, today, toggle_covers,
 }
 
 with test_tabs
-
-const kitchen = "Sell to Mama Keza's Kitchen"
 
 test "the mornings bring what the tags forecast" {
   tab = open_tab("/")
@@ -23,7 +22,7 @@ test "the mornings bring what the tags forecast" {
 
 test "a tent of bunches from Monday fills Tuesday's order" {
   tab = open_tab("/")
-  lift(tab, offer(9))
+  lift(tab, offer(mugishas_first))
   expect advice(tab) == "Choose an empty spot to buy this bunch for 3,200 RWF."
   tab.click(spot(6))
   buy(tab, 10, 9)
@@ -32,7 +31,7 @@ test "a tent of bunches from Monday fills Tuesday's order" {
   expect advice(tab)
     == "Mwaramutse! Overnight, 3 bunches began to turn, 1 bunch went yellow, 1 bunch got spots."
   for _ in 0..3 { tab.click("Sell to Kimironko Market") }
-  expect cash(tab) == "36,600 RWF" and tab.texts(css("#order-1 .progress")) == ["3 sold"]
+  expect cash(tab) == "36,600 RWF" and progress_of(tab, market) == "3 sold"
 }
 
 test "closing up asks first if a buyer could still be served" {
@@ -43,10 +42,10 @@ test "closing up asks first if a buyer could still be served" {
   wait(3s)
   expect today(tab) == "Mon"
 
-  tab.click(kitchen)
+  tab.click(sell_to_kitchen)
   tab.click("Close up")
   wait(3s)
-  expect today(tab) == "Tue" and tab.is_disabled("Undo") and tab.count(offer(4)) == 0
+  expect today(tab) == "Tue" and tab.is_disabled("Undo") and tab.count(offer(gasanas_first)) == 0
 }
 
 test "nothing can be done in the night, and closing up twice passes one night" {
@@ -55,7 +54,7 @@ test "nothing can be done in the night, and closing up twice passes one night" {
   tab.click("Close anyway")
   wait(1s)
   tab.click("Close up")
-  tab.click(kitchen)
+  tab.click(sell_to_kitchen)
   expect tab.count(css(".toast")) == 0
   expect tab.is_disabled(css(".covers")) and tab.is_disabled("Undo")
   wait(10s)
@@ -64,7 +63,7 @@ test "nothing can be done in the night, and closing up twice passes one night" {
 
 test "a reload in the night wakes up in the morning" {
   tab = open_tab("/")
-  tab.click(kitchen)
+  tab.click(sell_to_kitchen)
   tab.click("Close up")
   wait(1s)
   tab.reload()
@@ -83,7 +82,7 @@ test "a question left open in one tab doesn't close the day that another has beg
 
 test "Undo in one tab can't take back a sale once another has closed up" {
   (first, second) = (open_tab("/"), open_tab("/"))
-  first.click(kitchen)
+  first.click(sell_to_kitchen)
   pass_night(second)
   first.press_in(spot(7), "ctrl+z")
   first.reload()
@@ -104,7 +103,7 @@ test "a tab that's still in Saturday night shows the earnings that another ended
 
 test "nobody rides at the weekend" {
   tab = open_tab("/")
-  for _ in 0..4 { pass_night(tab) }
+  pass_nights(tab, 4)
   expect tab.count(css(".bicycle")) == 3
   pass_night(tab)
   expect tab.count(css(".bicycle")) == 0 and tab.has_text(css(".road"), "umuganda")
@@ -112,7 +111,7 @@ test "nobody rides at the weekend" {
 
 test "the fruit is seen to ripen under the moon, before the morning comes" {
   tab = open_tab("/")
-  tab.click(kitchen)
+  tab.click(sell_to_kitchen)
   tab.click("Close up")
   expect tab.count(css(".sun")) == 1 and tab.count(css(".shelved[data-stage=turning]")) == 1
   wait(2350ms)
@@ -127,7 +126,7 @@ test "the game goes on while the storage is full, and is saved once there's room
   tab.set_storage_full(true)
   tab.click("Try this week again")
   tab.click("Try again")
-  buy(tab, 4, 0)
+  buy(tab, gasanas_first, 0)
   pass_night(tab)
   expect tab.is_visible("Your changes couldn't be saved on this device.")
 
@@ -139,8 +138,8 @@ test "the game goes on while the storage is full, and is saved once there's room
 
 test "the news tells of each bunch that was set aside, and was collected, was left or spoiled" {
   tab = open_tab("/")
-  for number in [4, 8, 17] { set_aside(tab, number, 1) }
-  set_aside(tab, 7, 3)
+  for number in [4, 8, 17] { set_aside(tab, number, market) }
+  set_aside(tab, 7, juice_bar)
   pass_night(tab)
   expect advice(tab)
     == "Mwaramutse! Overnight, 1 bunch began to turn, 1 bunch went yellow, 1 bunch got spots."
@@ -158,10 +157,10 @@ test "the news tells of each bunch that was set aside, and was collected, was le
 
 test "nobody is said to be waiting for fruit that's set aside" {
   tab = open_tab("/")
-  set_aside(tab, 8, 2)
+  set_aside(tab, 8, kiosk)
   expect advice(tab).starts_with("Mama Keza's Kitchen is waiting")
-  set_aside(tab, 17, 2)
-  expect advice(tab).starts_with("Each tag shows") and tab.is_disabled(kitchen)
+  set_aside(tab, 17, kiosk)
+  expect advice(tab).starts_with("Each tag shows") and tab.is_disabled(sell_to_kitchen)
   tab.click("Close up")
   expect tab.count(css("dialog")) == 0
 }

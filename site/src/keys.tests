@@ -1,8 +1,9 @@
 import test_tabs { BrowserTab, css, open_tab, wait }
 import ./setup {
-  bottom_green, brewer, game_at, kitchen, load, market, middle_green, turning_bunch, yellow_bunch,
+  bottom_green, brewer, game_at, juice_bar, kitchen, load, market, middle_green, turning_bunch,
+  yellow_bunch,
 }
-import ./steps { advice, end_the_week, spot, today }
+import ./steps { advice, end_the_week, progress_of, spot, today }
 
 with test_tabs
 
@@ -44,8 +45,7 @@ test "a bunch is set aside and released with the keys, which then go on from its
   expect advice(tab).contains("It's set aside for Kiyovu Juice Bar on Thursday.")
   expect tab.texts(css(".set-aside")) == ["Set aside", "Set aside", "Release"]
   tab.press_in("Release from Kiyovu Juice Bar on Thursday", "space")
-  expect tab.is_focused(spot(8))
-    and tab.texts(css("#order-3 .progress")) == ["1 on course to be ready"]
+  expect tab.is_focused(spot(8)) and progress_of(tab, juice_bar) == "1 on course to be ready"
 }
 
 test "the keys do nothing once the week is over" {

@@ -1,8 +1,9 @@
 // Plays from one week into the next.
 import test_tabs { BrowserTab, css, open_tab }
-import ./setup { game_at, load }
+import ./setup { game_at, load, mugishas_first }
 import ./steps {
-  advice, buy, buy_from, end_the_week, lift, money, pass_night, spot, tag, today, toggle_covers,
+  advice, buy, end_the_week, lift, money, move, pass_night, pass_nights, shelve, spot, tag, today,
+  toggle_covers,
 }
 
 with test_tabs
@@ -11,8 +12,8 @@ with test_tabs
 fn open_stocked_up() -> BrowserTab {
   tab = open_tab("/")
   load(tab, game_at(:friday))
-  buy_from(tab, "Eric's green bunch 1, 3,100 RWF", 12)
-  buy_from(tab, "Mugisha's green bunch 3, 4,000 RWF", 5)
+  shelve(tab, "Eric's green bunch 1, 3,100 RWF", 12)
+  shelve(tab, "Mugisha's green bunch 3, 4,000 RWF", 5)
   toggle_covers(tab, [5])
   for side in ["left", "right"] { tab.click("Bottom {side} shutter") }
   tab
@@ -80,7 +81,7 @@ test "the depot carries on through a season, and the next season starts afresh" 
 test "a bunch that spoils on Sunday night is charged to the new week" {
   set_time_limit(2m)
   tab = open_tab("/")
-  buy(tab, 9, 12)
+  buy(tab, mugishas_first, 12)
   end_the_week(tab)
   expect money(tab) == "cash 21,800, stock 3,200, earned 0"
   tab.click("Start week 2")
@@ -94,8 +95,8 @@ test "a bunch that spoils on Sunday night is charged to the new week" {
 test "what's shelved when the season ends is charged to its last week" {
   tab = open_tab("/")
   load(tab, game_at(:friday, week: 4))
-  buy_from(tab, "Uwase's green bunch 1, 3,100 RWF", 12)
-  for _ in 0..2 { pass_night(tab) }
+  shelve(tab, "Uwase's green bunch 1, 3,100 RWF", 12)
+  pass_nights(tab, 2)
   expect money(tab) == "cash 21,900, stock 3,100, earned 0" and tag(tab, 12) == "Green"
   end_the_week(tab)
   expect money(tab) == "cash 21,900, stock 0, earned −3,100"
@@ -109,8 +110,7 @@ test "what's shelved when the season ends is charged to its last week" {
 test "Sunday's advice speaks of tonight, unless the season ends first" {
   tab = open_tab("/")
   load(tab, game_at(:sunday))
-  lift(tab, spot(17))
-  tab.press_in(spot(0), "enter")
+  move(tab, 17, 0)
   lift(tab, spot(0))
   expect advice(tab).starts_with("This bunch is at 28°, with thick gas tonight.")
   load(tab, game_at(:sunday, week: 3))
@@ -118,8 +118,8 @@ test "Sunday's advice speaks of tonight, unless the season ends first" {
   expect advice(tab).ends_with("Arrange the room for tonight, and then end the week.")
 
   load(tab, game_at(:friday, week: 4))
-  buy_from(tab, "Uwase's green bunch 1, 3,100 RWF", 12)
-  for _ in 0..2 { pass_night(tab) }
+  shelve(tab, "Uwase's green bunch 1, 3,100 RWF", 12)
+  pass_nights(tab, 2)
   lift(tab, spot(12))
   expect advice(tab).ends_with("°. Choose a spot to move it, or an order to sell it.")
   tab.click("Sell to Lake Kivu Lodge")
@@ -143,7 +143,7 @@ test "a game from before there were seasons is the first week of one, and best s
   expect tab.is_visible("Your best at this week is 50,000 RWF.")
 
   tab.click("Start week 8")
-  for _ in 0..2 { pass_night(tab) }
+  pass_nights(tab, 2)
   expect wedding_slip(tab).contains("5 yellow")
   for next in [9, 10] {
     end_the_week(tab)
@@ -159,5 +159,5 @@ test "a game from before there were seasons is the first week of one, and best s
 }
 
 fn wedding_slip(tab: BrowserTab) -> Text {
-  tab.texts(css("article")).filter(slip => slip.contains("Wedding")).join("")
+  tab.texts(css("article")).filter(text => text.contains("Wedding")).join("")
 }

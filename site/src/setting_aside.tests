@@ -5,30 +5,24 @@ import ./rules/diary { Diary, Move, Week }
 import ./rules/room { spot_count }
 import ./rules/season { Season }
 import ./words
-import ./setup { game_at, juice_bar, kiosk, kitchen, load, lodge, market }
+import ./setup { game_at, juice_bar, kiosk, kitchen, load, lodge, market, mugishas_first }
 import ./steps {
-  advice, buy, buy_from, cash, end_the_week, lift, mark, money, move, offer, pass_night, set_aside,
-  spot, tag, today, was_told,
+  advice, buy, cash, end_the_week, is_green, lift, mark, money, move, offer, pass_night,
+  pass_nights, progress_of, sell_to_kitchen, set_aside, shelve, slip, spot, tag, today, was_told,
 }
 
 with test_tabs
-
-fn slip(tab: BrowserTab, order: Int) -> Text { tab.texts(css("#order-{order} .progress")).join("") }
-
-fn pass_nights(tab: BrowserTab, nights: Int) {
-  for _ in 0..nights { pass_night(tab) }
-}
 
 test "the market collects its bunch on Tuesday, for good" {
   tab = open_tab("/")
   set_aside(tab, 4, market)
   expect money(tab) == "cash 25,000, stock 0, earned 0" and tag(tab, 4) == "Turning Y"
-  expect slip(tab, market) == "1 set aside, 2 on course to be ready"
+  expect progress_of(tab, market) == "1 set aside, 2 on course to be ready"
 
   pass_night(tab)
   expect tag(tab, 4) == "" and money(tab) == "cash 31,000, stock 0, earned 6,000"
   expect advice(tab).ends_with("Kimironko Market collected 1 bunch for 6,000 RWF.")
-  expect slip(tab, market) == "1 sold, 1 ready on the shelves" and tab.is_disabled("Undo")
+  expect progress_of(tab, market) == "1 sold, 1 ready on the shelves" and tab.is_disabled("Undo")
   shown = tab.screen()
   tab.press_in(spot(0), "ctrl+z")
   tab.reload()
@@ -39,7 +33,7 @@ test "the market collects its bunch on Tuesday, for good" {
 
 test "a bunch for the kiosk counts for nobody else, and is stock until it's collected" {
   tab = open_tab("/")
-  buy(tab, 9, 6)
+  buy(tab, mugishas_first, 6)
   expect tab.texts(css(".progress")) == [
     "0 sold, 3 ready on the shelves",
     "3 on course to be ready",
@@ -63,22 +57,22 @@ test "a bunch for the kiosk counts for nobody else, and is stock until it's coll
 test "Sell one passes over a bunch that's set aside, and its release can be undone" {
   tab = open_tab("/")
   set_aside(tab, 8, juice_bar)
-  expect slip(tab, kitchen) == "0 sold, 1 ready on the shelves"
-  expect slip(tab, market) == "1 on course to be ready"
-  tab.click("Sell to Mama Keza's Kitchen")
+  expect progress_of(tab, kitchen) == "0 sold, 1 ready on the shelves"
+  expect progress_of(tab, market) == "1 on course to be ready"
+  tab.click(sell_to_kitchen)
   expect tag(tab, 17) == "" and mark(tab, 8) == "Juice bar Thu"
 
   lift(tab, spot(8))
   tab.click("Release from Kiyovu Juice Bar on Thursday")
-  expect mark(tab, 8) == "" and slip(tab, market) == "2 on course to be ready"
+  expect mark(tab, 8) == "" and progress_of(tab, market) == "2 on course to be ready"
   tab.reload()
   tab.click("Undo")
-  expect mark(tab, 8) == "Juice bar Thu" and slip(tab, market) == "1 on course to be ready"
+  expect mark(tab, 8) == "Juice bar Thu" and progress_of(tab, market) == "1 on course to be ready"
 }
 
 test "one more than the order's quantity is refused, and so is a bunch on a bicycle" {
   tab = open_tab("/")
-  buy(tab, 9, 6)
+  buy(tab, mugishas_first, 6)
   set_aside(tab, 8, juice_bar)
   saved = tab.stored(:local, "diary")
   set_aside(tab, 6, juice_bar)
@@ -93,8 +87,8 @@ test "selling a bunch by hand ends its arrangement" {
   set_time_limit(2m)
   tab = open_tab("/")
   set_aside(tab, 8, juice_bar)
-  tab.drag(spot(8), css("#order-{kitchen}"))
-  expect cash(tab) == "30,500 RWF" and slip(tab, juice_bar) == "0 on course to be ready"
+  tab.drag(spot(8), slip(kitchen))
+  expect cash(tab) == "30,500 RWF" and progress_of(tab, juice_bar) == "0 on course to be ready"
   pass_nights(tab, 3)
   expect today(tab) == "Thu" and cash(tab) == "30,500 RWF"
 }
@@ -103,7 +97,7 @@ test "setting a bunch aside for another order ends its first arrangement" {
   tab = open_tab("/")
   set_aside(tab, 8, juice_bar)
   set_aside(tab, 8, market)
-  expect slip(tab, juice_bar) == "0 on course to be ready"
+  expect progress_of(tab, juice_bar) == "0 on course to be ready"
   pass_night(tab)
   expect cash(tab) == "31,000 RWF"
   pass_nights(tab, 2)
@@ -124,7 +118,7 @@ test "next week's orders are refused, and Sunday's collection belongs to its own
   tab = open_tab("/")
   tab.resize(1280, 1600)
   load(tab, game_at(:friday))
-  buy_from(tab, "Eric's green bunch 1, 3,100 RWF", 12)
+  shelve(tab, "Eric's green bunch 1, 3,100 RWF", 12)
   expect tab.texts(css("#next-week .progress"))[0] == "1 on course to be ready"
   tab.drag(spot(12), css("#next-week article", showing: "Remera School"))
   expect was_told(tab, "A bunch can be set aside only for this week's orders.")
@@ -148,20 +142,19 @@ test "next week's orders are refused, and Sunday's collection belongs to its own
   expect cash(tab) == "29,400 RWF" and tab.count(css(".mark")) == 0 and tag(tab, 12) == ""
 }
 
-fn is_green(tab: BrowserTab, order: Int) -> Bool { tab.count(css("#order-{order} .enough")) == 1 }
-
 test "a slip warns of its own bunches that aren't on course, however many others are" {
   tab = open_tab("/")
-  buy(tab, 9, 6)
+  buy(tab, mugishas_first, 6)
   set_aside(tab, 17, juice_bar)
   expect not is_green(tab, juice_bar)
-  expect slip(tab, juice_bar) == "1 set aside (1 not on course), 2 on course to be ready"
+  expect progress_of(tab, juice_bar) == "1 set aside (1 not on course), 2 on course to be ready"
   move(tab, 17, 1)
-  expect slip(tab, juice_bar) == "1 set aside, 3 on course to be ready" and is_green(tab, juice_bar)
+  expect progress_of(tab, juice_bar) == "1 set aside, 3 on course to be ready"
+    and is_green(tab, juice_bar)
 
   for _ in 0..2 { tab.click("Undo") }
   for number in [17, 4] { set_aside(tab, number, market) }
-  expect slip(tab, market) == "2 set aside (1 not on course), 3 on course to be ready"
+  expect progress_of(tab, market) == "2 set aside (1 not on course), 3 on course to be ready"
   expect not is_green(tab, market)
 }
 
@@ -186,12 +179,13 @@ fn check_slips(tab: BrowserTab, week: Week) -> Int {
     warning_mark = "{words.short_shop(order.shop)} {words.short_day(order.due)} !"
     expect tab.texts(css(".mark")).count(text => text == warning_mark) == missed
 
-    (_, last_word) = (" " + slip(tab, index).replace(" on course to be ready", "")).cut_last(' ')
+    (_, last_word) =
+      (" " + progress_of(tab, index).replace(" on course to be ready", "")).cut_last(' ')
     ready = last_word?.to_int() else panic("the slip has no count")
     expect is_green(tab, index) == (missed == 0 and ready >= order.quantity)
     brackets = if missed == 0 { "" } else { " ({missed} not on course)" }
     opening = if aside == 0 { "" } else { "{aside} set aside{brackets}, " }
-    expect slip(tab, index) == "{opening}{ready} on course to be ready"
+    expect progress_of(tab, index) == "{opening}{ready} on course to be ready"
     if missed > 0 and ready >= order.quantity { warning_alone += 1 }
   }
 

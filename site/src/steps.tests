@@ -1,9 +1,64 @@
-// What the page tests do and read most often.
+// What the page tests do and read most often. An `order` is a position in the week's orders.
 import json
-import test_tabs { BrowserTab, css, wait }
+import test_tabs { BrowserTab, css, open_blank_tab, wait }
 import ./rules/diary { Diary }
 
+pub fn open_on_a_phone(width: Int = 390, height: Int = 844) -> BrowserTab {
+  tab = open_blank_tab()
+  tab.add_touch_screen()
+  tab.visit("/")
+  tab.resize(width, height)
+  tab
+}
+
 pub fn spot(number: Int) -> Text { css("#spot-{number}") }
+
+// A bunch on a bicycle. Ids count the bunches that the week opened with, and then its cyclists'.
+pub fn offer(id: Int) -> Text { css("#offer-{id}") }
+
+pub fn slip(order: Int) -> Text { css("#order-{order}") }
+
+// The button on the first Monday's slip.
+pub const sell_to_kitchen = "Sell to Mama Keza's Kitchen"
+
+// A pointer on a bunch may begin a drag, which needs Chromium. The keys keep a long test quick.
+pub fn lift(tab: BrowserTab, target: Str) { tab.press_in(target, "enter") }
+
+// Picks up the bunch at `target`, on a bicycle or a shelf, and puts it down at a spot.
+pub fn shelve(tab: BrowserTab, target: Str, to: Int) {
+  lift(tab, target)
+  tab.press_in(spot(to), "enter")
+}
+
+pub fn buy(tab: BrowserTab, id: Int, to: Int) { shelve(tab, offer(id), to) }
+
+pub fn move(tab: BrowserTab, from: Int, to: Int) { shelve(tab, spot(from), to) }
+
+pub fn set_aside(tab: BrowserTab, number: Int, order: Int) {
+  lift(tab, spot(number))
+  tab.press_in(css("#order-{order} .set-aside"), "enter")
+}
+
+pub fn toggle_covers(tab: BrowserTab, spots: [Int]) {
+  tab.click(css(".covers"))
+  for number in spots { tab.click(spot(number)) }
+  tab.click(css(".covers"))
+}
+
+// Closes up, whoever is waiting, and waits for the morning.
+pub fn pass_night(tab: BrowserTab) {
+  tab.click(css(".toolbar .primary"))
+  if tab.count(css("dialog")) > 0 { tab.click("Close anyway") }
+  wait(3s)
+}
+
+pub fn pass_nights(tab: BrowserTab, nights: Int) {
+  for _ in 0..nights { pass_night(tab) }
+}
+
+pub fn end_the_week(tab: BrowserTab) {
+  while tab.count(css("#earnings")) == 0 { pass_night(tab) }
+}
 
 // What the tag at a spot says, such as "Green T Y S".
 pub fn tag(tab: BrowserTab, number: Int) -> Text {
@@ -15,36 +70,17 @@ pub fn mark(tab: BrowserTab, number: Int) -> Text {
   tab.texts(css("#spot-{number} .mark")).join("")
 }
 
-// A pointer on a bunch may begin a drag, which needs Chromium. The keys keep a long test quick.
-pub fn lift(tab: BrowserTab, target: Str) { tab.press_in(target, "enter") }
-
-pub fn move(tab: BrowserTab, from: Int, to: Int) {
-  lift(tab, spot(from))
-  tab.press_in(spot(to), "enter")
+// The last line of an order's slip, such as "2 on course to be ready".
+pub fn progress_of(tab: BrowserTab, order: Int) -> Text {
+  tab.texts(css("#order-{order} .progress")).join("")
 }
 
-pub fn toggle_covers(tab: BrowserTab, spots: [Int]) {
-  tab.click(css(".covers"))
-  for number in spots { tab.click(spot(number)) }
-  tab.click(css(".covers"))
+pub fn is_green(tab: BrowserTab, order: Int) -> Bool {
+  tab.count(css("#order-{order} .progress.enough")) == 1
 }
 
-// `order` is a position in the week's orders.
-pub fn set_aside(tab: BrowserTab, number: Int, order: Int) {
-  lift(tab, spot(number))
-  tab.press_in(css("#order-{order} .set-aside"), "enter")
-}
-
-pub fn was_told(tab: BrowserTab, sentence: Str) -> Bool { tab.has_text(css(".toasts"), sentence) }
-
-// `id` counts the week's bunches, of which the first four are on the shelves from the start.
-pub fn offer(id: Int) -> Text { css("#offer-{id}") }
-
-pub fn buy(tab: BrowserTab, id: Int, to: Int) { buy_from(tab, offer(id), to) }
-
-pub fn buy_from(tab: BrowserTab, target: Str, to: Int) {
-  lift(tab, target)
-  tab.press_in(spot(to), "enter")
+pub fn holds_no_bunch(tab: BrowserTab) -> Bool {
+  tab.count(css(".carried, .lifted, .load [aria-pressed=true]")) == 0
 }
 
 pub fn cash(tab: BrowserTab) -> Text { tab.texts(css("#cash")).join("") }
@@ -59,23 +95,14 @@ pub fn advice(tab: BrowserTab) -> Text { tab.texts(css("#advice")).join("") }
 
 pub fn today(tab: BrowserTab) -> Text { tab.texts(css(".days [aria-current]")).join("") }
 
-// Where a point of the window is, from the page's own corner.
-pub fn on_page(tab: BrowserTab, x: F64, y: F64) -> (F64, F64) {
-  page = tab.bounding_box(css("html"))
-  (x - page.x, y - page.y)
-}
+pub fn was_told(tab: BrowserTab, sentence: Str) -> Bool { tab.has_text(css(".toasts"), sentence) }
 
 pub fn saved_diary(tab: BrowserTab) -> Diary {
   json.decode<Diary>(tab.stored(:local, "diary") else panic("no game is saved"))
 }
 
-// Closes up, whoever is waiting, and waits for the morning.
-pub fn pass_night(tab: BrowserTab) {
-  tab.click(css(".toolbar .primary"))
-  if tab.count(css("dialog")) > 0 { tab.click("Close anyway") }
-  wait(3s)
-}
-
-pub fn end_the_week(tab: BrowserTab) {
-  while tab.count(css("#earnings")) == 0 { pass_night(tab) }
+// Where a point of the window is, from the page's own corner.
+pub fn on_page(tab: BrowserTab, x: F64, y: F64) -> (F64, F64) {
+  page = tab.bounding_box(css("html"))
+  (x - page.x, y - page.y)
 }

@@ -1,8 +1,11 @@
 // Several tabs share one saved game, and a tab may be showing a game that's no longer that one.
 import json
 import test_tabs { BrowserTab, css, open_tab, wait }
-import ./setup { Time, game_at, load }
-import ./steps { buy, lift, move, offer, set_aside, spot, today, toggle_covers, was_told }
+import ./setup { Time, game_at, gasanas_first, juice_bar, load }
+import ./steps {
+  buy, holds_no_bunch, lift, move, offer, sell_to_kitchen, set_aside, spot, today, toggle_covers,
+  was_told,
+}
 
 with test_tabs
 
@@ -28,7 +31,7 @@ type Gesture =
 fn prepare(tab: BrowserTab, gesture: Gesture) {
   match gesture {
     :undo | :start_over | :start_season_over => move(tab, 7, 0)
-    :release => set_aside(tab, 8, 3)
+    :release => set_aside(tab, 8, juice_bar)
     :end_week => load(tab, game_at(:sunday))
     :next_week | :try_again => load(tab, game_at(:week_end))
     :next_season => load(tab, game_at(:week_end, week: 4))
@@ -39,10 +42,10 @@ fn prepare(tab: BrowserTab, gesture: Gesture) {
 // It stops at the question, if the gesture has one.
 fn begin(tab: BrowserTab, gesture: Gesture) {
   match gesture {
-    :buy => buy(tab, 4, 0)
+    :buy => buy(tab, gasanas_first, 0)
     :move => move(tab, 17, 0)
-    :sell => tab.click("Sell to Mama Keza's Kitchen")
-    :set_aside => set_aside(tab, 8, 3)
+    :sell => tab.click(sell_to_kitchen)
+    :set_aside => set_aside(tab, 8, juice_bar)
     :release => {
       lift(tab, spot(8))
       tab.click("Release from Kiyovu Juice Bar on Thursday")
@@ -94,7 +97,7 @@ fn expect_left_alone(tab: BrowserTab, elsewhere: Elsewhere) {
   expect was_told(tab, "The game has moved on in another tab")
   expect tab.is_visible("Week {elsewhere.week} at a depot outside Kigali")
   expect today(tab) == elsewhere.day and tab.name_of(spot(5)).contains("Covered")
-  expect tab.count(css(".lifted, .load [aria-pressed=true]")) == 0
+  expect holds_no_bunch(tab)
   wait(3s)
   expect tab.stored(:local, "diary") == elsewhere.diary() and tab.stored(:local, "scores") is none
 }
@@ -148,7 +151,7 @@ test "whatever a tab was in the middle of, it shows another's save as a reload w
       begin(tab, :close_up)
       agree_if_asked(tab, :close_up)
     }
-    :holding_a_bunch => lift(tab, offer(4))
+    :holding_a_bunch => lift(tab, offer(gasanas_first))
     :holding_the_covers => tab.press("c")
     :pressing | :dragging => {
       tab.point_at(spot(7), 40.0, 40.0)

@@ -1,4 +1,5 @@
 import test_tabs { css, open_tab }
+import ../setup { gasanas_first }
 import ../steps { buy, cash, end_the_week, pass_night, today }
 
 with test_tabs
@@ -21,7 +22,7 @@ test "the instructions explain seasons, and setting aside" {
 
 test "starting a week over asks first" {
   tab = open_tab("/")
-  buy(tab, 4, 0)
+  buy(tab, gasanas_first, 0)
   pass_night(tab)
   tab.click("How to play")
   tab.click("Start this week over")

@@ -1,6 +1,6 @@
 import test_tabs { css, open_tab }
-import ../setup { game_at, load }
-import ../steps { buy, lift, money, spot }
+import ../setup { game_at, gasanas_first, load, mugishas_first }
+import ../steps { buy, lift, money, sell_to_kitchen, spot }
 
 with test_tabs
 
@@ -8,18 +8,18 @@ test "the masthead has the week's weather, and what has been earned so far" {
   tab = open_tab("/")
   expect tab.name_of(css(".days li:nth-child(1) .weather")) == "Sunny"
   expect tab.name_of(css(".days li:nth-child(2) .weather")) == "Rainy"
-  buy(tab, 4, 0)
-  tab.click("Sell to Mama Keza's Kitchen")
+  buy(tab, gasanas_first, 0)
+  tab.click(sell_to_kitchen)
   expect tab.texts(css("#cash, #stock, #earned, #next-star"))
     == ["26,300 RWF", "4,200 RWF", "5,500 RWF", "41,000 RWF"]
 }
 
 test "a bunch is stock until it's sold" {
   tab = open_tab("/")
-  buy(tab, 9, 0)
+  buy(tab, mugishas_first, 0)
   expect money(tab) == "cash 21,800, stock 3,200, earned 0"
   lift(tab, spot(0))
-  tab.click("Sell to Mama Keza's Kitchen")
+  tab.click(sell_to_kitchen)
   expect money(tab) == "cash 27,300, stock 0, earned 2,300"
 }
 
@@ -34,6 +34,6 @@ test "the title stays clear of the days in a narrow window" {
   set_time_limit(2m)
   tab = open_tab("/")
   tab.resize(900, 700)
-  buy(tab, 4, 0)
+  buy(tab, gasanas_first, 0)
   expect not tab.overflows_horizontally(css("hgroup"))
 }

@@ -2,14 +2,15 @@ import test_tabs { BrowserTab, css, open_tab }
 import ../rules/diary { Move }
 import ../rules/season { Season }
 import ../setup {
-  Time, bottom_green, fridays_bus, game_at, juice_bar, kitchen, load, market, middle_green,
-  turning_bunch,
+  Time, bottom_green, fridays_bus, game_at, gasanas_first, juice_bar, kiosk, kitchen, load, market,
+  middle_green, mugishas_first, turning_bunch,
 }
-import ../steps { buy, cash, lift, offer, saved_diary, spot, toggle_covers, was_told }
+import ../steps {
+  buy, cash, is_green, lift, offer, progress_of, saved_diary, sell_to_kitchen, spot, toggle_covers,
+  was_told,
+}
 
 with test_tabs
-
-const sell = "Sell to Mama Keza's Kitchen"
 
 test "the book lists the orders that have come in, by their day" {
   tab = open_tab("/")
@@ -25,8 +26,8 @@ test "the book lists the orders that have come in, by their day" {
 
 test "with nothing in hand, Sell takes the ripest bunch that fits" {
   tab = open_tab("/")
-  expect tab.texts(css("#order-0 .progress")) == ["0 sold, 2 ready on the shelves"]
-  tab.click(sell)
+  expect progress_of(tab, kitchen) == "0 sold, 2 ready on the shelves"
+  tab.click(sell_to_kitchen)
   expect cash(tab) == "30,500 RWF" and tab.count(css("#spot-8 b")) == 0
   expect tab.is_visible("Filled") and tab.count(css(".sell")) == 0
 }
@@ -35,7 +36,7 @@ test "a bunch in hand is the one that's sold" {
   tab = open_tab("/")
   tab.click(spot(17))
   expect tab.count(css(".keen")) == 1
-  tab.click(sell)
+  tab.click(sell_to_kitchen)
   expect tab.count(css("#spot-17 b")) == 0 and tab.count(css("#spot-8 b")) == 1
 }
 
@@ -43,14 +44,14 @@ test "a buyer turns down the wrong stage" {
   tab = open_tab("/")
   tab.click(spot(7))
   expect tab.count(css(".keen")) == 0
-  tab.click(sell)
+  tab.click(sell_to_kitchen)
   expect was_told(tab, "Mama Keza's Kitchen takes only green fruit, and that bunch is yellow.")
   expect cash(tab) == "25,000 RWF"
 }
 
 test "no order lights up for a bunch until it's off its bicycle" {
   tab = open_tab("/")
-  lift(tab, offer(4))
+  lift(tab, offer(gasanas_first))
   expect tab.count(css(".keen")) == 0 and tab.texts(css(".sell")) == ["Sell one"]
   tab.press_in(spot(0), "enter")
   lift(tab, spot(0))
@@ -66,15 +67,15 @@ test "an order counts the bunches that will be at its stage on its day" {
   tab = open_tab("/")
 
   // Tomorrow, the turning bunch will be yellow, and the yellow one's neighbor will be turning.
-  expect tab.texts(css("#order-1 .progress")) == ["2 on course to be ready"]
+  expect progress_of(tab, market) == "2 on course to be ready"
 
   // By Wednesday nothing will be yellow, and on Thursday that neighbor will be.
-  expect tab.texts(css("#order-2 .progress, #order-3 .progress"))
-    == ["0 on course to be ready", "1 on course to be ready"]
-  buy(tab, 9, 6)
-  expect tab.texts(css("#order-1 .progress.enough")) == ["3 on course to be ready"]
+  expect progress_of(tab, kiosk) == "0 on course to be ready"
+  expect progress_of(tab, juice_bar) == "1 on course to be ready"
+  buy(tab, mugishas_first, 6)
+  expect progress_of(tab, market) == "3 on course to be ready" and is_green(tab, market)
   toggle_covers(tab, [7])
-  expect tab.texts(css("#order-1 .progress")) == ["1 on course to be ready"]
+  expect progress_of(tab, market) == "1 on course to be ready"
 }
 
 test "next week's first orders and its weather show from Friday, unless the season ends first" {
@@ -94,8 +95,8 @@ test "next week's first orders and its weather show from Friday, unless the seas
     expect tab.texts(css("#next-week .wish")) == wishes
   }
 
-  for slip, shop in ["School", "Market", "Kiosk", "Bakery"] {
-    expect tab.texts(css("#next-week h3"))[slip].contains(shop)
+  for index, shop in ["School", "Market", "Kiosk", "Bakery"] {
+    expect tab.texts(css("#next-week h3"))[index].contains(shop)
   }
 
   foretold = weather_in(tab, "#next-week")
@@ -133,10 +134,10 @@ test "every shop's slip names the stages that it takes" {
     for day in [Time.monday, :wednesday, :friday] {
       load(tab, game_at(day, first_week: week))
       wishes = tab.texts(css(".wish"))
-      for slip, heading in tab.texts(css("article h3")) {
+      for index, heading in tab.texts(css("article h3")) {
         (shop, stages) = stages_by_shop.first_where(((shop, _)) => heading.starts_with(shop))
           else panic("no such shop")
-        expect wishes[slip][2..].starts_with("{stages} at ")
+        expect wishes[index][2..].starts_with("{stages} at ")
         seen.add(shop)
       }
     }
@@ -160,15 +161,15 @@ test "an order counts what it will collect, and nothing that's set aside for ano
     "0 on course to be ready",
     "1 set aside, 1 on course to be ready",
   ]
-  expect tab.is_disabled(sell) and tab.count(css(".enough")) == 1
+  expect tab.is_disabled(sell_to_kitchen) and tab.count(css(".enough")) == 1
 }
 
 test "Sell one sells from the shelves while a bicycle's bunch is in hand, and leaves it there" {
   tab = open_tab("/")
-  lift(tab, offer(9))
-  tab.click(sell)
+  lift(tab, offer(mugishas_first))
+  tab.click(sell_to_kitchen)
   expect cash(tab) == "30,500 RWF" and tab.count(css("#spot-8 b, .toast")) == 0
-  expect tab.attribute(offer(9), "aria-pressed") == "true"
+  expect tab.attribute(offer(mugishas_first), "aria-pressed") == "true"
   tab.click(spot(6))
   expect cash(tab) == "27,300 RWF" and tab.texts(css("#spot-6 b")) == ["Green"]
 }

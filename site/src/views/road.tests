@@ -1,5 +1,5 @@
 import test_tabs { css, open_tab, wait }
-import ../setup { game_at, load }
+import ../setup { game_at, gasanas_first, load }
 import ../steps { buy, cash, offer, spot, was_told }
 
 with test_tabs
@@ -17,14 +17,16 @@ test "each cyclist shows a price, which is paid when a bunch is shelved" {
 
 test "Undo puts a bunch back on its bicycle, and gives the money back" {
   tab = open_tab("/")
-  buy(tab, 4, 0)
+  buy(tab, gasanas_first, 0)
   tab.click("Undo")
-  expect cash(tab) == "25,000 RWF" and tab.count(offer(4)) == 1 and tab.count(css("#spot-0 b")) == 0
+  expect cash(tab) == "25,000 RWF"
+    and tab.count(offer(gasanas_first)) == 1
+    and tab.count(css("#spot-0 b")) == 0
 }
 
 test "a new bunch needs an empty spot, and stays in hand until it has one" {
   tab = open_tab("/")
-  buy(tab, 4, 7)
+  buy(tab, gasanas_first, 7)
   expect was_told(tab, "That spot is taken.") and cash(tab) == "25,000 RWF"
   tab.click(spot(0))
   expect cash(tab) == "20,800 RWF"
@@ -32,7 +34,7 @@ test "a new bunch needs an empty spot, and stays in hand until it has one" {
 
 test "a double click on a spot buys one bunch" {
   tab = open_tab("/")
-  tab.click(offer(4))
+  tab.click(offer(gasanas_first))
   tab.double_click(spot(0))
   expect cash(tab) == "20,800 RWF" and tab.count(css(".shelved")) == 5
 }

@@ -1,6 +1,6 @@
 import test_tabs { BrowserTab, css, open_tab }
 import ../setup { game_at, load }
-import ../steps { buy_from, end_the_week }
+import ../steps { end_the_week, shelve }
 
 with test_tabs
 
@@ -14,7 +14,7 @@ test "the best season may be a loss, gives way to a better one, and outlasts a w
   tab.click("Start week 4")
   for (is_wasteful, record) in [(true, "−3,100"), (false, "0"), (true, "0")] {
     load(tab, game_at(:friday, week: 4))
-    if is_wasteful { buy_from(tab, "Uwase's green bunch 1, 3,100 RWF", 12) }
+    if is_wasteful { shelve(tab, "Uwase's green bunch 1, 3,100 RWF", 12) }
     end_the_week(tab)
     tab.reload()
     expect best(tab) == "Your best season earned {record} RWF."

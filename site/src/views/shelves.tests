@@ -3,7 +3,9 @@ import test_tabs { css, open_tab, wait }
 import ../setup {
   game_at, juice_bar, load, market, middle_green, mugishas_first, turning_bunch, yellow_bunch,
 }
-import ../steps { mark, move, set_aside, spot, tag, toggle_covers, was_told }
+import ../steps {
+  holds_no_bunch, mark, move, set_aside, shelve, spot, tag, toggle_covers, was_told,
+}
 
 with test_tabs
 
@@ -41,8 +43,7 @@ test "a tag forecasts across Sunday night" {
 test "a tag forecasts as far as the season's last Sunday, and no further" {
   tab = open_tab("/")
   load(tab, game_at(:friday, week: 4))
-  tab.press_in("Uwase's green bunch 1, 3,100 RWF", "enter")
-  tab.press_in(spot(12), "enter")
+  shelve(tab, "Uwase's green bunch 1, 3,100 RWF", 12)
   expect tag(tab, 12) == "Green G G"
 }
 
@@ -57,7 +58,7 @@ test "the warmth that's shown follows the day's weather" {
 test "two bunches change places, and a bunch can be put back where it was" {
   tab = open_tab("/")
   move(tab, 7, 7)
-  expect tab.is_disabled("Undo") and tab.count(css(".lifted")) == 0
+  expect tab.is_disabled("Undo") and holds_no_bunch(tab)
   move(tab, 7, 17)
   expect tab.texts(css(".tag b")) == ["Turning", "Green", "Green", "Yellow"]
 }
@@ -102,7 +103,7 @@ test "two tabs play one game, and a move in one empties the other's hand" {
   (first, second) = (open_tab("/"), open_tab("/"))
   second.click(spot(7))
   move(first, 7, 0)
-  expect second.count(css(".lifted")) == 0
+  expect holds_no_bunch(second)
   move(second, 8, 1)
   expect first.texts(css(".tag b")) == ["Yellow", "Green", "Turning", "Green"]
 }
@@ -149,7 +150,7 @@ test "a tag ends on the morning that its bunch is collected, and the others allo
 
 test "a mark names the shop and the day, and warns while its bunch isn't on course" {
   tab = open_tab("/")
-  set_aside(tab, 8, 1)
+  set_aside(tab, 8, market)
   expect mark(tab, 8) == "Market Tue" and tab.count(css(".mark")) == 1
   expect tab.name_of(spot(8))
     == "Middle shelf, spot 3: green, then turning. Set aside for Kimironko Market on Tuesday."

@@ -1,5 +1,5 @@
 import test_tabs { css, open_tab }
-import ../setup { game_at, load }
+import ../setup { game_at, load, mugishas_first }
 import ../steps { buy, end_the_week, money, today }
 
 with test_tabs
@@ -7,7 +7,7 @@ with test_tabs
 test "starting the season over asks first, and opens its first Monday" {
   tab = open_tab("/")
   first_monday = tab.screen()
-  buy(tab, 9, 12)
+  buy(tab, mugishas_first, 12)
   end_the_week(tab)
   tab.click("Start week 2")
   tab.click("Start this season over")

@@ -1,7 +1,7 @@
-import test_tabs { BrowserTab, css, open_blank_tab, open_tab }
+import test_tabs { BrowserTab, css, open_tab }
 import ../rules/diary { Diary }
 import ../setup { bottom_green, game_at, load, market, turning_bunch }
-import ../steps { advice, spot }
+import ../steps { advice, open_on_a_phone, spot }
 
 with test_tabs
 
@@ -77,10 +77,7 @@ test "the buttons and the advice stay in sight beside the orders, in a window of
 
 test "on a phone that's held sideways, the shelves stay put as a bunch is picked up" {
   set_time_limit(2m)
-  tab = open_blank_tab()
-  tab.add_touch_screen()
-  tab.visit("/")
-  tab.resize(915, 350)
+  tab = open_on_a_phone(width: 915, height: 350)
   load(tab, game_at(:friday))
   scroll_to(tab, 300.0)
   before = tab.bounding_box(spot(17))

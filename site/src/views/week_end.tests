@@ -1,18 +1,19 @@
-import test_tabs { BrowserTab, css, open_blank_tab, open_tab, wait }
+import test_tabs { BrowserTab, css, open_tab, wait }
 import ../rules/diary { Move }
-import ../setup { game_at, load }
+import ../setup { game_at, gasanas_first, load, mugishas_first }
 import ../steps {
-  buy, cash, end_the_week, lift, on_page, pass_night, saved_diary, spot, today, was_told,
+  buy, cash, end_the_week, lift, on_page, open_on_a_phone, pass_night, saved_diary, sell_to_kitchen,
+  spot, today, was_told,
 }
 
 with test_tabs
 
 // It buys two bunches at 3,200, and sells one at 5,500 and three at 6,000.
 fn trade_a_little(tab: BrowserTab) {
-  buy(tab, 9, 6)
+  buy(tab, mugishas_first, 6)
   buy(tab, 10, 16)
   lift(tab, spot(17))
-  tab.click("Sell to Mama Keza's Kitchen")
+  tab.click(sell_to_kitchen)
   pass_night(tab)
   for _ in 0..3 { tab.click("Sell to Kimironko Market") }
 }
@@ -42,7 +43,7 @@ test "the week closes with its earnings, and the fate of every bunch" {
 
 test "a week can lose money" {
   tab = open_tab("/")
-  buy(tab, 4, 0)
+  buy(tab, gasanas_first, 0)
   end_the_week(tab)
   expect tab.texts(css("#earnings")) == ["−4,200 RWF earned"]
   expect tab.count(css("#best")) == 0
@@ -87,14 +88,6 @@ test "the table of orders has room for its money on a tablet" {
   tab.resize(1024, 768)
   load(tab, game_at(:week_end))
   expect not tab.overflows_horizontally(css(".outcomes"))
-}
-
-fn open_on_a_phone() -> BrowserTab {
-  tab = open_blank_tab()
-  tab.add_touch_screen()
-  tab.visit("/")
-  tab.resize(390, 844)
-  tab
 }
 
 // Taps the middle of a button, and the same point of the window 0.7 s later.
