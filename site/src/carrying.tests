@@ -88,22 +88,6 @@ test "a finger can drag a bunch, or tap it and then its new spot" {
   expect tab.texts(css("#spot-0 b, #spot-8 b")) == ["Green", "Yellow"] and holds_no_bunch(tab)
 }
 
-test "a press doesn't lift a bunch from a week that has since been left" {
-  set_time_limit(2m)
-  tab = open_tab("/")
-  load(tab, game_at(:friday))
-  wait(2s)
-
-  // Week 2 has no bunch with this number.
-  tab.point_at(offer(43), 20.0, 20.0)
-  tab.pointer_down()
-  load(tab, game_at(:monday, first_week: 2))
-  tab.point_at(spot(0), 40.0, 40.0)
-  expect holds_no_bunch(tab)
-  tab.pointer_up()
-  expect tab.is_disabled("Undo")
-}
-
 test "a bunch that's dropped on next week's orders stays on its shelf" {
   set_time_limit(2m)
   tab = open_tab("/")

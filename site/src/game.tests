@@ -71,36 +71,6 @@ test "a reload in the night wakes up in the morning" {
   expect today(tab) == "Tue" and tab.texts(css("#spot-0 b")) == ["Spotted"]
 }
 
-test "a question left open in one tab doesn't close the day that another has begun" {
-  (first, second) = (open_tab("/"), open_tab("/"))
-  first.click("Close up")
-  pass_night(second)
-  first.click("Close anyway")
-  wait(3s)
-  expect today(first) == "Tue" and today(second) == "Tue"
-}
-
-test "Undo in one tab can't take back a sale once another has closed up" {
-  (first, second) = (open_tab("/"), open_tab("/"))
-  first.click(sell_to_kitchen)
-  pass_night(second)
-  first.press_in(spot(7), "ctrl+z")
-  first.reload()
-  expect today(first) == "Tue"
-    and cash(first) == "30,500 RWF"
-    and tag(first, 7).starts_with("Spotted")
-}
-
-test "a tab that's still in Saturday night shows the earnings that another ended the week with" {
-  (first, second) = (open_tab("/"), open_tab("/"))
-  load(first, game_at(:saturday))
-  first.click("Close up")
-  first.click("Close anyway")
-  second.click("Sell to Kiyovu Juice Bar")
-  second.click("End the week")
-  expect first.texts(css("#earnings")) == ["5,500 RWF earned"]
-}
-
 test "nobody rides at the weekend" {
   tab = open_tab("/")
   pass_nights(tab, 4)

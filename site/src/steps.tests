@@ -2,6 +2,7 @@
 import json
 import test_tabs { BrowserTab, css, open_blank_tab, wait }
 import ./rules/diary { Diary }
+import ./setup { mugishas_first }
 
 pub fn open_on_a_phone(width: Int = 390, height: Int = 844) -> BrowserTab {
   tab = open_blank_tab()
@@ -60,6 +61,16 @@ pub fn end_the_week(tab: BrowserTab) {
   while tab.count(css("#earnings")) == 0 { pass_night(tab) }
 }
 
+// Up to the first Tuesday, it buys two bunches at 3,200, and sells one at 5,500 and three at 6,000.
+pub fn trade_a_little(tab: BrowserTab) {
+  buy(tab, mugishas_first, 6)
+  buy(tab, 10, 16)
+  lift(tab, spot(17))
+  tab.click(sell_to_kitchen)
+  pass_night(tab)
+  for _ in 0..3 { tab.click("Sell to Kimironko Market") }
+}
+
 // What the tag at a spot says, such as "Green T Y S".
 pub fn tag(tab: BrowserTab, number: Int) -> Text {
   tab.texts(css("#spot-{number} .tag > *")).join(" ")
@@ -99,10 +110,4 @@ pub fn was_told(tab: BrowserTab, sentence: Str) -> Bool { tab.has_text(css(".toa
 
 pub fn saved_diary(tab: BrowserTab) -> Diary {
   json.decode<Diary>(tab.stored(:local, "diary") else panic("no game is saved"))
-}
-
-// Where a point of the window is, from the page's own corner.
-pub fn on_page(tab: BrowserTab, x: F64, y: F64) -> (F64, F64) {
-  page = tab.bounding_box(css("html"))
-  (x - page.x, y - page.y)
 }

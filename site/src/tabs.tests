@@ -3,8 +3,8 @@ import json
 import test_tabs { BrowserTab, css, open_tab, wait }
 import ./setup { Time, game_at, gasanas_first, juice_bar, load }
 import ./steps {
-  buy, holds_no_bunch, lift, move, offer, sell_to_kitchen, set_aside, spot, today, toggle_covers,
-  was_told,
+  buy, cash, end_the_week, holds_no_bunch, lift, move, offer, pass_night, saved_diary,
+  sell_to_kitchen, set_aside, spot, tag, today, toggle_covers, was_told,
 }
 
 with test_tabs
@@ -181,4 +181,83 @@ test "a tab that's looking ahead to next week catches up with a season that has 
   shown = tab.screen()
   tab.reload()
   expect shown == tab.screen()
+}
+
+test "two tabs play one game, and a move in one empties the other's hand" {
+  (first, second) = (open_tab("/"), open_tab("/"))
+  second.click(spot(7))
+  move(first, 7, 0)
+  expect holds_no_bunch(second)
+  move(second, 8, 1)
+  expect first.texts(css(".tag b")) == ["Yellow", "Green", "Turning", "Green"]
+}
+
+test "a press doesn't lift a bunch from a week that has since been left" {
+  set_time_limit(2m)
+  tab = open_tab("/")
+  load(tab, game_at(:friday))
+  wait(2s)
+
+  // Week 2 has no bunch with this number.
+  tab.point_at(offer(43), 20.0, 20.0)
+  tab.pointer_down()
+  load(tab, game_at(:monday, first_week: 2))
+  tab.point_at(spot(0), 40.0, 40.0)
+  expect holds_no_bunch(tab)
+  tab.pointer_up()
+  expect tab.is_disabled("Undo")
+}
+
+test "a question left open in one tab doesn't close the day that another has begun" {
+  (first, second) = (open_tab("/"), open_tab("/"))
+  first.click("Close up")
+  pass_night(second)
+  first.click("Close anyway")
+  wait(3s)
+  expect today(first) == "Tue" and today(second) == "Tue"
+}
+
+test "Undo in one tab can't take back a sale once another has closed up" {
+  (first, second) = (open_tab("/"), open_tab("/"))
+  first.click(sell_to_kitchen)
+  pass_night(second)
+  first.press_in(spot(7), "ctrl+z")
+  first.reload()
+  expect today(first) == "Tue"
+    and cash(first) == "30,500 RWF"
+    and tag(first, 7).starts_with("Spotted")
+}
+
+test "a tab that's still in Saturday night shows the earnings that another ended the week with" {
+  (first, second) = (open_tab("/"), open_tab("/"))
+  load(first, game_at(:saturday))
+  first.click("Close up")
+  first.click("Close anyway")
+  second.click("Sell to Kiyovu Juice Bar")
+  second.click("End the week")
+  expect first.texts(css("#earnings")) == ["5,500 RWF earned"]
+}
+
+test "agreeing to start week 1 over doesn't erase the week 2 that another tab has begun" {
+  (first, second) = (open_tab("/"), open_tab("/"))
+  first.click("How to play")
+  first.click("Start this week over")
+  end_the_week(second)
+  second.click("Start week 2")
+  pass_night(second)
+  first.click("Start over")
+  expect second.is_visible("Week 2 at a depot outside Kigali") and today(second) == "Tue"
+}
+
+test "agreeing to try week 1 again leaves alone the week 2 that another tab has begun" {
+  (first, second) = (open_tab("/"), open_tab("/"))
+  end_the_week(first)
+  first.click("Try this week again")
+  expect first.is_visible("Try week 1 again?")
+  second.click("Start week 2")
+  second.click("Top left shutter")
+  saved = saved_diary(second)
+  first.click("Try again")
+  expect saved_diary(first) == saved and first.is_visible("Week 2 at a depot outside Kigali")
+  expect was_told(first, "The game has moved on in another tab")
 }

@@ -99,15 +99,6 @@ test "a move outlasts a reload, and can still be undone" {
   expect tab.texts(css("#spot-7 b")) == ["Yellow"] and tab.is_disabled("Undo")
 }
 
-test "two tabs play one game, and a move in one empties the other's hand" {
-  (first, second) = (open_tab("/"), open_tab("/"))
-  second.click(spot(7))
-  move(first, 7, 0)
-  expect holds_no_bunch(second)
-  move(second, 8, 1)
-  expect first.texts(css(".tag b")) == ["Yellow", "Green", "Turning", "Green"]
-}
-
 test "a saved game that can't be read gives way to a new one, and the page says so" {
   notice = "Your saved game couldn't be read, so this is a new one, from week 1."
   tab = open_tab("/")
