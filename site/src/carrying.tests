@@ -1,6 +1,8 @@
 import test_tabs { BrowserTab, css, open_tab, wait }
 import ./setup { game_at, juice_bar, kiosk, kitchen, load, mugishas_first }
-import ./steps { cash, holds_no_bunch, offer, progress_of, slip, spot, was_told }
+import ./steps {
+  cash, holds_no_bunch, offer, progress_of, sell_to_kitchen, slip, spot, tag, was_told,
+}
 
 with test_tabs
 
@@ -104,4 +106,13 @@ test "a bicycle's bunch that's dragged to today's order is refused, and no other
   tab.drag(offer(mugishas_first), slip(kitchen))
   expect was_told(tab, "Put the bunch on a shelf first.") and holds_no_bunch(tab)
   expect cash(tab) == "25,000 RWF" and tab.is_disabled("Undo")
+}
+
+test "a bunch that's dragged to a filled order is refused, and stays on its shelf" {
+  set_time_limit(2m)
+  tab = open_and_wait()
+  tab.click(sell_to_kitchen)
+  tab.drag(spot(17), slip(kitchen))
+  expect was_told(tab, "That order is already filled.") and holds_no_bunch(tab)
+  expect tag(tab, 17).starts_with("Green") and cash(tab) == "30,500 RWF"
 }

@@ -1,8 +1,8 @@
 import test_tabs { css, open_tab, wait }
 import ./setup { game_at, gasanas_first, juice_bar, kiosk, load, market, mugishas_first }
 import ./steps {
-  advice, buy, cash, lift, move, offer, pass_night, pass_nights, progress_of, sell_to_kitchen,
-  set_aside, spot, tag, today, toggle_covers,
+  advice, buy, cash, lift, move, offer, pass_night, progress_of, sell_to_kitchen, set_aside, spot,
+  tag, today, toggle_covers,
 }
 
 with test_tabs
@@ -71,14 +71,6 @@ test "a reload in the night wakes up in the morning" {
   expect today(tab) == "Tue" and tab.texts(css("#spot-0 b")) == ["Spotted"]
 }
 
-test "nobody rides at the weekend" {
-  tab = open_tab("/")
-  pass_nights(tab, 4)
-  expect tab.count(css(".bicycle")) == 3
-  pass_night(tab)
-  expect tab.count(css(".bicycle")) == 0 and tab.has_text(css(".road"), "umuganda")
-}
-
 test "the fruit is seen to ripen under the moon, before the morning comes" {
   tab = open_tab("/")
   tab.click(sell_to_kitchen)
@@ -123,6 +115,19 @@ test "the news tells of each bunch that was set aside, and was collected, was le
   pass_night(tab)
   expect advice(tab).ends_with("spoiled. 1 bunch set aside for Kiyovu Juice Bar spoiled.")
   expect cash(tab) == "37,000 RWF" and tab.count(css(".mark")) == 0
+}
+
+test "the advice gives the warmth and tonight's gas at the spot of the bunch in hand" {
+  tab = open_tab("/")
+  lift(tab, spot(17))
+  expect advice(tab).starts_with("This bunch is at 20°, with no gas to speak of tonight.")
+  tab.press("escape")
+  lift(tab, spot(8))
+  expect advice(tab).starts_with("This bunch is at 24°, with plenty of gas tonight.")
+  tab.press("escape")
+  move(tab, 17, 13)
+  lift(tab, spot(13))
+  expect advice(tab).starts_with("This bunch is at 20°, with a little gas tonight.")
 }
 
 test "nobody is said to be waiting for fruit that's set aside" {

@@ -3,7 +3,7 @@ import ./setup {
   bottom_green, brewer, game_at, juice_bar, kitchen, load, market, middle_green, turning_bunch,
   yellow_bunch,
 }
-import ./steps { advice, end_the_week, progress_of, spot, today }
+import ./steps { advice, end_the_week, pass_night, progress_of, spot, today }
 
 with test_tabs
 
@@ -96,4 +96,17 @@ test "holding a key does what one press does, unless it's Undo" {
   hold(pressed, key, 0)
   hold(held, key, repeats)
   expect held.screen() == pressed.screen()
+}
+
+test "Undo that's held takes back a move at each repeat, as far as the morning's first" {
+  tab = open_tab("/")
+  pass_night(tab)
+  for shelf in ["Top", "Middle", "Bottom"] { tab.click("{shelf} left shutter") }
+  open_shutters = css(".flap.open")
+  for key in ["ctrl", "z"] { tab.key_down(key) }
+  expect tab.count(open_shutters) == 2
+  tab.key_repeat("z")
+  expect tab.count(open_shutters) == 1
+  for _ in 0..5 { tab.key_repeat("z") }
+  expect tab.count(open_shutters) == 0 and today(tab) == "Tue"
 }

@@ -158,6 +158,20 @@ test "a slip warns of its own bunches that aren't on course, however many others
   expect not is_green(tab, market)
 }
 
+test "a slip isn't green with two of its bunches off course, and its shop leaves them both" {
+  tab = open_tab("/")
+  buy(tab, mugishas_first, 6)
+  for number in [7, 17] { set_aside(tab, number, market) }
+  expect mark(tab, 7) == "Market Tue !" and mark(tab, 17) == "Market Tue !"
+  expect progress_of(tab, market) == "2 set aside (2 not on course), 3 on course to be ready"
+  expect not is_green(tab, market)
+
+  pass_night(tab)
+  expect cash(tab) == "21,800 RWF" and progress_of(tab, market) == "0 sold, 3 ready on the shelves"
+  expect advice(tab)
+    .ends_with("Kimironko Market left 2 bunches, as it takes only turning or yellow fruit.")
+}
+
 // The bunches that are set aside for an order, and that it hasn't got once its morning has come.
 fn count_missed(week: Week, order: Int) -> Int {
   nights = week.depot.orders[order].due - week.depot.day()

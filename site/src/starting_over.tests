@@ -3,7 +3,8 @@ import test_tabs { BrowserTab, css, open_tab, wait }
 import ./rules/diary { Move }
 import ./setup { game_at, gasanas_first, load, mugishas_first }
 import ./steps {
-  buy, cash, end_the_week, money, open_on_a_phone, pass_night, saved_diary, today, trade_a_little,
+  buy, cash, end_the_week, money, open_on_a_phone, pass_night, saved_diary, sell_to_kitchen, today,
+  trade_a_little,
 }
 
 with test_tabs
@@ -49,6 +50,46 @@ test "a later season starts over from its own first week, even once a week has e
   expect tab.count(css(".shelved")) == 4
 }
 
+fn expect_to_be_asked(tab: BrowserTab, button: Str, question: Str, detail: Str) {
+  saved = tab.stored(:local, "diary")
+  tab.click(button)
+  expect tab.is_visible(question) and tab.is_visible(detail)
+  tab.press("escape")
+  expect tab.count(css("dialog")) == 0 and tab.stored(:local, "diary") == saved
+}
+
+test "each question says what will happen, and Escape declines it" {
+  tab = open_tab("/")
+  load(tab, game_at(:tuesday, week: 2))
+  expect_to_be_asked(
+    tab,
+    "Start this week over",
+    "Start week 2 over?",
+    "The same cyclists and orders will come again, from Monday.",
+  )
+  expect_to_be_asked(
+    tab,
+    "Start this season over",
+    "Start this season over?",
+    "All of its weeks will be wiped, and week 1 will open again with 25,000 RWF.",
+  )
+
+  load(tab, game_at(:week_end, week: 4))
+  expect_to_be_asked(
+    tab,
+    "Try this week again",
+    "Try week 4 again?",
+    "Its moves, results and time-lapse will be wiped. Your best scores stay.",
+  )
+  expect_to_be_asked(
+    tab,
+    "Start a new season",
+    "Start a new season?",
+    "This season's weeks, results and time-lapse will be wiped, and week 5 will open with"
+      + " 25,000 RWF. Your best scores stay.",
+  )
+}
+
 test "nothing is started over in the night" {
   tab = open_tab("/")
   tab.click("Close up")
@@ -72,6 +113,18 @@ test "a week can be tried again, and its best is remembered" {
   expect tab.is_visible("Week 2 at a depot outside Kigali")
   end_the_week(tab)
   expect tab.count(css("#best")) == 0
+}
+
+test "a week's best outlasts starting the season over" {
+  set_time_limit(2m)
+  tab = open_tab("/")
+  tab.click(sell_to_kitchen)
+  end_the_week(tab)
+  tab.click("Start this season over")
+  tab.click("Start over")
+  end_the_week(tab)
+  expect tab.texts(css(".earnings h2, #earnings, #best"))
+    == ["A hard week on the hill", "0 RWF earned", "Your best at this week is 5,500 RWF."]
 }
 
 // Where a point of the window is, from the page's own corner.

@@ -6,8 +6,8 @@ import ../setup {
   middle_green, mugishas_first, turning_bunch,
 }
 import ../steps {
-  buy, cash, is_green, lift, offer, progress_of, saved_diary, sell_to_kitchen, spot, toggle_covers,
-  was_told,
+  buy, cash, is_green, lift, offer, progress_of, saved_diary, sell_to_kitchen, spot, tag,
+  toggle_covers, was_told,
 }
 
 with test_tabs
@@ -172,6 +172,17 @@ test "Sell one sells from the shelves while a bicycle's bunch is in hand, and le
   expect tab.attribute(offer(mugishas_first), "aria-pressed") == "true"
   tab.click(spot(6))
   expect cash(tab) == "27,300 RWF" and tab.texts(css("#spot-6 b")) == ["Green"]
+}
+
+test "Sell one puts the covers down" {
+  tab = open_tab("/")
+  tab.click("Covers (4)")
+  expect tab.attribute(css(".covers"), "aria-pressed") == "true"
+  tab.click(sell_to_kitchen)
+  expect cash(tab) == "30,500 RWF" and tag(tab, 8) == ""
+  expect tab.attribute(css(".covers"), "aria-pressed") == "false"
+  tab.click(spot(0))
+  expect tab.count(css(".tent")) == 0 and tab.is_visible("Covers (4)")
 }
 
 // Returns the moves that a press of an order's button makes, and takes them back.

@@ -1,6 +1,6 @@
 import test_tabs { css, open_tab, wait }
 import ../setup { game_at, gasanas_first, load }
-import ../steps { buy, cash, offer, spot, was_told }
+import ../steps { buy, cash, offer, pass_night, pass_nights, spot, was_told }
 
 with test_tabs
 
@@ -45,6 +45,17 @@ test "there's no buying on credit" {
   buy(tab, 10, 0)
   expect was_told(tab, "That bunch costs 3,200 RWF, and you don't have enough.")
   expect cash(tab) == "1,100 RWF" and tab.count(css(".dear")) == 3
+}
+
+test "nobody rides at the weekend" {
+  tab = open_tab("/")
+  pass_nights(tab, 4)
+  expect tab.count(css(".bicycle")) == 3
+  pass_night(tab)
+  expect tab.count(css(".bicycle")) == 0 and tab.has_text(css(".road"), "umuganda")
+  pass_night(tab)
+  expect tab.texts(css(".road"))
+    == ["Nobody rides on Sunday. Sell what you can, and close the week."]
 }
 
 test "all three of a bicycle's bunches hang within its pole, which stays on the road" {

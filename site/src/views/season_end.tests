@@ -1,5 +1,5 @@
 import test_tabs { BrowserTab, css, open_tab }
-import ../setup { game_at, load }
+import ../setup { game_at, kitchen, load, middle_green }
 import ../steps { end_the_week, shelve }
 
 with test_tabs
@@ -19,4 +19,12 @@ test "the best season may be a loss, gives way to a better one, and outlasts a w
     tab.reload()
     expect best(tab) == "Your best season earned {record} RWF."
   }
+}
+
+test "the best scores are saved as they always have been" {
+  tab = open_tab("/")
+  tab.store(:local, "scores", `{"best":[[7,50000]],"best_season":100}`)
+  load(tab, game_at(:sunday, week: 4, after: [:sell(middle_green, kitchen)]))
+  end_the_week(tab)
+  expect tab.stored(:local, "scores") == `{"best":[[7,50000],[4,0]],"best_season":5500}`
 }
