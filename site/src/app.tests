@@ -1,8 +1,8 @@
 import test_tabs { BrowserTab, css, open_tab, wait }
 import ./rules/diary { Diary, Move }
 import ./setup {
-  bottom_green, game_at, juice_bar, kiosk, load, market, middle_green, mugishas_first,
-  turning_bunch, yellow_bunch,
+  bottom_green, game_at, gasanas_first, juice_bar, kiosk, load, market, middle_green,
+  mugishas_first, turning_bunch, yellow_bunch,
 }
 import ./steps { buy, cash, end_the_week, pass_night, toggle_covers }
 
@@ -62,17 +62,6 @@ test "a busy week wins a star, and its cash agrees with its table of orders" {
   expect cash(tab) == "91,100 RWF"
 }
 
-test "the page fits a phone, from Monday to the end of the week" {
-  set_time_limit(3m)
-  tab = open_tab("/")
-  tab.resize(360, 740)
-  wait(2s)
-  expect not tab.overflows_horizontally(css("html"))
-  load(tab, game_at(:sunday))
-  end_the_week(tab)
-  expect not tab.overflows_horizontally(css("html"))
-}
-
 // On Tuesday, a shop pays five figures.
 const a_good_sale: List<Move> = [
   :buy(mugishas_first, 6),
@@ -94,17 +83,34 @@ const arrangements: List<Move> = [
 const parts_with_words = "html, header, hgroup, dl, main, .road, .bicycle p, .toolbar, article,"
   + " .earnings, .outcomes, .controls, dialog, .stages, #next-week, .weeks, .unreadable, .set-aside, .mark"
 
-type Screen = morning | set_aside | help | friday | week_end | season_end | question | unreadable
+// Under the notice of an unreadable save is a new game's Monday.
+type Screen =
+  | purchase
+  | sale
+  | set_aside
+  | help
+  | friday
+  | week_end
+  | idle_week_end
+  | season_end
+  | question
+  | unreadable
 
 fn game_behind(screen: Screen) -> Diary {
   match screen {
-    :morning | :help | :question | :unreadable => game_at(:tuesday, after: a_good_sale)
+    :purchase => game_at(:monday, after: [:buy(gasanas_first, 0)])
+    :sale | :help | :question | :unreadable => game_at(:tuesday, after: a_good_sale)
     :set_aside => game_at(:tuesday, after: arrangements)
     :friday => game_at(:friday, after: a_good_sale)
     :week_end => game_at(:week_end, after: a_good_sale)
+    :idle_week_end => game_at(:week_end)
     :season_end => game_at(:week_end, week: 4, after: a_good_sale)
   }
 }
+
+// A phone, a narrow window and a tablet, and then every twentieth width from 320 to 1300.
+const windows: List<(Int, Int)> =
+  [(360, 740), (900, 700), (1024, 768)] + List.filled_by(50, step => (320 + 20 * step, 800))
 
 test "no words are cut off or run into others, on any screen at any width" {
   set_time_limit(5m)
@@ -115,10 +121,10 @@ test "no words are cut off or run into others, on any screen at any width" {
   wait(2s)
   if screen == :help { tab.click("How to play") }
   if screen == :question { tab.click("Start this season over") }
-  var cramped = List<Int>()
-  for width in 320..=1300 by 20 {
-    tab.resize(width, 800)
-    if tab.overflows_horizontally(css(parts_with_words)) { cramped.push(width) }
+  var cramped = List<(Int, Int)>()
+  for (width, height) in windows {
+    tab.resize(width, height)
+    if tab.overflows_horizontally(css(parts_with_words)) { cramped.push((width, height)) }
   }
 
   expect cramped == []

@@ -29,11 +29,3 @@ test "the masthead says which weeks make up the season" {
   tab.click("Start week 8")
   expect tab.texts(css("#season-weeks")) == ["The season runs from week 7 to 10"]
 }
-
-test "the title stays clear of the days in a narrow window" {
-  set_time_limit(2m)
-  tab = open_tab("/")
-  tab.resize(900, 700)
-  buy(tab, gasanas_first, 0)
-  expect not tab.overflows_horizontally(css("hgroup"))
-}

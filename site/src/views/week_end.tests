@@ -49,11 +49,3 @@ test "a season is cut short at the last week that can be numbered" {
   end_the_week(tab)
   expect tab.count(css("#season tbody tr")) == 3 and tab.count(css(".earnings .primary")) == 0
 }
-
-test "the table of orders has room for its money on a tablet" {
-  set_time_limit(2m)
-  tab = open_tab("/")
-  tab.resize(1024, 768)
-  load(tab, game_at(:week_end))
-  expect not tab.overflows_horizontally(css(".outcomes"))
-}
