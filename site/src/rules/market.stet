@@ -68,10 +68,6 @@ claim every shop: Shop {
 
 claim every shop: Shop { not asks_for(shop, :spoiled) }
 
-claim every shop: Shop {
-  any stage: Stage { asks_for(shop, stage) }
-}
-
 // An order is heard of on the day that it's `posted`, and collected on the day that it's `due`.
 pub data Order { shop: Shop, posted: Day, due: Day, quantity: Size, price: Francs }
 

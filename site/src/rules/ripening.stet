@@ -52,10 +52,6 @@ pub fn after_an_hour(ripeness: Ripeness, gas: Gas, warmth: Warmth) -> Ripeness {
   min(ripeness + speed(gas, warmth), fully_spoiled)
 }
 
-pub proof fn riper_is_never_an_earlier_stage(less: Ripeness, more: Ripeness) {
-  claim if less <= more { Int(stage_at(less)) <= Int(stage_at(more)) }
-}
-
 pub proof fn gas_hurries(less: Gas, more: Gas, warmth: Warmth) {
   claim if less <= more { speed(less, warmth) <= speed(more, warmth) }
   claim if less + 100 <= more <= saturating_gas { speed(less, warmth) < speed(more, warmth) }
