@@ -40,6 +40,10 @@ pub fn Bunch.fetched(self) -> Francs {
   if @fate is :sold(_, price) { price } else { 0 }
 }
 
+// What a bunch has done to the cash. Unlike its margin, this counts its cost as soon as it's
+// bought.
+spec fn Bunch.cash_flow(self) -> Int { @fetched() - @paid() }
+
 pub type Refusal =
   | not_on_offer
   | too_dear(cost: Francs)
@@ -128,7 +132,7 @@ pub type Depot {
     }
   }
   // Each bunch is paid for once at most, and brings in money once at most.
-  claim @cash == @opening_worth + @bunches.sum(bunch => bunch.fetched() - bunch.paid())
+  claim @cash == @opening_worth + @bunches.sum(bunch => bunch.cash_flow())
   // There's never more gas than a room full of yellow bunches would have given off.
   claim @air.sum() <= (hours_a_season - (@weeks_left + 1) * hours_a_week + @hour) * most_gas_an_hour
   // Two bunches never share a spot.
@@ -194,7 +198,7 @@ fn carry_over(sunday: Depot, dawn: Depot) -> List<Bunch> {
   claim every bunch in result { bunch.set_aside_for is none }
   claim result == laws.carried_over(sunday.bunches, dawn.bunches, sunday.bunches.size)
   claim result.size == sunday.bunches.count(bunch => bunch.fate is :shelved(_))
-  claim result.sum(bunch => bunch.fetched() - bunch.paid()) == -laws.stock(sunday)
+  claim result.sum(bunch => bunch.cash_flow()) == -laws.stock(sunday)
   claim every bunch in result {
     bunch.fate is :shelved(_) or bunch.fate == :spoiled and bunch.stage() == :spoiled
   }
@@ -213,7 +217,7 @@ fn carry_over(sunday: Depot, dawn: Depot) -> List<Bunch> {
 
   var kept = List<Bunch>()
   for id, bunch in dawn.bunches {
-    invariant kept.sum(done => done.fetched() - done.paid())
+    invariant kept.sum(done => done.cash_flow())
       == -sunday.bunches[..id].sum(done => if done.fate is :shelved(_) {
         done.offer.cost
       } else {
@@ -377,8 +381,8 @@ fn collect(edit bunches: List<Bunch>, edit cash: Francs, orders: [Order], day: I
   claim bunches.size == (old bunches).size
     and every id, bunch in old bunches { laws.was_called_for(bunch, bunches[id], orders, day) }
 
-  claim cash - bunches.sum(bunch => bunch.fetched() - bunch.paid())
-    == old cash - (old bunches).sum(bunch => bunch.fetched() - bunch.paid())
+  claim cash - bunches.sum(bunch => bunch.cash_flow())
+    == old cash - (old bunches).sum(bunch => bunch.cash_flow())
 
   for edit bunch in bunches {
     order = bunch.set_aside_for else continue
