@@ -1,8 +1,8 @@
 // The line under the picture, which says what has happened or what can be done next.
 import ./game
 import ./rules/depot { Bunch }
-import ./rules/diary { Ending }
 import ./rules/market { Order, last_day }
+import ./rules/news { Ending }
 import ./rules/outlook
 import ./rules/ripening { Stage }
 import ./words
@@ -35,7 +35,7 @@ fn next_step() -> Text {
   if not game.can_undo {
     is_first_morning = game.depot.day() == 0 and game.season.earlier.is_empty()
     if is_first_morning { return welcome }
-    return ([news(game.week.overnight)] + news_of_orders()).join(" ")
+    return ([news_of_fruit(game.week.news.new_stages)] + news_of_orders(game.week.news.endings)).join(" ")
   }
 
   if outlook.shop_to_serve(game.depot) is some(shop) {
@@ -56,7 +56,7 @@ fn next_step() -> Text {
 const welcome = "Ripe bananas give off a gas that ripens their neighbors."
   + " Take a bunch off a bicycle, and shelve it beside the yellow one."
 
-fn news(changes: [Stage]) -> Text {
+fn news_of_fruit(changes: [Stage]) -> Text {
   var parts = List<Text>()
   for stage in Stage.all {
     count = changes.count(change => change == stage)
@@ -66,19 +66,17 @@ fn news(changes: [Stage]) -> Text {
   "Mwaramutse! Overnight, {if parts.is_empty() { "no bunch changed its stage" } else { parts.join(", ") }}."
 }
 
-fn news_of_orders() -> List<Text> {
+fn news_of_orders(endings: [Ending]) -> List<Text> {
   var sentences = List<Text>()
-  for index, order in game.depot.orders {
-    sentences.append(news_of(order, game.week.endings.filter(ending => ending.order == index)))
-  }
+  for index, order in game.depot.orders { sentences.append(news_of(order, index, endings)) }
 
   sentences
 }
 
-fn news_of(order: Order, endings: [Ending]) -> List<Text> {
-  collected = endings.count(ending => ending.is_collected)
-  spoiled = endings.count(ending => ending.stage == :spoiled)
-  left = endings.size - collected - spoiled
+fn news_of(order: Order, index: Int, endings: [Ending]) -> List<Text> {
+  collected = endings.count(ending => ending == :collected(index))
+  left = endings.count(ending => ending == :left(index))
+  spoiled = endings.count(ending => ending == :spoiled(index))
   shop = order.shop.label
   var sentences = List<Text>()
   if collected > 0 {

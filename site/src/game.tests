@@ -1,6 +1,9 @@
 import test_tabs { css, open_tab, wait }
 import ./setup { game_at, gasanas_first, juice_bar, kiosk, load, market, mugishas_first }
-import ./steps { advice, buy, cash, lift, move, offer, pass_night, progress_of, sell_to_kitchen, set_aside, spot, tag, today, toggle_covers }
+import ./steps {
+  advice, buy, cash, lift, move, offer, pass_night, progress_of, sell_to_kitchen, set_aside, spot,
+  tag, today, toggle_covers,
+}
 
 with test_tabs
 

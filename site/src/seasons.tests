@@ -1,7 +1,10 @@
 // Plays from one week into the next.
 import test_tabs { BrowserTab, css, open_tab }
 import ./setup { game_at, load, mugishas_first }
-import ./steps { advice, buy, end_the_week, lift, money, move, pass_night, pass_nights, shelve, spot, tag, today, toggle_covers }
+import ./steps {
+  advice, buy, end_the_week, lift, money, move, pass_night, pass_nights, shelve, spot, tag, today,
+  toggle_covers,
+}
 
 with test_tabs
 

@@ -5,8 +5,8 @@ import ./depot { Depot, Refusal, cash_overflows, hours_a_day, last_hour }
 import ./diary_laws { rebuilt, replayed }
 import ./laws
 import ./market { OtherWeeks, Plan, day_count, weeks_a_season }
+import ./news { News }
 import ./planner
-import ./ripening { Stage }
 import ./room { Shutter, Spot }
 import ./season { Season }
 
@@ -55,17 +55,12 @@ pub Diary is Json
 // A reload finds the diary that was saved, and so the same game.
 pub proof fn reads_back(diary: Diary) { claim json.try_decode<Diary>(json.encode(diary)) == diary }
 
-// What became of a bunch that was set aside. It was collected, it was left, or it spoiled.
-pub data Ending { order: Int, stage: Stage, is_collected: Bool }
-
 pub type Week {
   pub readonly depot: Depot,
   // It's over once the depot has closed on Sunday.
   pub readonly is_over: Bool = false,
-  // The new stage of each bunch that reached one last night.
-  pub readonly overnight: List<Stage> = [],
-  // The arrangements that ended last night, or as this morning opened.
-  pub readonly endings: List<Ending> = [],
+  // What last night changed.
+  pub readonly news: News = News {},
 }
   // Moves are made at opening time.
   claim @depot.hour % hours_a_day == 0 and @depot.hour <= last_hour
@@ -93,37 +88,9 @@ pub fn Week.play(edit self, move: Move) {
 fn Week.pass_night(edit self) {
   require @depot.hour < last_hour
 
-  before = @depot.bunches.map(bunch => bunch.stage())
-  arranged = @depot.bunches.map(bunch => bunch.set_aside_for)
+  evening = copy @depot.bunches
   @depot.pass_day()
-  @overnight = new_stages(before, @depot)
-  @endings = endings_of(arranged, @depot)
-}
-
-// `arranged` has the order that each bunch was set aside for last evening.
-fn endings_of(arranged: [Int?], depot: Depot) -> List<Ending> {
-  require arranged.size == depot.bunches.size
-
-  var endings = List<Ending>()
-  for id, bunch in depot.bunches {
-    if arranged[id] is some(order) and bunch.set_aside_for is none {
-      endings.push(Ending { order, stage: bunch.stage(), is_collected: bunch.is_sold_to(order) })
-    }
-  }
-
-  endings
-}
-
-// `before` has last evening's stage of each of the depot's first bunches.
-fn new_stages(before: [Stage], depot: Depot) -> List<Stage> {
-  require before.size <= depot.bunches.size
-
-  var stages = List<Stage>()
-  for id, stage in before {
-    if depot.bunches[id].stage() != stage { stages.push(depot.bunches[id].stage()) }
-  }
-
-  stages
+  @news = news.between(evening, @depot.bunches)
 }
 
 // Passes Sunday night.
@@ -134,7 +101,7 @@ pub fn Week.next(self, plan: Plan) -> Week {
 
   shelved = @depot.bunches.filter(bunch => bunch.fate is :shelved(_))
   monday = @depot.next_week(plan)
-  Week { depot: monday, overnight: new_stages(shelved.map(bunch => bunch.stage()), monday) }
+  Week { depot: monday, news: news.between(shelved, monday.bunches) }
 }
 
 // Begins a season.

@@ -59,7 +59,12 @@ fn fingerprint(seed: Int) -> u32 {
       week = week.after_all(today)
       moves.append(today)
       depot = week.depot
-      figures = [Int(depot.cash), depot.air.sum(), score_of(week).earnings, week.overnight.size]
+      figures = [
+        Int(depot.cash),
+        depot.air.sum(),
+        score_of(week).earnings,
+        week.news.new_stages.size,
+      ]
         + depot.bunches.flat_map(bunch => [Int(bunch.ripeness), bunch.spot() else -1])
         + depot.orders.flat_map(order => outlook.fitting(depot, order.shop))
       for figure in figures { print = print *% 31 +% u32.wrap(figure) }
