@@ -35,7 +35,9 @@ fn next_step() -> Text {
   if not game.can_undo {
     is_first_morning = game.depot.day() == 0 and game.season.earlier.is_empty()
     if is_first_morning { return welcome }
-    return ([news_of_fruit(game.week.news.new_stages)] + news_of_orders(game.week.news.endings)).join(" ")
+    return (
+      [news_of_fruit(game.week.news.new_stages)] + news_of_orders(game.week.news.endings)
+    ).join(" ")
   }
 
   if outlook.shop_to_serve(game.depot) is some(shop) {

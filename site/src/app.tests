@@ -1,5 +1,6 @@
 import test_tabs { BrowserTab, css, open_tab, wait }
-import ./rules/diary { Diary, Move }
+import ./rules/diary { Diary }
+import ./rules/week { Move }
 import ./setup {
   bottom_green, game_at, gasanas_first, juice_bar, kiosk, load, market, middle_green,
   mugishas_first, turning_bunch, yellow_bunch,

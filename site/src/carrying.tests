@@ -1,6 +1,8 @@
 import test_tabs { BrowserTab, css, open_tab, wait }
 import ./setup { game_at, juice_bar, kiosk, kitchen, load, mugishas_first }
-import ./steps { cash, holds_no_bunch, offer, progress_of, sell_to_kitchen, slip, spot, tag, was_told }
+import ./steps {
+  cash, holds_no_bunch, offer, progress_of, sell_to_kitchen, slip, spot, tag, was_told,
+}
 
 with test_tabs
 

@@ -5,11 +5,13 @@ import widgets/dialog
 import widgets/toasts
 import ./rules/accounts
 import ./rules/depot { Depot, Refusal, opening_cash }
-import ./rules/diary { Diary, Move, WeekNumber }
+import ./rules/diary { Diary }
+import ./rules/film
 import ./rules/market { Plan, preview_day }
 import ./rules/outlook
 import ./rules/room { Shutter, Spot }
 import ./rules/season { Season }
+import ./rules/week { Move, WeekNumber }
 import ./words
 
 // What the player has picked up. It decides what choosing a spot does.
@@ -58,7 +60,7 @@ pub live stars = accounts.stars(@depot.orders, @figures.earnings())
 pub live night_scene = @night?.now
 pub live is_night = @night is not none
 pub live tonight = outlook.tonight(@depot)
-pub live film = @saved.value.film(@season)
+pub live time_lapse = film.of_week(@saved.value, @season)
 pub live best_earnings = @scores.value.best.get(@week_number)
 pub live can_undo = @saved.value.can_undo()
 pub live held: Int? = if @hand is :bunch(id) { id } else { none }
@@ -161,7 +163,7 @@ pub action close_up() {
   if not await is_sure_to_close() { return }
   if not save(seen, it => it.record(:close_up, so_far)) { return }
   if @week.is_over { return keep_score() }
-  for now in diary.night_of(evening) {
+  for now in film.of_night(evening) {
     @night = Night { evening, now }
     await sleep(time_for_an_hour)
   }

@@ -1,5 +1,8 @@
 import test_tabs { BrowserTab, css, open_tab, wait }
-import ./setup { bottom_green, brewer, game_at, juice_bar, kitchen, load, market, middle_green, turning_bunch, yellow_bunch }
+import ./setup {
+  bottom_green, brewer, game_at, juice_bar, kitchen, load, market, middle_green, turning_bunch,
+  yellow_bunch,
+}
 import ./steps { advice, end_the_week, pass_night, progress_of, spot, today }
 
 with test_tabs

@@ -1,9 +1,10 @@
 // Sets bunches aside, from the first Monday to their collection.
 import random
 import test_tabs { BrowserTab, css, open_tab }
-import ./rules/diary { Diary, Move, Week }
+import ./rules/diary { Diary }
 import ./rules/room { spot_count }
 import ./rules/season { Season }
+import ./rules/week { Move, Week }
 import ./words
 import ./setup { game_at, juice_bar, kiosk, kitchen, load, lodge, market, mugishas_first }
 import ./steps {

@@ -1,8 +1,9 @@
 // The games that the page tests begin from, as in `load(tab, game_at(:friday, week: 4))`.
 import json
 import test_tabs { BrowserTab }
-import ./rules/diary { Diary, Move, WeekNumber }
+import ./rules/diary { Diary }
 import ./rules/season { Season }
+import ./rules/week { Move, WeekNumber }
 
 // Some of week 1's orders, by their positions in its plan. The first four are due from Monday to
 // Thursday.

@@ -1,8 +1,11 @@
 // Each way of throwing a week or a season away, from whichever screen offers it.
 import test_tabs { BrowserTab, css, open_tab, wait }
-import ./rules/diary { Move }
+import ./rules/week { Move }
 import ./setup { game_at, gasanas_first, load, mugishas_first }
-import ./steps { buy, cash, end_the_week, money, open_on_a_phone, pass_night, saved_diary, sell_to_kitchen, today, trade_a_little }
+import ./steps {
+  buy, cash, end_the_week, money, open_on_a_phone, pass_night, saved_diary, sell_to_kitchen, today,
+  trade_a_little,
+}
 
 with test_tabs
 

@@ -2,7 +2,10 @@
 import json
 import test_tabs { BrowserTab, css, open_tab, wait }
 import ./setup { Time, game_at, gasanas_first, juice_bar, load }
-import ./steps { buy, cash, end_the_week, holds_no_bunch, lift, move, offer, pass_night, saved_diary, sell_to_kitchen, set_aside, spot, tag, today, toggle_covers, was_told }
+import ./steps {
+  buy, cash, end_the_week, holds_no_bunch, lift, move, offer, pass_night, saved_diary,
+  sell_to_kitchen, set_aside, spot, tag, today, toggle_covers, was_told,
+}
 
 with test_tabs
 

@@ -452,13 +452,3 @@ pub fn Depot.pass_day(edit self) {
     @pass_hour()
   }
 }
-
-// A claim can't call a method that edits, so the laws call this in its place.
-pub fn Depot.an_hour_later(self) -> Depot? {
-  claim if result is some(later) { laws.is_an_hour_later(self, later) } else { @hours_left() == 0 }
-
-  if @hours_left() == 0 { return none }
-  var later = copy self
-  later.pass_hour()
-  later
-}

@@ -1,4 +1,6 @@
 import json
+import ./depot { Refusal }
+import ./room { Shutter }
 
 fn season_of(diary: Diary) -> Season { Season(diary.first_week(), diary.earlier) }
 
@@ -69,18 +71,6 @@ test "Undo takes back this morning's sale, but not yesterday's" {
   diary.record(:sell(2, 1), season_of(diary))
   for _ in 0..3 { diary.undo() }
   expect diary.game() == morning and morning.depot.bunches[1].fate == :sold(0, 5500)
-}
-
-test "the film has each hour of the week, and ends as the week did" (moves: List<Move>) {
-  diary = Diary { moves: moves + [Move.close_up; 7] }
-  film = diary.film(season_of(diary))
-  expect film.map(frame => frame.hour) == List.filled_by(145, hour => hour)
-  expect film.last() == diary.game().depot
-  for hour in 1..film.size {
-    for id, bunch in film[hour].bunches {
-      expect bunch.ripeness >= film[hour - 1].bunches[id].ripeness
-    }
-  }
 }
 
 test "any week opens with four free bunches, and can be played to its end" (

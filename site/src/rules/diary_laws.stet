@@ -1,10 +1,12 @@
-// What may happen to the game that's played, saved, undone and reloaded. The methods in diary.stet
-// claim to keep these laws, and none of this is built into the page.
+// What may happen to the game that's played, saved, undone and reloaded. The week, the diary, the
+// season and the film claim to keep these laws, and none of this is built into the page.
 import ./depot { Depot, hours_a_day, last_hour }
-import ./diary { Diary, Move, Week, WeekNumber }
+import ./diary { Diary }
+import ./for_laws
 import ./laws
 import ./market { weeks_a_season }
 import ./room { has_cover_toggled, has_shutter_toggled }
+import ./week { Move, Week, WeekNumber }
 
 pub spec fn is_allowed(week: Week, move: Move) -> Bool {
   not week.is_over and match move {
@@ -39,15 +41,15 @@ pub spec fn replayed(monday: Week, moves: [Move]) -> Week? {
   claim if result is some(week) { laws.may_follow(monday.depot, week.depot) }
 
   last = moves.last() else return monday
-  (try replayed(monday, moves[..moves.size - 1])).after(last)
+  for_laws.after_move(try replayed(monday, moves[..moves.size - 1]), last)
 }
 
 // The Monday that comes after these weeks' moves, in the season that began with week `first`.
 pub spec fn monday_after(first: WeekNumber, weeks: [List<Move>]) -> Week? {
   if weeks.size >= weeks_a_season { return none }
-  last = weeks.last() else return diary.opened(first)
+  last = weeks.last() else return for_laws.first_monday(first)
   sunday = try replayed(try monday_after(first, weeks[..weeks.size - 1]), last)
-  sunday.followed_by(first, weeks.size)
+  for_laws.next_monday(sunday, first, weeks.size)
 }
 
 // The game that a diary stands for.

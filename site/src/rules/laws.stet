@@ -2,6 +2,7 @@
 // claim to keep these laws, and none of this is built into the page.
 import ./air { drifted }
 import ./depot { Bunch, Depot, Fate, hours_a_day, opening_cash }
+import ./for_laws
 import ./market { Offer, Order, Plan, asks_for }
 import ./ripening { Gas, Warmth, fully_spoiled, speed, stage_at }
 import ./room { Spot, cover_count, spot_count }
@@ -230,7 +231,7 @@ pub spec fn hours_later(depot: Depot, hours: Int) -> Depot? {
       and is_left_alone(depot, later)
   }
 
-  if hours <= 0 { depot } else { (try hours_later(depot, hours - 1)).an_hour_later() }
+  if hours <= 0 { depot } else { for_laws.an_hour_later(try hours_later(depot, hours - 1)) }
 }
 
 pub spec fn has_nothing_set_aside(depot: Depot) -> Bool {

@@ -2,10 +2,11 @@
 // once, and a move replays only its own week.
 import ./accounts
 import ./depot { opening_cash }
-import ./diary { Diary, Move, Week, WeekNumber }
+import ./diary { Diary }
 import ./diary_laws { monday_after, replayed }
 import ./market { Plan, weeks_a_season }
 import ./planner
+import ./week { Move, Week, WeekNumber }
 
 // What a week has won.
 pub data Score { earnings: Int, stars: Size }
@@ -41,7 +42,7 @@ pub fn Season.new(first_week: WeekNumber, earlier: [List<Move>]) -> Season {
   require earlier.size < weeks_a_season
   claim result.first_week == first_week and result.earlier == earlier
 
-  var season = Season { first_week, earlier: [], scores: [], monday: diary.opening(first_week) }
+  var season = Season { first_week, earlier: [], scores: [], monday: week.opening(first_week) }
   for moves in earlier { season.pass_week(moves) }
   season
 }

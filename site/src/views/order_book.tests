@@ -1,8 +1,14 @@
 import test_tabs { BrowserTab, css, open_tab }
-import ../rules/diary { Move }
 import ../rules/season { Season }
-import ../setup { Time, bottom_green, fridays_bus, game_at, gasanas_first, juice_bar, kiosk, kitchen, load, market, middle_green, mugishas_first, turning_bunch }
-import ../steps { buy, cash, is_green, lift, offer, progress_of, saved_diary, sell_to_kitchen, spot, tag, toggle_covers, was_told }
+import ../rules/week { Move }
+import ../setup {
+  Time, bottom_green, fridays_bus, game_at, gasanas_first, juice_bar, kiosk, kitchen, load, market,
+  middle_green, mugishas_first, turning_bunch,
+}
+import ../steps {
+  buy, cash, is_green, lift, offer, progress_of, saved_diary, sell_to_kitchen, spot, tag,
+  toggle_covers, was_told,
+}
 
 with test_tabs
 

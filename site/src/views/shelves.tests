@@ -1,7 +1,11 @@
 // Every week opens on a sunny day, with bunches at spot 4 (turning), 7 (yellow), 8 and 17 (green).
 import test_tabs { css, open_tab, wait }
-import ../setup { game_at, juice_bar, load, market, middle_green, mugishas_first, turning_bunch, yellow_bunch }
-import ../steps { holds_no_bunch, mark, move, set_aside, shelve, spot, tag, toggle_covers, was_told }
+import ../setup {
+  game_at, juice_bar, load, market, middle_green, mugishas_first, turning_bunch, yellow_bunch,
+}
+import ../steps {
+  holds_no_bunch, mark, move, set_aside, shelve, spot, tag, toggle_covers, was_told,
+}
 
 with test_tabs
 

@@ -20,7 +20,7 @@ table verdict(stars: Size) -> Str {
 pub view WeekEnd() {
   <main class="spread week-end">
     <Earnings/>
-    <TimeLapse film={game.film}/>
+    <TimeLapse film={game.time_lapse}/>
     <OrderTable/>
   </main>
 }
