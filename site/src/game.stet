@@ -2,17 +2,15 @@
 import json { Json }
 import storage
 import widgets/dialog
-import widgets/toasts
 import ./rules/accounts
-import ./rules/depot { Depot, Refusal, opening_cash }
-import ./rules/diary { Diary }
+import ./rules/depot { Depot }
 import ./rules/film
 import ./rules/market { Plan, preview_day }
 import ./rules/outlook
 import ./rules/room { Shutter, Spot }
 import ./rules/season { Season }
-import ./rules/week { Move, WeekNumber }
-import ./words
+import ./rules/week { Move }
+import ./saving
 
 // What the player has picked up. It decides what choosing a spot does.
 pub type Hand = empty | bunch(id: Int) | covers
@@ -27,12 +25,8 @@ var night: Night? = none
 
 const time_for_an_hour = 110ms
 
-const first_diary = Diary(1)
-
-live saved = storage.slot("diary", first_diary, on.outside_change: catch_up())
-
 // Once another tab has saved, what's in hand and the night that's showing belong to an older game.
-fn catch_up() {
+pub fn catch_up() {
   let_go()
   if @is_night {
     close_up.stop()
@@ -45,24 +39,23 @@ data Scores is Json { best: Map<Int, Int> = Map(), best_season: Int? = none }
 
 live scores = storage.slot("scores", Scores {})
 
-pub live is_save_unreadable = @saved.is_unreadable
-pub live week_number = @saved.value.number
+pub live week_number = saving.diary.number
 
 // A move leaves these two as they were, and so doesn't play the earlier weeks again.
-live first_week = @saved.value.first_week()
-live earlier = @saved.value.earlier
+live first_week = saving.diary.first_week()
+live earlier = saving.diary.earlier
 
 pub live season = Season(@first_week, @earlier)
-pub live week = @saved.value.replay(@season)
+pub live week = saving.diary.replay(@season)
 pub live depot = @night?.evening else @week.depot
 pub live figures = accounts.of(@depot, is_over: @week.is_over)
 pub live stars = accounts.stars(@depot.orders, @figures.earnings())
 pub live night_scene = @night?.now
 pub live is_night = @night is not none
 pub live tonight = outlook.tonight(@depot)
-pub live time_lapse = film.of_week(@saved.value, @season)
+pub live time_lapse = film.of_week(saving.diary, @season)
 pub live best_earnings = @scores.value.best.get(@week_number)
-pub live can_undo = @saved.value.can_undo()
+pub live can_undo = saving.diary.can_undo()
 pub live held: Int? = if @hand is :bunch(id) { id } else { none }
 
 pub live is_season_over = @week.is_over and @depot.weeks_left == 0
@@ -79,27 +72,9 @@ pub live mornings = match @next_week {
   none => outlook.mornings(@depot)
 }
 
-type MovedOn {}
-
-// Another tab may have saved while a question was open, or while this one was asleep. So a change
-// is made only to the game that the player has `seen`. If it's refused, the player is told why.
-fn save(seen: Diary, change: pure fn(edit Diary) fails Refusal) -> ignorable Bool {
-  @saved.change(it => if it == seen { change(edit it) } else { fail MovedOn {} }) catch failure {
-    reason = match failure {
-      MovedOn(_) => "The game has moved on in another tab, so nothing was done here."
-      Refusal(refusal) => words.refusal(refusal)
-    }
-
-    toasts.show(reason, kind: :warning)
-    return false
-  }
-
-  true
-}
-
 fn play(move: Move) -> ignorable Bool {
   so_far = @season
-  not @is_night and save(@saved.value, it => it.record(move, so_far))
+  not @is_night and saving.save(saving.diary, it => it.record(move, so_far))
 }
 
 pub fn let_go() { @hand = :empty }
@@ -132,7 +107,7 @@ pub fn toggle_shutter(shutter: Shutter) { play(:toggle_shutter(shutter)) }
 
 pub fn undo() {
   let_go()
-  save(@saved.value, it => it.undo())
+  saving.save(saving.diary, it => it.undo())
 }
 
 pub fn sell_held_to(order: Int) {
@@ -159,9 +134,9 @@ pub action close_up() {
   skip if running
 
   let_go()
-  (seen, so_far, evening) = (@saved.value, @season, @depot)
+  (seen, so_far, evening) = (saving.diary, @season, @depot)
   if not await is_sure_to_close() { return }
-  if not save(seen, it => it.record(:close_up, so_far)) { return }
+  if not saving.save(seen, it => it.record(:close_up, so_far)) { return }
   if @week.is_over { return keep_score() }
   for now in film.of_night(evening) {
     @night = Night { evening, now }
@@ -193,76 +168,7 @@ fn keep_score() {
 
 fn better(earnings: Int, best: Int?) -> Int { max(earnings, best else earnings) }
 
-pub action start_week_over() {
-  skip if running
-
-  seen = @saved.value
-  is_sure = await dialog.confirm(
-    "Start week {seen.number} over?",
-    detail: "The same cyclists and orders will come again, from Monday.",
-    accept: "Start over",
-    is_destructive: true,
-  )
-
-  if is_sure { return_to_monday(seen) }
-}
-
-pub action start_season_over() {
-  skip if running
-
-  seen = @saved.value
-  is_sure = await dialog.confirm(
-    "Start this season over?",
-    detail: "All of its weeks will be wiped, and week {seen.first_week()} will open again"
-      + " with {words.francs(opening_cash)}.",
-    accept: "Start over",
-    is_destructive: true,
-  )
-
-  if is_sure { replace_season(seen, seen.first_week()) }
-}
-
-pub action try_again() {
-  skip if running
-
-  seen = @saved.value
-  is_sure = await dialog.confirm(
-    "Try week {seen.number} again?",
-    detail: "Its moves, results and time-lapse will be wiped. Your best scores stay.",
-    accept: "Try again",
-    is_destructive: true,
-  )
-
-  if is_sure { return_to_monday(seen) }
-}
-
 pub fn start_next_week() {
   if not @week.is_over { panic("the week isn't over") }
-  save(@saved.value, it => it.start_next_week())
-}
-
-pub action start_new_season() {
-  skip if running
-
-  seen = @saved.value
-  next = seen.number + 1
-  is_sure = await dialog.confirm(
-    "Start a new season?",
-    detail: "This season's weeks, results and time-lapse will be wiped, and week {next} will open"
-      + " with {words.francs(opening_cash)}. Your best scores stay.",
-    accept: "New season",
-    is_destructive: true,
-  )
-
-  if is_sure { replace_season(seen, next) }
-}
-
-fn return_to_monday(seen: Diary) {
-  let_go()
-  save(seen, it => it.start_week_over())
-}
-
-fn replace_season(seen: Diary, number: WeekNumber) {
-  let_go()
-  save(seen, it => it = Diary(number))
+  saving.save(saving.diary, it => it.start_next_week())
 }

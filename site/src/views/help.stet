@@ -7,13 +7,14 @@ import ../game
 import ../keys
 import ../rules/ripening { Stage, fully_spoiled, points_per_stage }
 import ../rules/room { cover_count }
+import ../starting_over
 
 pub view Help() {
   var is_open = false
 
   fn start_over() {
     @is_open = false
-    game.start_week_over()
+    starting_over.ask(:week_over)
   }
 
   <button class="opener" on.click={@is_open = true}>

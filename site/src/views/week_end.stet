@@ -6,6 +6,7 @@ import ../game
 import ../rules/accounts { Accounts }
 import ../rules/depot { Depot }
 import ../rules/market { Day }
+import ../starting_over
 import ../words
 import ./season_end { SeasonEnd }
 import ./time_lapse { TimeLapse }
@@ -49,13 +50,15 @@ view Earnings() {
     <div class="row">
       if Int(game.week_number).checked_add(1) is some(next) {
         if game.is_season_over {
-          <button class="primary" on.click={game.start_new_season()}>"Start a new season"</button>
+          <button class="primary" on.click={starting_over.ask(:new_season)}>
+            "Start a new season"
+          </button>
         } else {
           <button class="primary" on.click={game.start_next_week()}>"Start week {next}"</button>
         }
       }
-      <button on.click={game.try_again()}>"Try this week again"</button>
-      <button on.click={game.start_season_over()}>"Start this season over"</button>
+      <button on.click={starting_over.ask(:week_again)}>"Try this week again"</button>
+      <button on.click={starting_over.ask(:season_over)}>"Start this season over"</button>
     </div>
   </section>
 }
