@@ -1,5 +1,6 @@
 // The line under the picture, which says what has happened or what can be done next.
 import ./game
+import ./night
 import ./rules/depot { Bunch }
 import ./rules/market { Order, last_day }
 import ./rules/news { Ending }
@@ -12,7 +13,11 @@ live is_night_ahead = game.depot.hours_left() > 0
 pub live line: Text = match game.hand {
   :covers => "Choose spots to cover or uncover. Covers side by side make one airtight tent."
   :bunch(id) => about(game.depot.bunches[id])
-  :empty => if game.is_night { "The depot is closed, and the fruit ripens…" } else { next_step() }
+  :empty => if night.is_showing {
+    "The depot is closed, and the fruit ripens…"
+  } else {
+    next_step()
+  }
 }
 
 fn about(bunch: Bunch) -> Text {

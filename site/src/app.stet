@@ -1,6 +1,7 @@
 // A game about ripening bananas at a depot outside Kigali.
 import widgets/dialog
 import widgets/toasts
+import ./best_scores
 import ./carrying { CarriedBunch }
 import ./game
 import ./keys
@@ -18,7 +19,7 @@ import ./views/week_end { WeekEnd }
 
 // No handler goes around the check that the saved game is the one in sight, and only starting a
 // season or a week afresh throws moves away.
-claim never uses Storage.set except [saving.save, game.keep_score]
+claim never uses Storage.set except [saving.save, best_scores.keep]
 claim never uses Diary.new except [starting_over.replace_season]
 claim never uses Diary.start_week_over except [starting_over.return_to_monday]
 

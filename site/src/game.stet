@@ -1,9 +1,6 @@
 // The game in progress, which is saved in the browser after every move.
-import json { Json }
-import storage
-import widgets/dialog
+import ./night
 import ./rules/accounts
-import ./rules/depot { Depot }
 import ./rules/film
 import ./rules/market { Plan, preview_day }
 import ./rules/outlook
@@ -17,28 +14,6 @@ pub type Hand = empty | bunch(id: Int) | covers
 
 pub var hand = Hand.empty
 
-// A night is saved at once, and then shown hour by hour. Until it's over, the rest of the page
-// stays as it was in the evening.
-data Night { evening: Depot, now: Depot }
-
-var night: Night? = none
-
-const time_for_an_hour = 110ms
-
-// Once another tab has saved, what's in hand and the night that's showing belong to an older game.
-pub fn catch_up() {
-  let_go()
-  if @is_night {
-    close_up.stop()
-    @night = none
-  }
-}
-
-// The best earnings so far, by the week's number, and for a whole season.
-data Scores is Json { best: Map<Int, Int> = Map(), best_season: Int? = none }
-
-live scores = storage.slot("scores", Scores {})
-
 pub live week_number = saving.diary.number
 
 // A move leaves these two as they were, and so doesn't play the earlier weeks again.
@@ -47,21 +22,17 @@ live earlier = saving.diary.earlier
 
 pub live season = Season(@first_week, @earlier)
 pub live week = saving.diary.replay(@season)
-pub live depot = @night?.evening else @week.depot
+pub live depot = night.evening else @week.depot
 pub live figures = accounts.of(@depot, is_over: @week.is_over)
 pub live stars = accounts.stars(@depot.orders, @figures.earnings())
-pub live night_scene = @night?.now
-pub live is_night = @night is not none
 pub live tonight = outlook.tonight(@depot)
 pub live time_lapse = film.of_week(saving.diary, @season)
-pub live best_earnings = @scores.value.best.get(@week_number)
 pub live can_undo = saving.diary.can_undo()
 pub live held: Int? = if @hand is :bunch(id) { id } else { none }
 
 pub live is_season_over = @week.is_over and @depot.weeks_left == 0
 pub live season_scores = @season.scores_through(@week)
 pub live season_earnings = @season_scores.sum(score => score.earnings)
-pub live best_season = better(@season_earnings, @scores.value.best_season)
 
 live is_next_week_known = @depot.weeks_left > 0 and @depot.day() >= preview_day
 
@@ -74,18 +45,18 @@ pub live mornings = match @next_week {
 
 fn play(move: Move) -> ignorable Bool {
   so_far = @season
-  not @is_night and saving.save(saving.diary, it => it.record(move, so_far))
+  not night.is_showing and saving.save(saving.diary, it => it.record(move, so_far))
 }
 
 pub fn let_go() { @hand = :empty }
 
 pub fn pick_up(id: Int) {
-  if not @is_night { @hand = :bunch(id) }
+  if not night.is_showing { @hand = :bunch(id) }
 }
 
 // Picks a thing up, or puts it back if it's already in hand.
 pub fn toggle_hand(hand: Hand) {
-  @hand = if @hand == hand or @is_night { :empty } else { hand }
+  @hand = if @hand == hand or night.is_showing { :empty } else { hand }
 }
 
 pub fn choose_spot(spot: Spot) {
@@ -129,44 +100,6 @@ pub fn set_aside_for(order: Int) {
 pub fn release() {
   if @held is some(id) and play(:release(id)) { let_go() }
 }
-
-pub action close_up() {
-  skip if running
-
-  let_go()
-  (seen, so_far, evening) = (saving.diary, @season, @depot)
-  if not await is_sure_to_close() { return }
-  if not saving.save(seen, it => it.record(:close_up, so_far)) { return }
-  if @week.is_over { return keep_score() }
-  for now in film.of_night(evening) {
-    @night = Night { evening, now }
-    await sleep(time_for_an_hour)
-  }
-
-  @night = none
-}
-
-// A buyer never comes back, so this asks before one is sent away while there's fruit for them.
-fn is_sure_to_close() -> Bool {
-  shop = outlook.shop_to_serve(@depot) else return true
-  await dialog.confirm(
-    "{shop.label} is still waiting",
-    detail: "You have fruit that they'd take, and they won't be back for this order.",
-    accept: "Close anyway",
-    decline: "Go back",
-  )
-}
-
-fn keep_score() {
-  (number, earnings) = (@week_number, @figures.earnings())
-  @scores.change(it => it.best[number] = better(earnings, it.best.get(number)))
-  if @is_season_over {
-    total = @season_earnings
-    @scores.change(it => it.best_season = better(total, it.best_season))
-  }
-}
-
-fn better(earnings: Int, best: Int?) -> Int { max(earnings, best else earnings) }
 
 pub fn start_next_week() {
   if not @week.is_over { panic("the week isn't over") }

@@ -1,6 +1,7 @@
 // The keyboard's shortcuts.
 import widgets/shortcuts { Command }
 import ./game
+import ./night
 
 pub type Shortcut = covers | undo | put_back | close_up
 
@@ -24,6 +25,6 @@ pub fn press(event: KeyEvent) {
     :covers => game.toggle_hand(:covers)
     :put_back => game.let_go()
     :undo => game.undo()
-    :close_up => game.close_up()
+    :close_up => night.close_up()
   }
 }

@@ -2,16 +2,23 @@
 import storage
 import widgets/toasts
 import ./game
+import ./night
 import ./rules/depot { Refusal }
 import ./rules/diary { Diary }
 import ./words
 
 const first_diary = Diary(1)
 
-live slot = storage.slot("diary", first_diary, on.outside_change: game.catch_up())
+live slot = storage.slot("diary", first_diary, on.outside_change: catch_up())
 
 pub live diary = @slot.value
 pub live is_unreadable = @slot.is_unreadable
+
+// Once another tab has saved, what's in hand and the night that's showing belong to an older game.
+fn catch_up() {
+  game.let_go()
+  night.cut_short()
+}
 
 type MovedOn {}
 

@@ -3,8 +3,8 @@ import icons { Icon }
 import widgets/dialog
 import widgets/shortcuts
 import ../art/fruit { BunchIcon }
-import ../game
 import ../keys
+import ../night
 import ../rules/ripening { Stage, fully_spoiled, points_per_stage }
 import ../rules/room { cover_count }
 import ../starting_over
@@ -38,7 +38,7 @@ pub view Help() {
         <shortcuts.Sheet commands={keys.commands()}/>
       </details>
       <footer>
-        <button class="ghost" disabled={game.is_night} on.click={start_over()}>
+        <button class="ghost" disabled={night.is_showing} on.click={start_over()}>
           "Start this week over"
         </button>
         <button class="primary" on.click={@is_open = false}>"Back to the depot"</button>

@@ -3,6 +3,7 @@ import ../art/cyclist { Cyclist }
 import ../art/fruit { BunchIcon }
 import ../carrying
 import ../game
+import ../night
 import ../rules/depot { Depot }
 import ../rules/market { Francs, Rider, last_day }
 import ../words
@@ -24,7 +25,7 @@ fn loads_at(depot: Depot) -> List<Load> {
 pub view Road() {
   live loads = loads_at(game.depot)
 
-  <section class="road" class.night={game.is_night} aria-label="Cyclists">
+  <section class="road" class.night={night.is_showing} aria-label="Cyclists">
     for load in @loads key (game.depot.day(), load.rider) { <Bicycle load={load}/> }
     if @loads.is_empty() {
       <p class="quiet">

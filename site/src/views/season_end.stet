@@ -1,6 +1,7 @@
 // The end of a season: each week's earnings and stars, and their totals.
 import fields
 import extra/data_table
+import ../best_scores
 import ../game
 import ../rules/season { Score }
 import ../words
@@ -44,6 +45,6 @@ pub view SeasonEnd() {
         }
       }
     </data_table.Table>
-    <p id="best-season">"Your best season earned {words.francs(game.best_season)}."</p>
+    <p id="best-season">"Your best season earned {words.francs(best_scores.for_a_season)}."</p>
   </section>
 }

@@ -3,6 +3,7 @@ import ../art/layout { Area }
 import ../art/scene { Scene }
 import ../carrying
 import ../game
+import ../night
 import ../rules/market { Order }
 import ../rules/outlook
 import ../rules/ripening { Stage }
@@ -15,13 +16,13 @@ pub view Shelves() {
   <section
     class="shelves"
     class.placing={game.hand != :empty}
-    class.night={game.is_night}
+    class.night={night.is_showing}
     aria-label="Shelves"
   >
     // By day, the haze shows where the gas is going to gather, so that it answers each move.
     <Scene
-      depot={game.night_scene else game.depot}
-      air={game.night_scene?.air else game.tonight.air}
+      depot={night.now else game.depot}
+      air={night.now?.air else game.tonight.air}
       lifted={game.held}
     />
     for spot in 0..spot_count { <SpotButton spot={spot}/> }

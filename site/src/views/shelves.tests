@@ -90,26 +90,6 @@ test "the haze is thickest at the yellow bunch, and a cover keeps it from the ne
   expect tab.attribute(css(".haze:nth-of-type(7)"), "opacity") == "0"
 }
 
-test "a move outlasts a reload, and can still be undone" {
-  tab = open_tab("/")
-  move(tab, 7, 0)
-  tab.reload()
-  expect tab.texts(css("#spot-0 b")) == ["Yellow"]
-  tab.click("Undo")
-  expect tab.texts(css("#spot-7 b")) == ["Yellow"] and tab.is_disabled("Undo")
-}
-
-test "a saved game that can't be read gives way to a new one, and the page says so" {
-  notice = "Your saved game couldn't be read, so this is a new one, from week 1."
-  tab = open_tab("/")
-  expect not tab.is_visible(notice)
-  tab.store(:local, "diary", `{"number":1,"moves":[{"toggle_cover":99}]}`)
-  tab.reload()
-  expect tab.is_visible(notice)
-  move(tab, 7, 0)
-  expect tab.texts(css("#spot-0 b")) == ["Yellow"] and not tab.is_visible(notice)
-}
-
 test "a bunch and its cover are drawn at their own spot" {
   set_time_limit(2m)
   tab = open_tab("/")

@@ -2,6 +2,7 @@
 import icons { Icon }
 import ../advice
 import ../game
+import ../night
 import ../rules/market { last_day }
 
 pub view Toolbar() {
@@ -10,7 +11,7 @@ pub view Toolbar() {
     <button
       class="covers"
       aria-pressed={game.hand == :covers}
-      disabled={game.is_night}
+      disabled={night.is_showing}
       on.click={game.toggle_hand(:covers)}
     >
       <Icon name={icons.tent}/>
@@ -20,7 +21,7 @@ pub view Toolbar() {
       <Icon name={icons.undo_2}/>
       "Undo"
     </button>
-    <button class="primary" on.click={game.close_up()}>
+    <button class="primary" on.click={night.close_up()}>
       <Icon name={icons.moon}/>
       if game.depot.day() == last_day { "End the week" } else { "Close up" }
     </button>

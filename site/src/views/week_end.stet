@@ -2,6 +2,7 @@
 import fields
 import icons { Icon }
 import extra/data_table
+import ../best_scores
 import ../game
 import ../rules/accounts { Accounts }
 import ../rules/depot { Depot }
@@ -43,7 +44,7 @@ view Earnings() {
       "Of {@figures.handled.with_noun("bunch", "bunches")}: "
       "{@figures.sold} sold, {@figures.spoiled} spoiled, {@figures.shelved} still shelved."
     </p>
-    if game.best_earnings is some(best) and best > @figures.earnings() {
+    if best_scores.for_this_week is some(best) and best > @figures.earnings() {
       <p id="best">"Your best at this week is {words.francs(best)}."</p>
     }
     if game.is_season_over { <SeasonEnd/> }

@@ -1,6 +1,6 @@
 import test_tabs { BrowserTab, css, open_tab }
-import ../setup { game_at, kitchen, load, middle_green }
-import ../steps { end_the_week, shelve }
+import ./setup { game_at, kitchen, load, middle_green }
+import ./steps { end_the_week, shelve }
 
 with test_tabs
 
