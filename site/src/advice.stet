@@ -1,5 +1,6 @@
 // The line under the picture, which says what has happened or what can be done next.
 import ./game
+import ./hand
 import ./night
 import ./rules/depot { Bunch }
 import ./rules/market { Order, last_day }
@@ -10,7 +11,7 @@ import ./words
 
 live is_night_ahead = game.depot.hours_left() > 0
 
-pub live line: Text = match game.hand {
+pub live line: Text = match hand.contents {
   :covers => "Choose spots to cover or uncover. Covers side by side make one airtight tent."
   :bunch(id) => about(game.depot.bunches[id])
   :empty => if night.is_showing {

@@ -5,6 +5,7 @@ import extra/sortable/dragging
 import widgets/toasts
 import ./art/fruit { BunchIcon }
 import ./game
+import ./hand
 import ./rules/depot { Depot }
 import ./rules/room { spot_count }
 import ./words
@@ -12,36 +13,36 @@ import ./words
 // A bunch's id means something only in the depot where it was pressed.
 data Press { id: Int, depot: Depot }
 
-live drag = dragging.drag<Press>(on.lift: lift(value), on.drop: drop(), on.cancel: game.let_go())
+live drag = dragging.drag<Press>(on.lift: lift(value), on.drop: drop(), on.cancel: hand.let_go())
 
 // Call this when the pointer goes down on a bunch.
 pub fn press(id: Int, event: PointerEvent) {
-  if game.hand != :covers {
+  if hand.contents != :covers {
     @drag.begin(Press { id, depot: game.depot }, event.handle, on_handle: true)
   }
 }
 
 fn lift(pressed: Press) {
-  if pressed.depot == game.depot { game.pick_up(pressed.id) }
+  if pressed.depot == game.depot { hand.pick_up(pressed.id) }
 }
 
 fn drop() {
-  if game.held is none { return }
-  if not is_pointer_in_sight() { return game.let_go() }
+  if hand.bunch_id is none { return }
+  if not is_pointer_in_sight() { return hand.let_go() }
   for spot in 0..spot_count {
-    if is_under_pointer("#spot-{spot}") { game.choose_spot(spot) }
+    if is_under_pointer("#spot-{spot}") { hand.choose_spot(spot) }
   }
 
   for index, order in game.depot.orders {
     if not is_under_pointer("#order-{index}") { continue }
-    if order.due > game.depot.day() { game.set_aside_for(index) } else { game.sell_held_to(index) }
+    if order.due > game.depot.day() { hand.set_aside_for(index) } else { hand.sell_to(index) }
   }
 
   if is_under_pointer("#next-week") {
     toasts.show("That order is collected next week. {words.this_week_only}", kind: :warning)
   }
 
-  game.let_go()
+  hand.let_go()
 }
 
 // A drag follows the pointer out of the window, over parts of the page that have scrolled away. If
@@ -64,7 +65,7 @@ fn has_pointer(box: page.Rect) -> Bool {
 }
 
 pub view CarriedBunch() {
-  if @drag.is_lifted and game.held is some(id) {
+  if @drag.is_lifted and hand.bunch_id is some(id) {
     <div class="carried" style.translate="{@drag.pointer.x}px {@drag.pointer.y}px">
       <BunchIcon ripeness={game.depot.bunches[id].ripeness}/>
     </div>

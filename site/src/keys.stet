@@ -1,6 +1,7 @@
 // The keyboard's shortcuts.
 import widgets/shortcuts { Command }
 import ./game
+import ./hand
 import ./night
 
 pub type Shortcut = covers | undo | put_back | close_up
@@ -22,8 +23,8 @@ pub fn press(event: KeyEvent) {
   shortcut = @listener.press(event, commands()) else return
   if event.repeat and shortcut != :undo { return }
   match shortcut {
-    :covers => game.toggle_hand(:covers)
-    :put_back => game.let_go()
+    :covers => hand.toggle(:covers)
+    :put_back => hand.let_go()
     :undo => game.undo()
     :close_up => night.close_up()
   }

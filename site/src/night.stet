@@ -2,6 +2,7 @@
 import widgets/dialog
 import ./best_scores
 import ./game
+import ./hand
 import ./rules/depot { Depot }
 import ./rules/film
 import ./rules/outlook
@@ -23,7 +24,7 @@ pub live now = @showing?.now
 pub action close_up() {
   skip if running
 
-  game.let_go()
+  hand.let_go()
   (seen, season, closing) = (saving.diary, game.season, game.depot)
   if not await is_sure_to_close() { return }
   if not saving.save(seen, it => it.record(:close_up, season)) { return }

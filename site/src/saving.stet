@@ -1,7 +1,7 @@
 // The saved game, which is kept in the browser and shared by its tabs.
 import storage
 import widgets/toasts
-import ./game
+import ./hand
 import ./night
 import ./rules/depot { Refusal }
 import ./rules/diary { Diary }
@@ -16,7 +16,7 @@ pub live is_unreadable = @slot.is_unreadable
 
 // Once another tab has saved, what's in hand and the night that's showing belong to an older game.
 fn catch_up() {
-  game.let_go()
+  hand.let_go()
   night.cut_short()
 }
 

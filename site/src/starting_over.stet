@@ -1,6 +1,6 @@
 // The ways of throwing a week or a season away. Each asks first.
 import widgets/dialog
-import ./game
+import ./hand
 import ./rules/depot { opening_cash }
 import ./rules/diary { Diary }
 import ./rules/week { WeekNumber }
@@ -19,7 +19,7 @@ pub action ask(way: Way) {
     return
   }
 
-  game.let_go()
+  hand.let_go()
   match way {
     :week_over | :week_again => return_to_monday(seen)
     :season_over => replace_season(seen, seen.first_week())

@@ -1,6 +1,7 @@
 // The orders that have come in and haven't yet been collected, by the day that they're due.
 import icons { Icon }
 import ../game
+import ../hand
 import ../rules/market { Day, Order, Plan, asks_for, day_count, last_day }
 import ../rules/outlook
 import ../rules/ripening { Stage }
@@ -8,7 +9,8 @@ import ../words
 import ./forecast { Forecast }
 
 // The stage of the bunch in hand, unless that's still on its bicycle.
-live stage_to_sell: Stage? = if game.held is some(id) and game.depot.bunches[id].fate != :unbought {
+live stage_to_sell: Stage? = if hand.bunch_id is some(id)
+    and game.depot.bunches[id].fate != :unbought {
   game.depot.bunches[id].stage()
 } else {
   none
@@ -90,7 +92,7 @@ view Slip(index: Int, order: Order) {
         aria-label="Sell to {order.shop.label}"
         disabled={outlook.fitting(game.depot, order.shop).is_empty() and @stage_to_sell is none}
         on.click={
-          if @stage_to_sell is none { game.sell_one_to(index) } else { game.sell_held_to(index) }
+          if @stage_to_sell is none { hand.sell_one_to(index) } else { hand.sell_to(index) }
         }
       >
         if @stage_to_sell is none { "Sell one" } else { "Sell this" }
@@ -105,15 +107,15 @@ view Slip(index: Int, order: Order) {
 
 // On the slip that the bunch in hand is already set aside for, this releases it.
 view SetAsideButton(index: Int, order: Order) {
-  live bunch = game.held.map(id => game.depot.bunches[id])
+  live bunch = hand.bunch_id.map(id => game.depot.bunches[id])
   live is_release = @bunch?.set_aside_for == index
   live whom = words.visit(order)
 
   // The button is disabled once the hand is empty, so the keys go on from the bunch.
   fn press(is_by_key: Bool) {
     spot = @bunch?.spot()
-    if @is_release { game.release() } else { game.set_aside_for(index) }
-    if is_by_key and game.held is none and spot is some(at) { Window.focus("spot-{at}") }
+    if @is_release { hand.release() } else { hand.set_aside_for(index) }
+    if is_by_key and hand.bunch_id is none and spot is some(at) { Window.focus("spot-{at}") }
   }
 
   <button

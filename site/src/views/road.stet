@@ -3,6 +3,7 @@ import ../art/cyclist { Cyclist }
 import ../art/fruit { BunchIcon }
 import ../carrying
 import ../game
+import ../hand
 import ../night
 import ../rules/depot { Depot }
 import ../rules/market { Francs, Rider, last_day }
@@ -51,9 +52,9 @@ view Bicycle(load: Load) {
           class="plain"
           style.grid-column="{3 - hook}"
           aria-label="{load.rider.label}'s green bunch {hook + 1}, {words.francs(load.cost)}"
-          aria-pressed={game.held == id}
+          aria-pressed={hand.bunch_id == id}
           on.pointerdown={carrying.press(id, event)}
-          on.click={game.toggle_hand(:bunch(id))}
+          on.click={hand.toggle(:bunch(id))}
         >
           <BunchIcon ripeness={bunch.ripeness}/>
         </button>

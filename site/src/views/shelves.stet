@@ -3,6 +3,7 @@ import ../art/layout { Area }
 import ../art/scene { Scene }
 import ../carrying
 import ../game
+import ../hand
 import ../night
 import ../rules/market { Order }
 import ../rules/outlook
@@ -15,7 +16,7 @@ const mornings_on_a_tag = 3
 pub view Shelves() {
   <section
     class="shelves"
-    class.placing={game.hand != :empty}
+    class.placing={hand.contents != :empty}
     class.night={night.is_showing}
     aria-label="Shelves"
   >
@@ -23,7 +24,7 @@ pub view Shelves() {
     <Scene
       depot={night.now else game.depot}
       air={night.now?.air else game.tonight.air}
-      lifted={game.held}
+      lifted={hand.bunch_id}
     />
     for spot in 0..spot_count { <SpotButton spot={spot}/> }
     for shutter in layout.shutters key (shutter.shelf, shutter.side) {
@@ -51,7 +52,7 @@ view ShutterButton(shutter: Shutter) {
     class="shutter"
     aria-label={words.shutter(shutter)}
     aria-pressed={game.depot.room.is_open(shutter)}
-    on.click={game.toggle_shutter(shutter)}
+    on.click={game.play(:toggle_shutter(shutter))}
   >
     <span class="verb">
       if game.depot.room.is_open(shutter) { "Close" } else { "Open" }
@@ -68,10 +69,10 @@ view SpotButton(spot: Spot) {
     class="spot"
     class.filled={@id is not none}
     aria-label={describe(spot)}
-    aria-pressed={@id is not none and @id == game.held}
+    aria-pressed={@id is not none and @id == hand.bunch_id}
     on.keydown={step_with_arrows(spot, event)}
     on.pointerdown={if @id is some(id) { carrying.press(id, event) }}
-    on.click={game.choose_spot(spot)}
+    on.click={hand.choose_spot(spot)}
   >
     <span class="warmth">"{game.depot.warmth_at(spot)}°"</span>
     if arrangement_at(spot) is some(arrangement) { <Mark arrangement={arrangement}/> }

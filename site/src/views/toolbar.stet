@@ -2,6 +2,7 @@
 import icons { Icon }
 import ../advice
 import ../game
+import ../hand
 import ../night
 import ../rules/market { last_day }
 
@@ -10,9 +11,9 @@ pub view Toolbar() {
     <p id="advice" role="status">{advice.line}</p>
     <button
       class="covers"
-      aria-pressed={game.hand == :covers}
+      aria-pressed={hand.contents == :covers}
       disabled={night.is_showing}
-      on.click={game.toggle_hand(:covers)}
+      on.click={hand.toggle(:covers)}
     >
       <Icon name={icons.tent}/>
       "Covers ({game.depot.room.spare_covers()})"
