@@ -33,9 +33,8 @@ fn drop() {
     if is_under_pointer("#spot-{spot}") { hand.choose_spot(spot) }
   }
 
-  for index, order in game.depot.orders {
-    if not is_under_pointer("#order-{index}") { continue }
-    if order.due > game.depot.day() { hand.set_aside_for(index) } else { hand.sell_to(index) }
+  for order in 0..game.depot.orders.size {
+    if is_under_pointer("#order-{order}") { hand.give_to(order) }
   }
 
   if is_under_pointer("#next-week") {

@@ -3,6 +3,7 @@ import ./game
 import ./night
 import ./rules/outlook
 import ./rules/room { Spot }
+import ./rules/tallies
 import ./rules/week { Move }
 
 pub type Contents = empty | bunch(id: Int) | covers
@@ -10,6 +11,10 @@ pub type Contents = empty | bunch(id: Int) | covers
 pub var contents = Contents.empty
 
 pub live bunch_id: Int? = if @contents is :bunch(id) { id } else { none }
+pub live bunch = @bunch_id.map(id => game.depot.bunches[id])
+
+// The same bunch, unless it's still on its bicycle.
+pub live shelved_bunch = if @bunch?.fate == :unbought { none } else { @bunch }
 
 pub fn let_go() { @contents = :empty }
 
@@ -32,19 +37,20 @@ pub fn choose_spot(spot: Spot) {
 
 // A bunch from a bicycle is paid for as it's put on the shelf.
 fn put_down(id: Int, spot: Spot) {
-  bunch = game.depot.bunches[id]
-  move: Move = if bunch.fate == :unbought { :buy(id, spot) } else { :move(id, spot) }
-  if bunch.spot() == spot or game.play(move) { let_go() }
+  held = game.depot.bunches[id]
+  move: Move = if held.fate == :unbought { :buy(id, spot) } else { :move(id, spot) }
+  if held.spot() == spot or game.play(move) { let_go() }
 }
 
-pub fn sell_to(order: Int) {
-  if @bunch_id is some(id) and game.play(:sell(id, order)) { let_go() }
-}
-
-// If the bunch is already set aside for this order, it's just put back.
-pub fn set_aside_for(order: Int) {
+// Sells the bunch in hand to an order that's due today, or sets it aside for a later one.
+pub fn give_to(order: Int) {
   id = @bunch_id else return
-  if game.depot.bunches[id].set_aside_for == order or game.play(:set_aside(id, order)) { let_go() }
+  is_done = match tallies.standing(game.depot, order) {
+    :open | :filled => game.play(:sell(id, order))
+    :later => game.depot.bunches[id].set_aside_for == order or game.play(:set_aside(id, order))
+  }
+
+  if is_done { let_go() }
 }
 
 pub fn release() {

@@ -87,6 +87,9 @@ pub fn days_until_collected(ahead: [Depot], id: Int) -> Int? {
   if ahead[days].bunches[id].is_sold_to(order) { days } else { none }
 }
 
+// A bunch's mark and its order's slip both go by this.
+pub fn is_on_course(ahead: [Depot], id: Int) -> Bool { days_until_collected(ahead, id) is not none }
+
 // The orders that are due today and still have room, in the order that they were planned.
 pub fn waiting_orders(depot: Depot) -> List<Int> {
   var waiting = List<Int>()

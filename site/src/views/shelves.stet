@@ -128,7 +128,7 @@ fn arrangement_at(spot: Spot) -> Arrangement? {
   id = try game.depot.id_at(spot)
   Arrangement {
     order: game.depot.orders[try game.depot.bunches[id].set_aside_for],
-    is_on_course: outlook.days_until_collected(game.mornings, id) is not none,
+    is_on_course: outlook.is_on_course(game.mornings, id),
   }
 }
 
