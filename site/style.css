@@ -13,7 +13,8 @@ html, body { background: light-dark(#f7efdc, #0f0d0b); }
 .page { max-width: 1500px; margin: 0 auto; padding: 0 20px 20px; }
 .unreadable { margin: 0 0 10px; }
 
-/* The yard is as wide as it can be while all of it stays in the window. */
+/* The yard is as wide as it can be while all of it stays in the window, but a short window doesn't
+   shrink it below 700px. */
 .spread {
   display: grid;
   grid-template-columns: minmax(0, max(700px, (100dvh - 190px) * 1.42)) clamp(330px, 30vw, 380px);

@@ -4,7 +4,7 @@ import ./hand
 import ./night
 import ./rules/depot { Bunch }
 import ./rules/market { Order, last_day }
-import ./rules/news { Ending }
+import ./rules/news { Ending, News }
 import ./rules/outlook
 import ./rules/ripening { Stage }
 import ./words
@@ -40,10 +40,7 @@ fn choices(bunch: Bunch) -> Text {
 fn next_step() -> Text {
   if not game.can_undo {
     is_first_morning = game.depot.day() == 0 and game.season.earlier.is_empty()
-    if is_first_morning { return welcome }
-    return (
-      [news_of_fruit(game.week.news.new_stages)] + news_of_orders(game.week.news.endings)
-    ).join(" ")
+    return if is_first_morning { welcome } else { morning_news(game.week.news) }
   }
 
   if outlook.shop_to_serve(game.depot) is some(shop) {
@@ -64,6 +61,15 @@ fn next_step() -> Text {
 const welcome = "Ripe bananas give off a gas that ripens their neighbors."
   + " Take a bunch off a bicycle, and shelve it beside the yellow one."
 
+fn morning_news(news: News) -> Text {
+  var sentences: List<Text> = [news_of_fruit(news.new_stages)]
+  for index, order in game.depot.orders {
+    sentences.append(news_of_order(order, index, news.endings))
+  }
+
+  sentences.join(" ")
+}
+
 fn news_of_fruit(changes: [Stage]) -> Text {
   var parts = List<Text>()
   for stage in Stage.all {
@@ -74,14 +80,7 @@ fn news_of_fruit(changes: [Stage]) -> Text {
   "Mwaramutse! Overnight, {if parts.is_empty() { "no bunch changed its stage" } else { parts.join(", ") }}."
 }
 
-fn news_of_orders(endings: [Ending]) -> List<Text> {
-  var sentences = List<Text>()
-  for index, order in game.depot.orders { sentences.append(news_of(order, index, endings)) }
-
-  sentences
-}
-
-fn news_of(order: Order, index: Int, endings: [Ending]) -> List<Text> {
+fn news_of_order(order: Order, index: Int, endings: [Ending]) -> List<Text> {
   collected = endings.count(ending => ending == :collected(index))
   left = endings.count(ending => ending == :left(index))
   spoiled = endings.count(ending => ending == :spoiled(index))

@@ -17,8 +17,8 @@ import ./views/toolbar { Toolbar }
 import ./views/ways_out { WaysOut }
 import ./views/week_end { WeekEnd }
 
-// No handler goes around the check that the saved game is the one in sight, and only starting a
-// season or a week afresh throws moves away.
+// No handler goes around the check that the saved game is the one in sight. Apart from Undo,
+// only starting a season or a week afresh throws moves away.
 claim never uses Storage.set except [saving.save, best_scores.keep]
 claim never uses Diary.new except [starting_over.replace_season]
 claim never uses Diary.start_week_over except [starting_over.return_to_monday]

@@ -9,7 +9,7 @@ import ./steps { buy, cash, end_the_week, pass_night, toggle_covers }
 
 with test_tabs
 
-// The bunches to buy on each weekday, and the spots to put them at.
+// The bunches to buy from Monday to Thursday, and the spots to put them at.
 const purchases: List<List<(Int, Int)>> = [
   [(9, 6), (10, 9), (11, 3), (6, 5), (8, 2), (5, 1)],
   [(15, 12), (16, 13), (17, 14), (14, 0), (12, 10)],

@@ -1,4 +1,5 @@
-// Dragging a bunch. A drag does just what picking the bunch up and choosing its target would.
+// Dragging a bunch to a spot or a slip. A drop is always about that bunch, and empties the hand. So
+// unlike a slip's button, it never sells another bunch in place of a bicycle's, or releases one.
 import browser
 import page
 import extra/sortable/dragging

@@ -5,12 +5,12 @@ import ./rules/diary { Diary }
 import ./rules/room { spot_count }
 import ./rules/season { Season }
 import ./rules/week { Move, Week }
-import ./words
 import ./setup { game_at, juice_bar, kiosk, kitchen, load, lodge, market, mugishas_first }
 import ./steps {
   advice, buy, cash, end_the_week, is_green, lift, mark, money, move, offer, pass_night,
   pass_nights, progress_of, sell_to_kitchen, set_aside, shelve, slip, spot, tag, today, was_told,
 }
+import ./words
 
 with test_tabs
 

@@ -1,4 +1,4 @@
-// The figures that a week closes with.
+// A week's figures so far, and the stars that they win.
 import ./depot { Depot }
 import ./laws
 import ./market { Francs, Order }

@@ -142,6 +142,7 @@ pub type Depot {
     }
   }
 
+// A season's first Monday. Later ones come from `next_week`.
 pub fn Depot.new(plan: Plan, weeks_left: OtherWeeks = 0) -> Depot {
   claim laws.is_opening(result, plan) and result.weeks_left == weeks_left
 

@@ -73,7 +73,7 @@ test "Undo takes back this morning's sale, but not yesterday's" {
   expect diary.game() == morning and morning.depot.bunches[1].fate == :sold(0, 5500)
 }
 
-test "any week opens with four free bunches, and can be played to its end" (
+test "any season opens with four free bunches, and its first week can be played out" (
   number: WeekNumber,
   moves: List<Move>,
 ) {

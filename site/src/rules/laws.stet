@@ -7,7 +7,7 @@ import ./market { Offer, Order, Plan, asks_for }
 import ./ripening { Gas, Warmth, fully_spoiled, speed, stage_at }
 import ./room { Spot, cover_count, spot_count }
 
-// A season opens in clean air, and only last week's bunches are on the shelves.
+// A season opens in clean air, and only its free bunches are on the shelves.
 pub spec fn is_opening(depot: Depot, plan: Plan) -> Bool {
   depot.hour == 0
     and depot.opening_worth == opening_cash

@@ -33,7 +33,7 @@ pub type Source = last_week(Spot) | bicycle(Rider)
 // A bunch that can be bought, on one morning only.
 pub data Offer { day: Day, source: Source, cost: Francs, ripeness: Ripeness }
 
-// `price` is about what the shop pays for a bunch. A shop that takes two stages pays less.
+// `price` is about what the shop pays for a bunch. Each order's own price is set by the planner.
 pub table Shop | label: Str            | purpose: Str               | price: Francs {
   kitchen      | "Mama Keza's Kitchen" | "for the cooking pot"      | 5000
   school       | "Remera School"       | "for the children's lunch" | 5000
@@ -68,7 +68,7 @@ claim every shop: Shop {
 
 claim every shop: Shop { not asks_for(shop, :spoiled) }
 
-// An order is heard of on the day that it's `posted`, and collected on the day that it's `due`.
+// An order is heard of on the day that it's `posted`. Its shop calls on the day that it's `due`.
 pub data Order { shop: Shop, posted: Day, due: Day, quantity: Size, price: Francs }
 
 // All that will come to the depot in one week.

@@ -38,7 +38,8 @@ pub fn mornings_into(today: Depot, next_week: Plan) -> List<Depot> {
   this_week + mornings(this_week[this_week.size - 1].next_week(next_week))
 }
 
-// The depot halfway through the coming night, when the gas has found its level.
+// The depot halfway through the coming night, when the gas has found its level. On a season's
+// last Sunday there's no night, and it's the depot as it is.
 pub fn tonight(today: Depot) -> Depot {
   claim laws.hours_later(today, min(hours_a_day / 2, today.hours_left())) == result
 

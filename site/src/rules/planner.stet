@@ -9,10 +9,13 @@ pub const riding_days = 5
 
 const riders_a_day = 3
 
-// The outline of an order, for one of these shops. It may be for one bunch more than `least`.
+// The outline of an order, for one of these shops. It may be for one bunch more than `least`, and
+// the wedding's and the lodge's also grow with the season.
 data Outline { posted: Day, due: Day, least: Size, shops: List<Shop> }
 
-// The riper the fruit, the more notice a shop gives, so that there's time to bring it on.
+// A shop that takes nothing greener than yellow gives two days' notice or more, so that there's
+// time to bring the fruit on. The brewer is the exception, and comes unannounced for what's left
+// over.
 const outlines: List<Outline> = [
   Outline { posted: 0, due: 0, least: 1, shops: [:kitchen, :school] },
   Outline { posted: 0, due: 1, least: 2, shops: [:bus, :stall] },

@@ -34,7 +34,7 @@ pub table stage_at(ripeness: Ripeness) -> Stage {
 // Each stage lasts for as many points as the last.
 claim every ripeness: Ripeness { Int(stage_at(ripeness)) == ripeness / points_per_stage }
 
-// Only a bunch that's ripening gives off gas, and a yellow one gives the most.
+// A bunch gives off gas from when it turns until it spoils, and a yellow one gives the most.
 claim every stage: Stage {
   (stage.gas > 0) == (stage is :turning | :yellow | :spotted) and stage.gas <= Stage.yellow.gas
 }

@@ -1,4 +1,4 @@
-// A short key to the picture, which is always in sight.
+// A short key to the picture, which goes below the toolbar.
 import ../rules/ripening { Stage }
 
 pub view Legend() {

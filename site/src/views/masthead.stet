@@ -1,4 +1,4 @@
-// The top of the page, with the week's weather and the cash in hand.
+// The top of the page, with the week's weather, its money so far, and the help.
 import ../game
 import ../rules/accounts
 import ../words

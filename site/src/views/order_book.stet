@@ -1,4 +1,5 @@
-// The orders that have come in and haven't yet been collected, by the day that they're due.
+// The orders that have come in and are due today or later, by their day. One that's filled stays
+// until the day is over.
 import icons { Icon }
 import ../game
 import ../hand

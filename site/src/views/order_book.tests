@@ -24,7 +24,7 @@ test "the book lists the orders that have come in, by their day" {
   expect tab.count(css(".sell")) == 1
 }
 
-test "with nothing in hand, Sell takes the ripest bunch that fits" {
+test "with nothing in hand, Sell one takes the ripest bunch that fits" {
   tab = open_tab("/")
   expect progress_of(tab, kitchen) == "0 sold, 2 ready on the shelves"
   tab.click(sell_to_kitchen)

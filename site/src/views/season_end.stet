@@ -1,4 +1,4 @@
-// The end of a season: each week's earnings and stars, and their totals.
+// The end of a season: each week's earnings and stars, their totals, and the best total so far.
 import fields
 import extra/data_table
 import ../best_scores

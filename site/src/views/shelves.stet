@@ -93,7 +93,8 @@ fn step_with_arrows(from: Spot, event: KeyEvent) {
   if Spot.of(from + step) is some(to) { Window.focus("spot-{to}") }
 }
 
-// The stage of a spot's bunch now and on the next few mornings, or until it spoils or is collected.
+// The stage of a spot's bunch now and on the next few mornings, or until it spoils, it's
+// collected or the season ends.
 fn stages_ahead(spot: Spot) -> List<Stage> {
   id = game.depot.id_at(spot) else return []
   leaving = outlook.days_until_collected(game.mornings, id)

@@ -1,4 +1,5 @@
-// Every week opens on a sunny day, with bunches at spot 4 (turning), 7 (yellow), 8 and 17 (green).
+// Every Monday is sunny. A season's first has bunches at spot 4 (turning), 7 (yellow), 8 and 17
+// (green).
 import test_tabs { css, open_tab, wait }
 import ../setup {
   game_at, juice_bar, load, market, middle_green, mugishas_first, turning_bunch, yellow_bunch,
@@ -9,7 +10,7 @@ import ../steps {
 
 with test_tabs
 
-test "the week opens with four bunches on the shelves" {
+test "a season opens with four bunches on the shelves" {
   tab = open_tab("/")
   expect tab.count(css(".shelved")) == 4
   expect tab.count(css(".shelved[data-stage=green]")) == 2

@@ -7,7 +7,7 @@ import ../words
 
 const time_for_an_hour = 100ms
 
-// `film` has a frame for every hour of the week.
+// `film` has a frame for every hour from Monday morning to Sunday morning.
 pub view TimeLapse(film: [Depot]) {
   var hour: Hour = 0
   var is_playing = not Window.matches_media("(prefers-reduced-motion: reduce)")
