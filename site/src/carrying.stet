@@ -1,5 +1,5 @@
-// Dragging a bunch to a spot or a slip. A drop is always about that bunch, and empties the hand. So
-// unlike a slip's button, it never sells another bunch in place of a bicycle's, or releases one.
+// Dragging a bunch to a spot or a slip. A drop acts only on the bunch that was dragged. So unlike a
+// slip's button, it never sells another in place of a bicycle's. Nor does it release a bunch.
 import browser
 import page
 import extra/sortable/dragging

@@ -1,10 +1,33 @@
-import test_tabs { css, open_tab }
+import test_tabs { css, open_tab, wait }
 import ./setup { market, mugishas_first }
 import ./steps {
-  advice, buy, cash, lift, offer, pass_night, progress_of, spot, tag, today, toggle_covers,
+  advice, buy, cash, lift, mark, offer, pass_night, progress_of, sell_to_kitchen, slip, spot, tag,
+  today, toggle_covers,
 }
 
 with test_tabs
+
+test "the first day in README.md goes as it says, with any of Mugisha's bunches" {
+  set_time_limit(2m)
+  bunch = mugishas_first + each(0..3)
+  tab = open_tab("/")
+  wait(2s)
+  expect today(tab) == "Mon" and cash(tab) == "25,000 RWF"
+  tab.click(sell_to_kitchen)
+  expect cash(tab) == "30,500 RWF"
+  tab.drag(offer(bunch), spot(6))
+  expect cash(tab) == "27,300 RWF"
+  tab.drag(spot(4), slip(market))
+  expect mark(tab, 4) == "Market Tue"
+
+  tab.click("Close up")
+  wait(3s)
+  expect today(tab) == "Tue" and cash(tab) == "33,300 RWF"
+  expect advice(tab).ends_with("Kimironko Market collected 1 bunch for 6,000 RWF.")
+  expect tag(tab, 6).starts_with("Turning")
+  tab.click("Sell to Kimironko Market")
+  expect cash(tab) == "39,300 RWF" and tag(tab, 6) == ""
+}
 
 test "the mornings bring what the tags forecast" {
   tab = open_tab("/")
